@@ -1,0 +1,126 @@
+// Where two taut lines cross on the map, and which is the higher there. It's all worked out in
+// whole numbers, so no rounding ever decides who drips on whom.
+part proofs/geometry
+
+// Washing hangs this many meters below its line, so a line that passes any closer would touch it.
+pub const clearance = 2
+
+pub type Meters = Int where 0 <= it <= 100
+
+// x and y are a place on the map, and the height is measured from the river.
+pub data Point { x: Meters, y: Meters, height: Meters }
+pub data Span { from: Point, to: Point }
+
+// A place on each of two spans. It's `first / parts` of the way along one, and `second / parts` of
+// the way along the other.
+pub data Spot { first: Int, second: Int, parts: Int }
+
+// How one span passes another.
+pub type Meeting = apart | over | under | touching
+
+// A coordinate that's `steps / parts` of the way from one value to another, multiplied by `parts`.
+spec fn between(from: Int, to: Int, steps: Int, parts: Int) -> Int {
+  from * (parts - steps) + to * steps
+}
+
+// Whether the spot is on both spans, and is the same place on the map for both.
+pub spec fn is_shared(a: Span, b: Span, spot: Spot) -> Bool {
+  Spot { first, second, parts } = spot
+  parts > 0
+    and 0 <= first <= parts
+    and 0 <= second <= parts
+    and between(a.from.x, a.to.x, first, parts) == between(b.from.x, b.to.x, second, parts)
+    and between(a.from.y, a.to.y, first, parts) == between(b.from.y, b.to.y, second, parts)
+}
+
+// Whether the first span is at least the clearance above the second at this spot.
+pub spec fn clears(a: Span, b: Span, spot: Spot) -> Bool {
+  between(a.from.height, a.to.height, spot.first, spot.parts)
+    >= between(b.from.height, b.to.height, spot.second, spot.parts) + clearance * spot.parts
+}
+
+pub fn Span.squared_length(self) -> Int {
+  (east, south, rise) = (@to.x - @from.x, @to.y - @from.y, @to.height - @from.height)
+  east * east + south * south + rise * rise
+}
+
+// Twice the area of the triangle that the span makes with a point on the map. Its sign says which
+// side the point is on.
+fn Span.side_of(self, point: Point) -> Int {
+  (@to.x - @from.x) * (point.y - @from.y) - (@to.y - @from.y) * (point.x - @from.x)
+}
+
+// The one place where the spans cross on the map. Parallel spans have none.
+pub fn crossing(a: Span, b: Span) -> Spot? {
+  claim if result is some(spot) { is_shared(a, b, spot) }
+
+  (first, second) = (b.side_of(a.from), -a.side_of(b.from))
+  parts = first - b.side_of(a.to)
+  spot = if parts < 0 {
+    Spot { first: -first, second: -second, parts: -parts }
+  } else {
+    Spot { first, second, parts }
+  }
+
+  if parts == 0 or not (0 <= spot.first <= spot.parts and 0 <= spot.second <= spot.parts) {
+    return none
+  }
+
+  spot
+}
+
+fn ranges_overlap(a: Int, b: Int, c: Int, d: Int) -> Bool {
+  min(a, b) <= max(c, d) and min(c, d) <= max(a, b)
+}
+
+// Whether one span lies along the other on the map, for some of its way.
+fn runs_along(a: Span, b: Span) -> Bool {
+  a.side_of(b.from) == 0
+    and a.side_of(b.to) == 0
+    and b.side_of(a.from) == 0
+    and b.side_of(a.to) == 0
+    and ranges_overlap(a.from.x, a.to.x, b.from.x, b.to.x)
+    and ranges_overlap(a.from.y, a.to.y, b.from.y, b.to.y)
+}
+
+// The span's height at `steps / parts` of the way along it, multiplied by `parts`.
+fn Span.scaled_height(self, steps: Int, parts: Int) -> Int {
+  @from.height * parts + (@to.height - @from.height) * steps
+}
+
+// Two spans that run along each other have no one crossing to decide between them, so they count as
+// touching.
+pub fn meeting(a: Span, b: Span) -> Meeting {
+  spot = crossing(a, b) else return if runs_along(a, b) { :touching } else { :apart }
+  gap = a.scaled_height(spot.first, spot.parts) - b.scaled_height(spot.second, spot.parts)
+  if gap >= clearance * spot.parts { return :over }
+  if gap <= -clearance * spot.parts { return :under }
+  :touching
+}
+
+// A span is only called the upper one if the two really cross, and it's the higher at that place.
+pub proof fn over_is_decided_at_the_crossing(a: Span, b: Span) {
+  claim (meeting(a, b) == :over) == (crossing(a, b) is some(spot) and clears(a, b, spot))
+}
+
+// The order in which two lines were strung makes no difference.
+pub proof fn meeting_is_mutual(a: Span, b: Span) {
+  claim (meeting(a, b) == :over) == (meeting(b, a) == :under)
+  claim (meeting(a, b) == :touching) == (meeting(b, a) == :touching)
+}
+
+// No crossing is ever missed, and the upper span is clear of the lower at every place they share.
+pub proof fn no_crossing_is_missed(a: Span, b: Span, spot: Spot) {
+  require is_shared(a, b, spot)
+  claim meeting(a, b) != :apart
+  claim if meeting(a, b) == :over { clears(a, b, spot) }
+
+  if b.side_of(a.from) == b.side_of(a.to) {
+    parallel_spans_run_along(a, b, spot)
+  } else {
+    slanting_spans_cross(a, b, spot)
+    if crossing(a, b) is some(found) {
+      if clears(a, b, found) { clears_in_other_parts(a, b, found, spot) }
+    }
+  }
+}
