@@ -1,0 +1,123 @@
+// When each load dries, given who drips on whom. A load is known by its position in a list, and
+// times are in minutes after noon.
+
+pub type Minutes = Int where 1 <= it <= 24 * 60
+
+// A load's drying time, and the loads that hang above it.
+pub data Wash { minutes: Minutes, above: List<Size> }
+
+// The time that a load spends drying. `waited_for` is the last load to stop dripping on it.
+pub data Spell { start: Int, finish: Int, waited_for: Size? }
+
+// A load starts drying at noon if nothing is above it, or else just as the last load above it is
+// dry. It finishes exactly its drying time later.
+pub spec fn is_on_time(wash: Wash, spell: Spell, spells: [Spell?]) -> Bool {
+  spell.finish == spell.start + wash.minutes
+    and (every upper in wash.above {
+      spells.get(upper) is some(some(theirs)) and theirs.finish <= spell.start
+    })
+    and match spell.waited_for {
+      none => wash.above.is_empty() and spell.start == 0
+      some(last) => wash.above.has(last)
+        and spells.get(last) is some(some(theirs))
+        and theirs.finish == spell.start
+    }
+}
+
+// Each load is on time, or else it never dries, and that's because one above it never does.
+pub spec fn is_schedule(washes: [Wash], spells: [Spell?]) -> Bool {
+  spells.size == washes.size and every i, wash in washes {
+    match spells[i] {
+      some(spell) => is_on_time(wash, spell, spells) and spell.start >= 0
+      none => any upper in wash.above { spells.get(upper) is some(none) }
+    }
+  }
+}
+
+// Each load's spell, or none for one that never dries.
+pub fn schedule(washes: [Wash]) -> List<Spell?> {
+  require every wash in washes {
+    every upper in wash.above { upper < washes.size }
+  }
+
+  claim is_schedule(washes, result)
+
+  var spells = List<Spell?>.filled(washes.size, none)
+  loop {
+    invariant spells.size == washes.size
+    invariant every i, wash in washes {
+      if spells[i] is some(spell) { is_on_time(wash, spell, spells) and spell.start >= 0 }
+    }
+
+    next = next_to_dry(washes, spells) else return spells
+    spells[next] = spell_after_drips(washes[next], spells)
+  }
+}
+
+// A load that has no spell yet, though all those above it have.
+fn next_to_dry(washes: [Wash], spells: [Spell?]) -> Size? {
+  for i, wash in washes {
+    if spells[i] is none and wash.above.all(upper => spells[upper] is not none) { return i }
+  }
+
+  none
+}
+
+fn spell_after_drips(wash: Wash, spells: [Spell?]) -> Spell {
+  last = wash.above.max_by(upper => finish_of(upper, spells))
+  start = if last is some(upper) { finish_of(upper, spells) } else { 0 }
+  Spell { start, finish: start + wash.minutes, waited_for: last }
+}
+
+fn finish_of(load: Size, spells: [Spell?]) -> Int {
+  spells[load]?.finish else panic("a load was timed before one that's above it")
+}
+
+// Whether drips from `upper` reach `lower`, directly or by holding up loads in between.
+fn holds_up(washes: [Wash], upper: Size, lower: Size) -> Bool {
+  var seen = Set<Size>(), to_visit = copy washes[lower].above
+  while to_visit.pop() is some(load) {
+    if load == upper { return true }
+    if seen.add(load) { to_visit.extend(washes[load].above) }
+  }
+
+  false
+}
+
+// The loads that drip on each other in a circle with this one, itself included. It's empty if the
+// load is in no circle, even if it hangs below one.
+pub fn circle_of(washes: [Wash], load: Size) -> List<Size> {
+  var circle = List<Size>()
+  for other, _ in washes {
+    if holds_up(washes, other, load) and holds_up(washes, load, other) { circle.push(other) }
+  }
+
+  circle
+}
+
+// If each load in a group hangs below another of the group, as in any circle, none of them dries.
+pub proof fn circles_never_dry(washes: [Wash], spells: [Spell?], group: [Size]) {
+  require is_schedule(washes, spells)
+  require is_closed(washes, group)
+  claim every load in group { spells[load] is none }
+
+  prove every load in group { spells[load] is none } by { stays_wet(washes, spells, group, load) }
+}
+
+pub spec fn is_closed(washes: [Wash], group: [Size]) -> Bool {
+  every load in group {
+    load < washes.size and any upper in washes[load].above { group.has(upper) }
+  }
+}
+
+// If this load dried, the one above it would have dried earlier, and so on back past noon.
+proof fn stays_wet(washes: [Wash], spells: [Spell?], group: [Size], load: Size) {
+  require is_schedule(washes, spells) and is_closed(washes, group) and group.has(load)
+  claim spells[load] is none
+  decreases spells[load]?.finish else 0
+
+  if spells[load] is not none
+      and washes[load].above.first_where(it => group.has(it)) is some(upper) {
+    stays_wet(washes, spells, group, upper)
+  }
+}
