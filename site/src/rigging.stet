@@ -1,0 +1,99 @@
+// The lines that are up, and the rules for putting up another.
+import ./geometry { meeting }
+import ./valley { Hook, Knots, Line, Neighbor, Valley }
+
+pub type Refusal = same_home | too_short | touches(Line)
+
+// Other files can't write `lines`, so every rigging on the page keeps these rules.
+pub type Rigging { pub readonly lines: List<Line> }
+  // Each line goes to another home, and is long enough for its load.
+  claim every line in @lines { line.from.owner != line.to.owner and is_long_enough(line) }
+  // No household has two lines, and no two lines touch.
+  claim every i, a in @lines {
+    every j, b in @lines { i == j or (a.from.owner != b.from.owner and not touch(a, b)) }
+  }
+
+// A line's length is measured along its slope.
+fn is_long_enough(line: Line) -> Bool {
+  claim result == (line.load.length * line.load.length <= squared_distance(line.from, line.to))
+
+  line.span().squared_length() >= line.load.length * line.load.length
+}
+
+spec fn squared_distance(a: Hook, b: Hook) -> Int {
+  (a.at.x - b.at.x) * (a.at.x - b.at.x)
+    + (a.at.y - b.at.y) * (a.at.y - b.at.y)
+    + (a.at.height - b.at.height) * (a.at.height - b.at.height)
+}
+
+fn touch(a: Line, b: Line) -> Bool { meeting(a.span(), b.span()) == :touching }
+
+pub fn Rigging.new() -> Rigging { Rigging { lines: [] } }
+
+// Puts up each of these lines that the valley and the rules allow.
+pub fn Rigging.of(valley: Valley, saved: [Knots]) -> Rigging {
+  var rigging = Rigging()
+  for knots in saved {
+    line = valley.line_at(knots) else continue
+    rigging.hang(line) catch _ { continue }
+  }
+
+  rigging
+}
+
+pub fn Rigging.knots(self) -> List<Knots> { @lines.map(line => line.knots()) }
+
+pub fn Rigging.line_of(self, owner: Neighbor) -> Line? {
+  @lines.first_where(line => line.owner() == owner)
+}
+
+pub fn Rigging.line_on(self, hook: Hook) -> Line? { @lines.first_where(line => line.uses(hook)) }
+
+// Puts up a line, in place of any that its household already has.
+pub fn Rigging.hang(edit self, line: Line) fails Refusal {
+  spec is_clear = every other in old @lines {
+    other.from.owner == line.from.owner or not touch(line, other)
+  }
+
+  claim succeeds == (line.from.owner != line.to.owner and is_long_enough(line) and is_clear)
+  claim if fails { identical(self, old self) }
+  claim if succeeds {
+    @lines == (old @lines).filter(other => other.from.owner != line.from.owner) + [line]
+  }
+
+  if line.from.owner == line.to.owner { fail Refusal.same_home }
+  if not is_long_enough(line) { fail Refusal.too_short }
+  for other in @lines {
+    if other.owner() != line.owner() and touch(line, other) { fail Refusal.touches(other) }
+  }
+
+  @take_down(line.owner())
+  @lines.push(line)
+}
+
+pub fn Rigging.take_down(edit self, owner: Neighbor) {
+  claim @lines == (old @lines).filter(line => line.from.owner != owner)
+
+  @lines.retain(line => line.from.owner != owner)
+}
+
+// Whatever else is up, two lines never share a hook.
+pub proof fn a_hook_holds_one_line(a: Line, b: Line, hook: Hook) {
+  require a.uses(hook) and b.uses(hook)
+  claim touch(a, b)
+
+  spec spot = geometry.Spot {
+    first: if a.from == hook { 0 } else { 1 },
+    second: if b.from == hook { 0 } else { 1 },
+    parts: 1,
+  }
+
+  geometry.no_crossing_is_missed(a.span(), b.span(), spot)
+  geometry.no_crossing_is_missed(b.span(), a.span(), geometry.Spot {
+    first: spot.second,
+    second: spot.first,
+    parts: 1,
+  })
+
+  geometry.meeting_is_mutual(b.span(), a.span())
+}

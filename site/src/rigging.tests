@@ -1,0 +1,48 @@
+import ./geometry { Point }
+import ./samples { line }
+import ./valley { Home, Load }
+
+test "a line is measured along its slope, and may be just long enough" {
+  var rigging = Rigging()
+
+  // It's 40 m across the map and climbs 30 m, which makes it 50 m long.
+  expect rigging.hang(line(:ada, (0, 0, 10), (40, 0, 40), length: 51)) fails Refusal.too_short
+  rigging.hang(line(:ada, (0, 0, 10), (40, 0, 40), length: 50))
+  expect rigging.lines.size == 1
+}
+
+test "a line has to go to another home" {
+  var rigging = Rigging()
+  expect rigging.hang(line(:hugo, (0, 0, 10), (40, 0, 40))) fails Refusal.same_home
+}
+
+test "a line that would touch another is refused, and the refusal names the other" {
+  adas = line(:ada, (0, 20, 10), (40, 20, 30))
+  var rigging = Rigging()
+  rigging.hang(adas)
+  expect rigging.hang(line(:bruno, (20, 0, 30), (20, 40, 12))) fails Refusal.touches(adas)
+  expect rigging.hang(line(:bruno, (90, 60, 50), (40, 20, 30))) fails Refusal.touches(adas)
+  expect rigging.lines == [adas]
+}
+
+test "a household's new line replaces its old one, which isn't in its way" {
+  moved = line(:ada, (0, 20, 10), (60, 60, 44))
+  var rigging = Rigging()
+  rigging.hang(line(:ada, (0, 20, 10), (40, 20, 30)))
+  rigging.hang(moved)
+  expect rigging.lines == [moved]
+}
+
+test "saved lines that don't fit the valley are left down" {
+  load = Load { washing: :towels, length: 10, minutes: 60 }
+  homes: List<Home> = [
+    Home { owner: :ada, x: 0, y: 0, hooks: [Point { x: 5, y: 5, height: 20 }], load },
+    Home { owner: :bruno, x: 90, y: 0, hooks: [Point { x: 85, y: 5, height: 30 }], load },
+    Home { owner: :cleo, x: 50, y: 60, hooks: [Point { x: 50, y: 55, height: 40 }] },
+  ]
+
+  valley = Valley { name: "Test", story: "", sunset: 300, best: 60, homes }
+  (no_hook, no_washing) = (Knots { from: 20, to: 99 }, Knots { from: 40, to: 20 })
+  (good, same_hook) = (Knots { from: 20, to: 40 }, Knots { from: 30, to: 40 })
+  expect Rigging.of(valley, [no_hook, no_washing, good, same_hook]).knots() == [good]
+}

@@ -1,0 +1,91 @@
+// A valley is one puzzle: its homes, their hooks, and the washing that has to dry.
+import ./drying { Minutes }
+import ./geometry { Meters, Point, Span }
+
+// The map's size in meters.
+pub const map_width = 100
+pub const map_height = 70
+
+pub table Neighbor | label: Str | color: Literal {
+  ada              | "Ada"      | "#c2571a"
+  bruno            | "Bruno"    | "#2563b0"
+  cleo             | "Cleo"     | "#8a42b0"
+  dov              | "Dov"      | "#0d7a72"
+  elke             | "Elke"     | "#a07000"
+  fritz            | "Fritz"    | "#4a5568"
+  greta            | "Greta"    | "#a8326e"
+  hugo             | "Hugo"     | "#4c7a1a"
+}
+
+// Red dye runs, and turns whites pink. Other colors neither run nor stain.
+pub type Dye = white | red | fast
+
+pub table Washing | label: Str       | dye: Dye {
+  sheets          | "white sheets"   | :white
+  shirts          | "white shirts"   | :white
+  nightgowns      | "white nighties" | :white
+  socks           | "red socks"      | :red
+  long_johns      | "red long johns" | :red
+  overalls        | "overalls"       | :fast
+  towels          | "towels"         | :fast
+  quilts          | "quilts"         | :fast
+}
+
+// `length` is how much line it needs, and `patience` is how many minutes of drips its owner will
+// stand, if there's a limit.
+pub data Load { washing: Washing, length: Meters, minutes: Minutes, patience: Int? = none }
+
+pub data Home { key owner: Neighbor, x: Meters, y: Meters, hooks: List<Point>, load: Load? = none }
+pub data Hook { owner: Neighbor, at: Point }
+
+// A line carries the washing of the home that it runs from.
+pub data Line { load: Load, from: Hook, to: Hook }
+
+// A line as it's saved, by the heights of its hooks. No two hooks in a valley have the same height.
+pub data Knots { from: Meters, to: Meters }
+
+// `sunset` and `best` are in minutes after noon. `best` is the earliest that everything can be dry
+// with nobody cross and nothing pink. `opening` has the lines that are up when the player arrives.
+pub data Valley {
+  name: Text,
+  story: Text,
+  sunset: Minutes,
+  best: Minutes,
+  homes: List<Home>,
+  opening: List<Knots> = [],
+} where has_no_repeats(homes), "each neighbor has one home, and each hook its own height"
+
+fn has_no_repeats(homes: [Home]) -> Bool {
+  heights = homes.flat_map(home => home.hooks.map(point => Int(point.height)))
+  Set.of(heights).size == heights.size and Set.of(homes.map(home => home.owner)).size == homes.size
+}
+
+pub fn Line.owner(self) -> Neighbor { @from.owner }
+pub fn Line.span(self) -> Span { Span { from: @from.at, to: @to.at } }
+pub fn Line.uses(self, hook: Hook) -> Bool { @from == hook or @to == hook }
+pub fn Line.knots(self) -> Knots { Knots { from: @from.at.height, to: @to.at.height } }
+
+pub fn Valley.hooks(self) -> List<Hook> {
+  @homes.flat_map(home => home.hooks.map(at => Hook { owner: home.owner, at }))
+}
+
+pub fn Valley.load_of(self, owner: Neighbor) -> Load? {
+  @homes.first_where(home => home.owner == owner)?.load
+}
+
+// The neighbors who have washing to hang.
+pub fn Valley.washers(self) -> List<Neighbor> {
+  @homes.filter(home => home.load is not none).map(home => home.owner)
+}
+
+// It's none if the first hook's home has no washing.
+pub fn Valley.line(self, from: Hook, to: Hook) -> Line? {
+  Line { load: try @load_of(from.owner), from, to }
+}
+
+// It's none if the knots don't fit this valley, as when saved data has been changed by hand.
+pub fn Valley.line_at(self, knots: Knots) -> Line? {
+  hooks = @hooks()
+  from = try hooks.first_where(hook => hook.at.height == knots.from)
+  @line(from, try hooks.first_where(hook => hook.at.height == knots.to))
+}
