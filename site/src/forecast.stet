@@ -1,0 +1,148 @@
+// What the afternoon holds for each load that's up.
+import ./drying { Spell, Wash }
+import ./geometry { meeting }
+import ./valley { Line, Neighbor }
+
+// `spell` is none for a load that never dries, and its `waited_for` is a position in the forecast.
+// `circle` has everyone in the load's circle of drips, if it's in one. `stained_by` is the owner of
+// a load that turns it pink.
+pub data Fate { line: Line, spell: Spell?, circle: List<Neighbor>, stained_by: Neighbor? }
+
+pub fn drips_on(upper: Line, lower: Line) -> Bool { meeting(upper.span(), lower.span()) == :over }
+
+pub fn stains(upper: Line, lower: Line) -> Bool {
+  upper.load.washing.dye == :red and lower.load.washing.dye == :white and drips_on(upper, lower)
+}
+
+// The fate of each line, in the same order.
+pub fn forecast(lines: [Line]) -> List<Fate> {
+  claim result.size == lines.size and every i, fate in result { fate.line == lines[i] }
+
+  // Nothing starts drying while it's dripped on, and then it takes exactly its drying time.
+  claim every fate in result {
+    if fate.spell is some(spell) {
+      spell.finish == spell.start + fate.line.load.minutes and every upper in result {
+        if drips_on(upper.line, fate.line) {
+          upper.spell is some(theirs) and theirs.finish <= spell.start
+        }
+      }
+    }
+  }
+
+  // It starts at noon, or at the very minute that the load it waited for is dry.
+  claim every fate in result {
+    if fate.spell is some(spell) {
+      match spell.waited_for {
+        none => spell.start == 0
+        some(last) => result.get(last) is some(upper)
+          and drips_on(upper.line, fate.line)
+          and upper.spell is some(theirs)
+          and theirs.finish == spell.start
+      }
+    }
+  }
+
+  // A load only stays wet for ever if one that drips on it does too.
+  claim every fate in result {
+    if fate.spell is none {
+      any upper in result { drips_on(upper.line, fate.line) and upper.spell is none }
+    }
+  }
+
+  claim every fate in result {
+    (fate.stained_by is not none) == any upper in lines { stains(upper, fate.line) }
+  }
+
+  washes = washes_of(lines)
+  spells = drying.schedule(washes)
+  var fates = List<Fate>()
+  for i, line in lines {
+    invariant fates.size == i
+    invariant every j, fate in fates {
+      fate.line == lines[j]
+        and fate.spell == spells[j]
+        and fate.stained_by == stainer_of(lines[j], lines)
+    }
+
+    circle = if spells[i] is none { circle_of(lines, washes, i) } else { [] }
+    fates.push(Fate { line, spell: spells[i], circle, stained_by: stainer_of(line, lines) })
+  }
+
+  fates
+}
+
+fn washes_of(lines: [Line]) -> List<Wash> {
+  claim result.size == lines.size
+  claim every i, wash in result {
+    wash.minutes == lines[i].load.minutes
+      and (every j in wash.above { j < lines.size and drips_on(lines[j], lines[i]) })
+      and every j, upper in lines {
+        if drips_on(upper, lines[i]) { wash.above.has(j) }
+      }
+  }
+
+  lines.map(line => Wash { minutes: line.load.minutes, above: lines_above(line, lines) })
+}
+
+fn lines_above(lower: Line, lines: [Line]) -> List<Size> {
+  claim every i in result { i < lines.size and drips_on(lines[i], lower) }
+  claim every i, upper in lines {
+    if drips_on(upper, lower) { result.has(i) }
+  }
+
+  var above = List<Size>()
+  for i, upper in lines {
+    if drips_on(upper, lower) { above.push(i) }
+  }
+
+  above
+}
+
+fn circle_of(lines: [Line], washes: [Wash], load: Size) -> List<Neighbor> {
+  drying.circle_of(washes, load).map(i => lines[i].owner())
+}
+
+fn stainer_of(lower: Line, lines: [Line]) -> Neighbor? {
+  lines.first_where(upper => stains(upper, lower))?.owner()
+}
+
+pub fn Fate.owner(self) -> Neighbor { @line.owner() }
+
+pub fn Fate.is_dry_by(self, minute: Int) -> Bool {
+  @spell is some(spell) and spell.finish <= minute
+}
+
+// Whether the load is dripped on for longer than its owner will stand.
+pub fn Fate.is_cross(self) -> Bool {
+  patience = @line.load.patience else return false
+  spell = @spell else return true
+  spell.start > patience
+}
+
+// When the last load is dry. It's none if one never is.
+pub fn last_finish(fates: [Fate]) -> Int? {
+  claim (result is none) == any fate in fates { fate.spell is none }
+  claim if result is some(minute) {
+    every fate in fates { fate.is_dry_by(minute) }
+  }
+
+  claim if result is some(minute) {
+    minute == 0 or any fate in fates { fate.spell?.finish == minute }
+  }
+
+  var last = 0
+  for fate in fates { last = max(last, (try fate.spell).finish) }
+
+  last
+}
+
+// The chain of who waited for whom that ends with the last load to dry, from first to last.
+pub fn longest_chain(fates: [Fate]) -> List<Fate> {
+  last = fates.max_by(fate => fate.spell?.finish else 0) else return []
+  if last.spell is none { [] } else { chain_to(last, fates) }
+}
+
+fn chain_to(fate: Fate, fates: [Fate]) -> List<Fate> {
+  upper = fate.spell?.waited_for else return [fate]
+  chain_to(fates[upper], fates) + [fate]
+}
