@@ -71,6 +71,13 @@ pub fn Rigging.hang(edit self, line: Line) fails Refusal {
   @lines.push(line)
 }
 
+// The rigging as it would be with this line up, or none if the line would be refused.
+pub fn Rigging.having(self, line: Line) -> Rigging? {
+  var next = self
+  next.hang(line) catch _ { return none }
+  next
+}
+
 pub fn Rigging.take_down(edit self, owner: Neighbor) {
   claim @lines == (old @lines).filter(line => line.from.owner != owner)
 
