@@ -16,7 +16,7 @@
   --pink: #f7a8c4;
 }
 
-body { background: var(--paper); color: var(--ink) }
+h1, h2, h3 { font-family: var(--font-heading); letter-spacing: 0 }
 
 .panel {
   background: var(--sheet);

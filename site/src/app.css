@@ -6,17 +6,20 @@
   grid-template-rows: auto auto 1fr;
   grid-template-areas: "top top" "map side" "strip side";
   justify-content: center;
+  min-height: 100dvh;
+  background: var(--paper);
+  color: var(--ink);
   gap: 0.625rem 1rem;
   padding: 0.625rem 1rem;
 }
 
 header { grid-area: top; display: flex; flex-wrap: wrap; align-items: center; gap: 0.25rem 0.6rem }
 header img { width: 2rem }
-h1 { margin: 0 auto 0 0; font-size: 1.55rem; letter-spacing: 0 }
+h1 { margin: 0 auto 0 0; font-size: 1.55rem }
 
 .map { grid-area: map }
 .side { grid-area: side; display: flex; flex-direction: column; gap: 0.6rem; padding: 0.9rem 1rem }
-h2 { margin: 0; font-size: 1.35rem; letter-spacing: 0 }
+h2 { margin: 0; font-size: 1.35rem }
 .story { margin: 0.15rem 0 0; color: var(--faint-ink); font-size: 0.875rem; line-height: 1.4 }
 
 @media (width < 58rem) {

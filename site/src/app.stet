@@ -1,19 +1,17 @@
-import ./scenery
-import ./valleys
+import ./board
+import ./game
 
 view Page() {
-  live valley = valleys.all[0]
-
   <main class="page light">
     <header>
       <img src="/icon.svg" alt=""/>
       <h1>"Laundry Over the Valley"</h1>
     </header>
-    <div class="map"><scenery.Land homes={@valley.homes}/></div>
+    <div class="map"><board.Board/></div>
     <section class="side panel">
       <div>
-        <h2>{@valley.name}</h2>
-        <p class="story">{@valley.story}</p>
+        <h2>{game.valley.name}</h2>
+        <p class="story">{game.valley.story}</p>
       </div>
     </section>
   </main>

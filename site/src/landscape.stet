@@ -103,9 +103,7 @@ fn meander(pass: Place, first_turn: F64) -> List<Place> {
 fn distance_to_river(at: Place, course: [Place]) -> F64 {
   var nearest = F64.infinity()
   for i in 1..course.size {
-    for fraction in [0.0, 0.25, 0.5, 0.75] {
-      nearest = min(nearest, at.distance_to(course[i - 1].toward(course[i], fraction)))
-    }
+    nearest = min(nearest, at.distance_to_segment(course[i - 1], course[i]))
   }
 
   nearest

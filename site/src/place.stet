@@ -21,5 +21,11 @@ pub fn Place.radians(self) -> F64 { @y.atan2(@x) }
 pub fn Place.distance_to(self, other: Place) -> F64 { (other - self).length() }
 pub fn Place.toward(self, other: Place, fraction: F64) -> Place { self + (other - self) * fraction }
 
+pub fn Place.distance_to_segment(self, start: Place, end: Place) -> F64 {
+  (way, offset) = (end - start, self - start)
+  along = (offset.x * way.x + offset.y * way.y) / max(way.x * way.x + way.y * way.y, 1.0)
+  @distance_to(start.toward(end, along.clamp(0.0, 1.0)))
+}
+
 // As it's written in a path or a transform.
 pub fn Place.pair(self) -> Text { "{@x.round_to(1)} {@y.round_to(1)}" }

@@ -7,11 +7,11 @@ pub const map_width = 100
 pub const map_height = 70
 
 pub table Neighbor | label: Str | color: Literal {
-  ada              | "Ada"      | "#c2571a"
+  ada              | "Ada"      | "#cc4e14"
   bruno            | "Bruno"    | "#2563b0"
   cleo             | "Cleo"     | "#8a42b0"
   dov              | "Dov"      | "#0d7a72"
-  elke             | "Elke"     | "#a07000"
+  elke             | "Elke"     | "#8a7200"
   fritz            | "Fritz"    | "#4a5568"
   greta            | "Greta"    | "#a8326e"
   hugo             | "Hugo"     | "#4c7a1a"
