@@ -18,6 +18,7 @@ header img { width: 2rem }
 h1 { margin: 0 auto 0 0; font-size: 1.55rem }
 
 .map { grid-area: map }
+.strip { grid-area: strip; display: flex; align-items: center; gap: 1rem; min-height: 9.5rem; padding: 0.4rem 1rem }
 .side { grid-area: side; display: flex; flex-direction: column; gap: 0.6rem; padding: 0.9rem 1rem }
 h2 { margin: 0; font-size: 1.35rem }
 .story { margin: 0.15rem 0 0; color: var(--faint-ink); font-size: 0.875rem; line-height: 1.4 }

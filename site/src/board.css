@@ -9,6 +9,9 @@
 /* The washing has a layer of its own, so that its movement doesn't repaint the land. */
 .air { position: absolute; inset: 0; width: 100%; will-change: transform }
 
+/* A click is lost if what it began on goes away, as the loose rope does when the focus moves. */
+.air :global(*) { pointer-events: none }
+
 .hook {
   --size: clamp(24px, 3.9cqw, 42px);
   position: absolute;
@@ -33,3 +36,11 @@
 }
 
 .tied { background: var(--color); border-color: #fffdf7; color: #fff }
+.hook:hover { scale: 1.12 }
+.hook:focus-visible { outline: 3px solid var(--ink); outline-offset: 2px }
+.hook[aria-pressed="true"] { scale: 1.22; box-shadow: 0 0 0 4px var(--ink) }
+.open { box-shadow: 0 0 0 5px #ffe066, 0 0 16px 7px #fff3b0 }
+.shut { opacity: 0.55 }
+
+.loose { fill: none; stroke: #fffaf0; stroke-width: 5; stroke-linecap: round; stroke-dasharray: 12 10 }
+.refused { stroke: var(--alarm) }

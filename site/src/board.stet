@@ -1,31 +1,79 @@
 // The map, in layers: the land, the lines above it, and a button for each hook.
+import ./baskets
 import ./game
+import ./hand
 import ./lines
-import ./place { picture_height, picture_width }
+import ./pegging
+import ./place { Place, picture_height, picture_width }
 import ./scenery
 import ./valley { Hook }
+import ./words
 
 pub view Board() {
-  <div class="board">
+  <div
+    class="board"
+    role="group"
+    aria-label="Map of the valley"
+    on.pointermove={hand.move_to(place_of(event))}
+    on.pointerup={hand.release()}
+    on.pointercancel={hand.let_go()}
+    on.pointerleave={hand.look_away()}
+  >
     <scenery.Land homes={game.valley.homes}/>
-    <svg class="air" viewBox="0 0 {picture_width} {picture_height}" aria-hidden="true">
-      <lines.Lines fates={game.fates}/>
+    <svg
+      class="air"
+      viewBox="0 0 {picture_width} {picture_height}"
+      role="presentation"
+      aria-hidden="true"
+      on.click={hand.click_at(place_of(event))}
+    >
+      <baskets.Baskets homes={game.valley.homes} fates={hand.fates}/>
+      <lines.Lines fates={hand.fates}/>
+      <LooseRope/>
     </svg>
     for hook in game.valley.hooks() key hook.at.height { <HookButton hook={hook}/> }
   </div>
 }
 
+fn place_of(event: PointerEvent) -> Place {
+  Place { x: event.x, y: event.y } * (picture_width / max(event.width, 1.0))
+}
+
+// The rope in hand, until it's aimed at a hook that will take it.
+view LooseRope() {
+  anchor = hand.anchor else return
+
+  match hand.trial {
+    some(:allowed(_, _)) => {}
+    some(:refused(some(line), _)) => <path class="loose refused" d={pegging.rope(line, [])}/>
+    else => if hand.pointer is some(end) {
+      <path class="loose" d="M {place.of_point(anchor.at).pair()} L {end.pair()}"/>
+    }
+  }
+}
+
 view HookButton(hook: Hook) {
   live at = place.of_point(hook.at)
-  live line = game.rigging.line_on(hook)
+  live holder = hand.fates.first_where(fate => fate.line.uses(hook))?.owner()
+  live attempt = hand.attempt_at(hook)
 
   <button
     class="hook plain"
-    class.tied={@line is not none}
+    class.tied={@holder is not none}
+    class.open={@attempt is some(:allowed(_, _))}
+    class.shut={@attempt is some(:refused(_, _))}
     style.left="{@at.x * 100.0 / picture_width}%"
     style.top="{@at.y * 100.0 / picture_height}%"
-    style.--color={(@line?.owner() else hook.owner).color}
-    aria-label="{hook.owner.label}'s hook at {hook.at.height} m"
+    style.--color={(@holder else hook.owner).color}
+    aria-label={words.hook(hook)}
+    aria-description={@holder.map(owner => "Holds {owner.label}'s line")}
+    aria-pressed={hand.anchor == hook}
+    on.click={hand.choose(hook, event.click_count > 0)}
+    on.focus={hand.aim_at(hook)}
+    on.blur={hand.look_away()}
+    on.pointerdown={if event.button == 0 { hand.press(hook) }}
+    // This makes the button follow the pointer, even off the map. The moves bubble up to the board.
+    on.pointermove={}
   >
     "{hook.at.height}"
   </button>

@@ -1,8 +1,20 @@
 // The valley that's being played, and the lines that are up in it.
 import ./forecast { forecast }
 import ./rigging { Rigging }
+import ./valley { Neighbor }
 import ./valleys
 
 pub live valley = valleys.all[0]
-pub live rigging = Rigging.of(@valley, @valley.opening)
+pub var rigging = Rigging.of(@valley, @valley.opening)
 pub live fates = forecast(@rigging.lines)
+
+// The neighbors whose washing is still in its basket.
+pub live waiting = @valley.washers().filter(owner => @rigging.line_of(owner) is none)
+
+pub fn restring(next: Rigging) { @rigging = next }
+
+pub fn take_down(owner: Neighbor) {
+  var next = copy @rigging
+  next.take_down(owner)
+  restring(next)
+}

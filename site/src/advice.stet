@@ -1,0 +1,52 @@
+// The sentence below the map, which says what just happened or what to do next.
+import ./game
+import ./hand
+import ./valley { Hook }
+import ./words
+
+data Advice { text: Text, is_warning: Bool = false }
+
+live advice = what_to_say()
+
+fn what_to_say() -> Advice {
+  match hand.trial {
+    some(:refused(_, why)) => return Advice { text: why, is_warning: true }
+    some(:allowed(line, _)) => return Advice {
+      text: "That's {words.length(line)} of line, enough for {words.laundry_on(line)}.",
+    }
+    none => {}
+  }
+
+  if hand.complaint is some(why) { return Advice { text: why, is_warning: true } }
+  if hand.anchor is some(anchor) { return Advice { text: while_holding(anchor) } }
+  if game.fates.first_where(fate => not fate.circle.is_empty()) is some(fate) {
+    text =
+      "{words.names(fate.circle)} drip on each other in a circle, so their washing will never dry."
+    return Advice { text, is_warning: true }
+  }
+
+  if game.waiting.is_empty() {
+    return Advice {
+      text: "Everything is out. Start the afternoon, or pick a line's hook to move it.",
+    }
+  }
+
+  Advice {
+    text: "Join a hook at a home with a basket to a hook across the valley. Drag, or pick one and then the other.",
+  }
+}
+
+fn while_holding(anchor: Hook) -> Text {
+  load = game.valley.load_of(anchor.owner)
+    else return "{anchor.owner.label} has no washing today. Take the line to someone who has."
+
+  if game.valley.hooks().all(hook => hand.attempt_at(hook) is not some(:allowed(_, _))) {
+    return "No other hook will take {words.laundry(anchor.owner, load)} from here. Move another line, or try a different hook."
+  }
+
+  "{words.laundry(anchor.owner, load)} need {load.length} m of line. Pick a glowing hook."
+}
+
+pub view Sentence() {
+  <p class="advice" class.warning={@advice.is_warning} role="status">{@advice.text}</p>
+}

@@ -1,0 +1,103 @@
+// The rope in the player's hand. They can pick two hooks in turn, or drag from one to the other.
+import ./forecast { forecast }
+import ./game
+import ./place { Place }
+import ./tying { Attempt }
+import ./valley { Hook, Line, Neighbor }
+
+// How near to a hook the pointer has to be, in the picture's units, for the rope to jump to it.
+const reach = 42.0
+
+var picked: Hook? = none
+var aim: Hook? = none
+pub var pointer: Place? = none
+
+// The hook that the pointer went down on, until it comes up again.
+var pressed: Hook? = none
+var has_dragged = false
+
+// Why the last line was refused.
+pub var complaint: Text? = none
+
+pub live anchor = @picked.map(hook => tying.anchor_for(game.rigging, hook))
+
+// What would happen if the rope were tied to the hook that it's aimed at.
+pub live trial = if @aim is some(hook) { attempt_at(hook) } else { none }
+
+// The page shows the trial as though it were tied already, so that it can be judged first.
+pub live fates = if @trial is some(:allowed(_, rigging)) {
+  forecast(rigging.lines)
+} else {
+  game.fates
+}
+
+// It's none if there's no rope in hand, or if picking this hook would put the rope back.
+pub fn attempt_at(hook: Hook) -> Attempt? {
+  from = @anchor else return none
+  if hook == from or hook == @picked { return none }
+  tying.attempt(game.valley, game.rigging, from, hook)
+}
+
+pub fn let_go() {
+  (@picked, @aim, @pointer, @pressed, @complaint) = (none, none, none, none, none)
+}
+
+// A click on a hook, or Enter or Space.
+pub fn choose(hook: Hook, is_by_pointer: Bool) {
+  // The browser ends a drag with a click on the hook where it began.
+  if is_by_pointer and @has_dragged { return }
+  if @picked is none { pick_up(hook) } else { tie_to(hook) }
+}
+
+fn pick_up(hook: Hook) { (@picked, @aim, @complaint) = (hook, none, none) }
+
+// After a refusal the rope stays in hand, for another try.
+fn tie_to(hook: Hook) {
+  match attempt_at(hook) {
+    some(:refused(_, why)) => @complaint = why
+    some(:allowed(_, rigging)) => {
+      let_go()
+      game.restring(rigging)
+    }
+    none => let_go()
+  }
+}
+
+pub fn aim_at(hook: Hook) {
+  if @picked is not none { (@aim, @pointer) = (hook, none) }
+}
+
+pub fn press(hook: Hook) { (@pressed, @has_dragged) = (hook, false) }
+
+pub fn move_to(at: Place) {
+  if @pressed is some(hook)
+      and not @has_dragged
+      and place.of_point(hook.at).distance_to(at) > reach {
+    @has_dragged = true
+    pick_up(hook)
+  }
+
+  if @picked is not none { (@pointer, @aim) = (at, hook_near(at)) }
+}
+
+fn hook_near(at: Place) -> Hook? {
+  game.valley.hooks()
+    .filter(hook => place.of_point(hook.at).distance_to(at) <= reach)
+    .min_by(hook => place.of_point(hook.at).distance_to(at).ordered_bits())
+}
+
+// The pointer came up. Unless that ends a drag, the click that follows does the work.
+pub fn release() {
+  was_pressed = @pressed.take() is not none
+  if not (was_pressed and @has_dragged) { return }
+  if @aim is some(hook) { tie_to(hook) }
+  (@picked, @aim, @pointer) = (none, none, none)
+}
+
+// A click on the map that missed every button still ties the rope, if it's aimed at a hook.
+pub fn click_at(at: Place) {
+  if @picked is not none and hook_near(at) is some(hook) { tie_to(hook) } else { let_go() }
+}
+
+// The pointer left the map, or the focus left a hook, so a trial mustn't go on showing.
+pub fn look_away() { (@aim, @pointer) = (none, none) }

@@ -1,0 +1,121 @@
+import test_tabs { css, open_tab }
+import ./player { advice, hook, join, rope, tied }
+
+with test_tabs
+
+// In the first valley Ada has hooks at 37 and 52, Bruno at 32, Cleo at 12 and 28, and Dov, who has
+// no washing, at 60 and 49. Cleo's line is up from 12 to 60.
+
+test "picking two hooks hangs the first home's washing, and empties its basket" {
+  tab = open_tab("/")
+  expect tab.texts(css(".basket")) == ["45 m", "50 m"]
+  tab.click(hook(37))
+  expect advice(tab) == "Ada's white shirts need 45 m of line. Pick a glowing hook."
+  expect tab.texts(css(".hook.open")) == ["49"]
+  tab.click(hook(49))
+  expect rope(tab, "ada") == "M 750 510 L 150 270"
+  expect tab.texts(css(".basket")) == ["50 m"]
+}
+
+test "a line that's begun at a home with no washing takes the other end's" {
+  tab = open_tab("/")
+  join(tab, 49, 37)
+  expect rope(tab, "ada") == "M 750 510 L 150 270"
+}
+
+test "each refusal says why, and leaves the rope in hand" {
+  tab = open_tab("/")
+  join(tab, 37, 32)
+  expect advice(tab) == "Too short: Ada's white shirts need 45 m, and this is 41 m."
+  tab.click(hook(52))
+  expect advice(tab) == "A line has to cross to another home."
+  tab.click(hook(60))
+  expect advice(tab) == "That hook is taken by Cleo's line."
+  expect tied(tab) == "12 60"
+  tab.click(hook(49))
+  expect tied(tab) == "12 37 49 60"
+}
+
+test "Escape, the same hook again or a click on the grass puts the rope back" {
+  tab = open_tab("/")
+  tab.click(hook(37))
+  expect tab.count(css(".hook[aria-pressed=true]")) == 1
+  match each(0..3) {
+    0 => tab.press("escape")
+    1 => tab.click(hook(37))
+    else => tab.click(css(".air"))
+  }
+
+  expect tab.count(css(".hook[aria-pressed=true]")) == 0 and tied(tab) == "12 60"
+}
+
+test "picking either end of a line moves its far end" {
+  tab = open_tab("/")
+  join(tab, each(12, 60), 49)
+  expect tied(tab) == "12 49"
+}
+
+test "a line can move to its own home's other hook" {
+  tab = open_tab("/")
+  join(tab, 12, 28)
+  expect tied(tab) == "28 60"
+}
+
+test "a line can be strung with the keyboard, and is shown before it's tied" {
+  tab = open_tab("/")
+  tab.press_in(hook(37), "enter")
+  tab.focus(hook(49))
+  expect advice(tab) == "That's 65 m of line, enough for Ada's white shirts."
+  expect tied(tab) == "12 37 49 60"
+  tab.press("escape")
+  expect tied(tab) == "12 60"
+  tab.press_in(hook(37), "space")
+  tab.press_in(hook(49), "enter")
+  tab.press("escape")
+  expect tied(tab) == "12 37 49 60"
+}
+
+test "dragging ties a line, and leaves nothing in hand" {
+  tab = open_tab("/")
+  tab.drag(hook(37), hook(49))
+  expect tied(tab) == "12 37 49 60" and tab.count(css(".hook[aria-pressed=true]")) == 0
+  join(tab, 32, 52)
+  expect tied(tab) == "12 32 37 49 52 60"
+}
+
+test "a drag that's refused, dropped off the map or canceled changes nothing" {
+  tab = open_tab("/")
+  tab.drag(hook(37), hook(32))
+  expect advice(tab) == "Too short: Ada's white shirts need 45 m, and this is 41 m."
+  tab.drag(hook(60), css("h1"))
+  expect tied(tab) == "12 60" and tab.count(css(".hook[aria-pressed=true]")) == 0
+
+  tab.point_at(hook(37), 10.0, 10.0)
+  tab.pointer_down()
+  tab.point_at(hook(49), 10.0, 10.0)
+  expect tied(tab) == "12 37 49 60"
+  tab.press("escape")
+  tab.pointer_up()
+  expect tied(tab) == "12 60" and tab.count(css(".hook[aria-pressed=true]")) == 0
+}
+
+test "a finger can tap two hooks, or drag between them" {
+  tab = test_tabs.open_blank_tab()
+  tab.add_touch_screen()
+  tab.resize(390, 800)
+  tab.visit("/")
+  tab.tap(hook(37))
+  tab.tap(hook(49))
+  tab.finger_down(hook(32), 10.0, 10.0)
+  tab.finger_move(hook(52), 10.0, 10.0)
+  tab.finger_up()
+  expect tied(tab) == "12 32 37 49 52 60"
+}
+
+test "a line that was only being tried goes when the focus moves on" {
+  tab = open_tab("/")
+  tab.press_in(hook(37), "enter")
+  tab.focus(hook(49))
+  tab.press("tab")
+  expect tied(tab) == "12 60"
+}

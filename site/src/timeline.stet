@@ -1,0 +1,138 @@
+// The washing list. Each load has a bar that shows when it's dripped on and when it dries.
+import icons { Icon }
+import ./clothes
+import ./forecast { Fate }
+import ./game
+import ./hand
+import ./valley { Home, Load }
+import ./words
+
+// The bars run on a little past sunset, to show a load that's late.
+live last_minute = game.valley.sunset + 45
+
+fn percent(minute: Int) -> F64 {
+  (F64(min(minute, @last_minute)) * 100.0 / F64(@last_minute)).round_to(2)
+}
+
+pub view Timeline() {
+  <div class="timeline" style.--sunset="{percent(game.valley.sunset)}%">
+    <Hours/>
+    <ul aria-label="The washing">
+      for home in game.valley.homes {
+        load = home.load else continue
+        <Row
+          home={home}
+          load={load}
+          fate={hand.fates.first_where(fate => fate.owner() == home.owner)}
+        />
+      }
+    </ul>
+  </div>
+}
+
+view Hours() {
+  <div class="hours" aria-hidden="true">
+    for minute in 0..game.valley.sunset - 30 by 60 {
+      <span style.left="{percent(minute)}%">
+        if minute == 0 { "noon" } else { "{minute / 60}" }
+      </span>
+    }
+    <span class="sunset"><Icon name={icons.sunset}/></span>
+  </div>
+}
+
+view Row(home: Home, load: Load, fate: Fate?) {
+  live name = words.laundry(home.owner, load)
+  live is_pink = fate?.stained_by is not none
+
+  <li class="load" data-owner={home.owner.name} style.--color={home.owner.color}>
+    <clothes.Badge washing={load.washing} is_pink={@is_pink}/>
+    <div class="details">
+      <p class="title">
+        <strong>{@name}</strong>
+        <span class="needs">"{load.length} m · {words.duration(load.minutes)}"</span>
+      </p>
+      <Track load={load} fate={fate}/>
+      <p class="notes">
+        if fate is some(it) {
+          <span class="outlook" class.bad={not it.is_dry_by(game.valley.sunset)}>
+            {outlook(it)}
+          </span>
+        } else {
+          <span class="outlook">{why_waiting(home)}</span>
+        }
+        if fate?.stained_by is some(owner) {
+          <span class="tag stain">"Pink from {owner.label}"</span>
+        }
+        if load.patience is some(minutes) {
+          <Patience minutes={minutes} is_cross={fate?.is_cross() else false}/>
+        }
+      </p>
+    </div>
+    if game.rigging.line_of(home.owner) is not none {
+      <button
+        class="ghost icon small"
+        aria-label="Take down {@name}"
+        data-tip="Take down"
+        on.click={
+          hand.let_go()
+          game.take_down(home.owner)
+        }
+      >
+        <Icon name={icons.x}/>
+      </button>
+    }
+  </li>
+}
+
+view Patience(minutes: Int, is_cross: Bool) {
+  <span class="tag patience" class.cross={is_cross}>
+    if is_cross {
+      "Cross after {words.duration(minutes)}"
+    } else {
+      "Will wait {words.duration(minutes)}"
+    }
+  </span>
+}
+
+view Track(load: Load, fate: Fate?) {
+  <div class="track">
+    if fate is some(it) {
+      start = it.spell?.start else @last_minute
+      <div class="dripping" class.endless={it.spell is none} style.width="{percent(start)}%"></div>
+      if it.spell is some(spell) {
+        <div
+          class="drying"
+          style.left="{percent(start)}%"
+          style.right="{percent(@last_minute - min(spell.finish, @last_minute))}%"
+        ></div>
+      }
+    }
+    if load.patience is some(minutes) { <div class="limit" style.left="{percent(minutes)}%"></div> }
+  </div>
+}
+
+fn outlook(fate: Fate) -> Text {
+  spell = fate.spell else {
+    return if fate.circle.is_empty() {
+      "Never dries, below a circle"
+    } else {
+      "Never dries, in a circle"
+    }
+  }
+
+  ending = if fate.is_dry_by(game.valley.sunset) {
+    "dry at {words.clock(spell.finish)}"
+  } else {
+    "wet at sunset"
+  }
+
+  upper = spell.waited_for else return "No drips, {ending}"
+  "Waits for {hand.fates[upper].owner().label}, {ending}"
+}
+
+fn why_waiting(home: Home) -> Str {
+  is_shut_out = game.valley.hooks()
+    .all(hook => hook.owner != home.owner or game.rigging.line_on(hook) is not none)
+  if is_shut_out { "In the basket, with no free hook" } else { "In the basket" }
+}
