@@ -32,4 +32,5 @@ h2 { margin: 0; font-size: 1.35rem }
   }
 
   h1 { font-size: 1.15rem }
+  .strip { flex-wrap: wrap; justify-content: center; gap: 0.4rem; padding: 0.6rem }
 }

@@ -3,6 +3,7 @@ import ./advice
 import ./board
 import ./game
 import ./hand
+import ./profile
 import ./timeline
 
 view Page() {
@@ -12,7 +13,12 @@ view Page() {
       <h1>"Laundry Over the Valley"</h1>
     </header>
     <div class="map"><board.Board/></div>
-    <section class="strip panel"><advice.Sentence/></section>
+    <section class="strip panel">
+      <advice.Sentence/>
+      if hand.watched is some(line) {
+        <profile.Profile line={line} lines={game.rigging.lines}/>
+      }
+    </section>
     <section class="side panel">
       <div>
         <h2>{game.valley.name}</h2>

@@ -1,6 +1,7 @@
 // The rope in the player's hand. They can pick two hooks in turn, or drag from one to the other.
 import ./forecast { forecast }
 import ./game
+import ./passes { end_of, start_of }
 import ./place { Place }
 import ./tying { Attempt }
 import ./valley { Hook, Line, Neighbor }
@@ -19,6 +20,9 @@ var has_dragged = false
 // Why the last line was refused.
 pub var complaint: Text? = none
 
+// The household whose line was last tied or pointed at.
+var last_watched: Neighbor? = none
+
 pub live anchor = @picked.map(hook => tying.anchor_for(game.rigging, hook))
 
 // What would happen if the rope were tied to the hook that it's aimed at.
@@ -29,6 +33,27 @@ pub live fates = if @trial is some(:allowed(_, rigging)) {
   forecast(rigging.lines)
 } else {
   game.fates
+}
+
+// The line that's shown from the side.
+pub live watched = line_to_watch()
+
+fn line_to_watch() -> Line? {
+  match @trial {
+    some(:allowed(line, _)) | some(:refused(some(line), _)) => return line
+    else => {}
+  }
+
+  lines = game.rigging.lines
+  lines.first_where(line => line.owner() == @last_watched) else try lines.last()
+}
+
+pub fn watch(owner: Neighbor) { @last_watched = owner }
+
+fn watch_line_near(at: Place) {
+  for line in game.rigging.lines {
+    if at.distance_to_segment(start_of(line), end_of(line)) < 16.0 { watch(line.owner()) }
+  }
 }
 
 // It's none if there's no rope in hand, or if picking this hook would put the rope back.
@@ -55,8 +80,9 @@ fn pick_up(hook: Hook) { (@picked, @aim, @complaint) = (hook, none, none) }
 fn tie_to(hook: Hook) {
   match attempt_at(hook) {
     some(:refused(_, why)) => @complaint = why
-    some(:allowed(_, rigging)) => {
+    some(:allowed(line, rigging)) => {
       let_go()
+      watch(line.owner())
       game.restring(rigging)
     }
     none => let_go()
@@ -64,12 +90,14 @@ fn tie_to(hook: Hook) {
 }
 
 pub fn aim_at(hook: Hook) {
+  if game.rigging.line_on(hook) is some(line) { watch(line.owner()) }
   if @picked is not none { (@aim, @pointer) = (hook, none) }
 }
 
 pub fn press(hook: Hook) { (@pressed, @has_dragged) = (hook, false) }
 
 pub fn move_to(at: Place) {
+  watch_line_near(at)
   if @pressed is some(hook)
       and not @has_dragged
       and place.of_point(hook.at).distance_to(at) > reach {
@@ -96,6 +124,7 @@ pub fn release() {
 
 // A click on the map that missed every button still ties the rope, if it's aimed at a hook.
 pub fn click_at(at: Place) {
+  watch_line_near(at)
   if @picked is not none and hook_near(at) is some(hook) { tie_to(hook) } else { let_go() }
 }
 

@@ -16,6 +16,7 @@ p { margin: 0 }
   border-radius: 8px;
 }
 
+.watched { background: #f8f2e4 }
 .load button { width: 1.75rem; min-width: 0; height: 1.75rem; min-height: 0; color: var(--faint-ink) }
 .details { display: grid; gap: 0.15rem }
 .title, .notes { display: flex; flex-wrap: wrap; align-items: baseline; gap: 0 0.35rem; line-height: 1.3 }

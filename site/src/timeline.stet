@@ -45,7 +45,13 @@ view Row(home: Home, load: Load, fate: Fate?) {
   live name = words.laundry(home.owner, load)
   live is_pink = fate?.stained_by is not none
 
-  <li class="load" data-owner={home.owner.name} style.--color={home.owner.color}>
+  <li
+    class="load"
+    class.watched={hand.watched?.owner() == home.owner}
+    data-owner={home.owner.name}
+    style.--color={home.owner.color}
+    on.pointerenter={hand.watch(home.owner)}
+  >
     <clothes.Badge washing={load.washing} is_pink={@is_pink}/>
     <div class="details">
       <p class="title">

@@ -1,0 +1,18 @@
+.profile { position: relative; flex: 0 1 30rem; margin: 0 }
+svg { display: block; width: 100% }
+figcaption { color: var(--faint-ink); font-size: 0.72rem; line-height: 1.3; text-align: center }
+
+.sky { fill: #e3f1f6 }
+.rock { fill: #d6c9ad }
+.cord { stroke-width: 3.5; stroke-linecap: round }
+text { font-size: 13px; font-weight: 700; text-anchor: middle; dominant-baseline: central }
+.end { fill: var(--ink) }
+
+.other text { fill: currentColor; paint-order: stroke; stroke: #e3f1f6; stroke-width: 3 }
+.other circle { fill: currentColor; stroke: #fff; stroke-width: 1.5 }
+.touching circle { stroke: var(--alarm); stroke-width: 12; stroke-opacity: 0.45 }
+.fall { stroke: var(--water); stroke-width: 2.5; stroke-linecap: round; stroke-dasharray: 2 6; animation: fall 0.5s linear infinite }
+
+@keyframes fall {
+  to { stroke-dashoffset: -8 }
+}
