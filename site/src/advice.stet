@@ -1,4 +1,6 @@
 // The sentence below the map, which says what just happened or what to do next.
+import ./afternoon
+import ./diary
 import ./game
 import ./hand
 import ./valley { Hook }
@@ -9,6 +11,12 @@ data Advice { text: Text, is_warning: Bool = false }
 live advice = what_to_say()
 
 fn what_to_say() -> Advice {
+  if afternoon.is_over {
+    return Advice { text: diary.summary(game.fates, game.valley.sunset) }
+  }
+
+  if afternoon.minute is not none { return Advice { text: afternoon.latest_news } }
+
   match hand.trial {
     some(:refused(_, why)) => return Advice { text: why, is_warning: true }
     some(:allowed(line, _)) => return Advice {

@@ -1,36 +1,42 @@
 /* The map is as large as it can be while the strip below it still fits in the window. */
 .page {
-  --map-width: clamp(34rem, (100dvh - 14.5rem) / 0.7, 76rem);
+  --map-width: clamp(36rem, (100dvh - 15.6rem) / 0.7, 76rem);
   display: grid;
-  grid-template-columns: minmax(0, var(--map-width)) 25rem;
-  grid-template-rows: auto auto 1fr;
-  grid-template-areas: "top top" "map side" "strip side";
-  justify-content: center;
+  grid-template-columns: minmax(0, var(--map-width)) 25.5rem;
+  place-content: start center;
+  gap: 0.625rem;
   min-height: 100dvh;
+  padding: 0.625rem 1rem;
   background: var(--paper);
   color: var(--ink);
-  gap: 0.625rem 1rem;
-  padding: 0.625rem 1rem;
 }
 
-header { grid-area: top; display: flex; flex-wrap: wrap; align-items: center; gap: 0.25rem 0.6rem }
+header { grid-column: 1 / -1; display: flex; flex-wrap: wrap; align-items: center; gap: 0.25rem 0.6rem }
 header img { width: 2rem }
 h1 { margin: 0 auto 0 0; font-size: 1.55rem }
 
-.map { grid-area: map }
-.strip { grid-area: strip; display: flex; align-items: center; gap: 1rem; min-height: 9.5rem; padding: 0.4rem 1rem }
-.side { grid-area: side; display: flex; flex-direction: column; gap: 0.6rem; padding: 0.9rem 1rem }
+.column { display: flex; flex-direction: column; gap: 0.625rem }
+
+.strip {
+  flex: 1;
+  display: flex;
+  flex-wrap: wrap;
+  place-content: center;
+  align-items: center;
+  gap: 0.3rem 1rem;
+  min-height: 10.75rem;
+  padding: 0.4rem 1rem;
+}
+
+.list-panel { flex: 1; padding: 0.8rem 1rem 0.5rem }
+.goals-panel { display: grid; gap: 0.5rem; padding: 0.7rem 1rem }
 h2 { margin: 0; font-size: 1.35rem }
-.story { margin: 0.15rem 0 0; color: var(--faint-ink); font-size: 0.875rem; line-height: 1.4 }
+.story { margin: 0.15rem 0 0.5rem; color: var(--faint-ink); font-size: 0.875rem; line-height: 1.4 }
 
-@media (width < 58rem) {
-  .page {
-    grid-template-columns: minmax(0, 1fr);
-    grid-template-rows: none;
-    grid-template-areas: "top" "map" "strip" "side";
-    padding-inline: 0.5rem;
-  }
-
+/* In one column, the buttons come before the long list, so that they stay near the map. */
+@media (width < 60rem) {
+  .page { grid-template-columns: minmax(0, 48rem); padding-inline: 0.5rem }
+  .column { display: contents }
+  .list-panel { order: 1 }
   h1 { font-size: 1.15rem }
-  .strip { flex-wrap: wrap; justify-content: center; gap: 0.4rem; padding: 0.6rem }
 }

@@ -1,6 +1,8 @@
 import widgets/tooltips
 import ./advice
+import ./afternoon
 import ./board
+import ./controls
 import ./game
 import ./hand
 import ./profile
@@ -12,20 +14,29 @@ view Page() {
       <img src="/icon.svg" alt=""/>
       <h1>"Laundry Over the Valley"</h1>
     </header>
-    <div class="map"><board.Board/></div>
-    <section class="strip panel">
-      <advice.Sentence/>
-      if hand.watched is some(line) {
-        <profile.Profile line={line} lines={game.rigging.lines}/>
-      }
-    </section>
-    <section class="side panel">
-      <div>
+    <div class="column">
+      <board.Board/>
+      <Strip/>
+    </div>
+    <div class="column">
+      <section class="list-panel panel">
         <h2>{game.valley.name}</h2>
         <p class="story">{game.valley.story}</p>
-      </div>
-      <timeline.Timeline/>
-    </section>
+        <timeline.Timeline/>
+      </section>
+      <section class="goals-panel panel"><controls.Controls/></section>
+    </div>
     <tooltips.Tooltips/>
   </main>
+}
+
+// The panel below the map.
+view Strip() {
+  <section class="strip panel">
+    if afternoon.minute is some(minute) { <controls.Clock minute={minute}/> }
+    <advice.Sentence/>
+    if afternoon.minute is none and hand.watched is some(line) {
+      <profile.Profile line={line} lines={game.rigging.lines}/>
+    }
+  </section>
 }

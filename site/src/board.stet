@@ -1,4 +1,5 @@
 // The map, in layers: the land, the lines above it, and a button for each hook.
+import ./afternoon
 import ./baskets
 import ./game
 import ./hand
@@ -28,7 +29,7 @@ pub view Board() {
       on.click={hand.click_at(place_of(event))}
     >
       <baskets.Baskets homes={game.valley.homes} fates={hand.fates}/>
-      <lines.Lines fates={hand.fates}/>
+      <lines.Lines fates={hand.fates} minute={afternoon.minute else 0}/>
       <LooseRope/>
     </svg>
     for hook in game.valley.hooks() key hook.at.height { <HookButton hook={hook}/> }

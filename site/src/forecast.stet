@@ -136,13 +136,9 @@ pub fn last_finish(fates: [Fate]) -> Int? {
   last
 }
 
-// The chain of who waited for whom that ends with the last load to dry, from first to last.
-pub fn longest_chain(fates: [Fate]) -> List<Fate> {
-  last = fates.max_by(fate => fate.spell?.finish else 0) else return []
-  if last.spell is none { [] } else { chain_to(last, fates) }
-}
-
-fn chain_to(fate: Fate, fates: [Fate]) -> List<Fate> {
-  upper = fate.spell?.waited_for else return [fate]
-  chain_to(fates[upper], fates) + [fate]
+// The loads that start drying just as this one finishes.
+pub fn waiting_for(upper: Fate, fates: [Fate]) -> List<Fate> {
+  fates.filter(
+    fate => fate.spell?.waited_for is some(last) and fates[last].owner() == upper.owner()
+  )
 }

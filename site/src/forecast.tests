@@ -20,7 +20,8 @@ test "waits add up down a stack of lines" {
   fates = forecast(stack)
   expect fates.map(fate => fate.spell?.finish) == [180, 105, 60, 150]
   expect last_finish(fates) == 180
-  expect longest_chain(fates).map(fate => fate.owner()) == [:ada, :cleo, :dov]
+  waiters = fates.map(fate => waiting_for(fate, fates).map(it => it.owner().name).join(" "))
+  expect waiters == ["", "", "bruno cleo", "dov"]
 }
 
 test "red dye only turns the whites that are right below it pink" {
@@ -35,5 +36,5 @@ test "three straight lines can drip in a circle" {
   fates = forecast(knot)
   expect fates.all(fate => fate.spell is none) and last_finish(fates) is none
   expect fates.map(fate => fate.circle.size) == [3, 3, 3, 0]
-  expect longest_chain(fates).is_empty()
+  expect fates.all(fate => waiting_for(fate, fates).is_empty())
 }

@@ -1,4 +1,5 @@
 // The valley that's being played, and the lines that are up in it.
+import ./afternoon
 import ./forecast { forecast }
 import ./rigging { Rigging }
 import ./valley { Neighbor }
@@ -11,7 +12,10 @@ pub live fates = forecast(@rigging.lines)
 // The neighbors whose washing is still in its basket.
 pub live waiting = @valley.washers().filter(owner => @rigging.line_of(owner) is none)
 
-pub fn restring(next: Rigging) { @rigging = next }
+pub fn restring(next: Rigging) {
+  afternoon.leave()
+  @rigging = next
+}
 
 pub fn take_down(owner: Neighbor) {
   var next = copy @rigging

@@ -1,4 +1,5 @@
 // The rope in the player's hand. They can pick two hooks in turn, or drag from one to the other.
+import ./afternoon
 import ./forecast { forecast }
 import ./game
 import ./passes { end_of, start_of }
@@ -74,7 +75,10 @@ pub fn choose(hook: Hook, is_by_pointer: Bool) {
   if @picked is none { pick_up(hook) } else { tie_to(hook) }
 }
 
-fn pick_up(hook: Hook) { (@picked, @aim, @complaint) = (hook, none, none) }
+fn pick_up(hook: Hook) {
+  afternoon.leave()
+  (@picked, @aim, @complaint) = (hook, none, none)
+}
 
 // After a refusal the rope stays in hand, for another try.
 fn tie_to(hook: Hook) {

@@ -1,23 +1,30 @@
 // The lines on the map, with their washing, their drips and any circles.
 import ./clothes
+import ./diary
 import ./forecast { Fate }
 import ./passes { Pass, end_of, passes, start_of }
 import ./pegging
 import ./place { Place }
 import ./valley { Line, Neighbor }
 
-pub view Lines(fates: List<Fate>) {
+// `minute` is the time of day, which is noon until the afternoon starts.
+pub view Lines(fates: List<Fate>, minute: Int) {
   live lines = fates.map(fate => fate.line)
 
   for fate in fates key fate.owner() {
     if not fate.circle.is_empty() { <path class="halo" d={pegging.rope(fate.line, [])}/> }
   }
-  for fate in fates key fate.owner() { <Washing fate={fate} lines={@lines}/> }
+  for fate in fates key fate.owner() {
+    <Washing
+      line={fate.line}
+      lines={@lines}
+      is_dry={fate.is_dry_by(minute)}
+      is_pink={diary.looks_pink(fate, minute)}
+    />
+  }
   for fate in fates key fate.owner() { <Rope line={fate.line} lines={@lines}/> }
   for fate in fates key fate.owner() {
-    for pass in passes(fate.line, @lines) key pass.other.owner() {
-      if pass.meeting == :over { <Drip upper={fate} pass={pass}/> }
-    }
+    if not fate.is_dry_by(minute) { <Drips upper={fate.line} lines={@lines}/> }
   }
   for fate in fates key fate.owner() {
     // Each circle is marked once, by its first member.
@@ -25,13 +32,15 @@ pub view Lines(fates: List<Fate>) {
   }
 }
 
-view Washing(fate: Fate, lines: List<Line>) {
-  live washing = fate.line.load.washing
-  live pieces = pegging.pieces(fate.line, lines, clothes.width(@washing))
+view Washing(line: Line, lines: List<Line>, is_dry: Bool, is_pink: Bool) {
+  live washing = line.load.washing
+  live pieces = pegging.pieces(line, lines, clothes.width(@washing))
 
-  <g class="washing" data-owner={fate.owner().name}>
+  <g class="washing" data-owner={line.owner().name}>
     for order, transform in @pieces key order {
-      <g transform={transform}><clothes.Piece washing={@washing} order={order}/></g>
+      <g transform={transform}>
+        <clothes.Piece washing={@washing} order={order} is_dry={is_dry} is_pink={is_pink}/>
+      </g>
     }
   </g>
 }
@@ -43,10 +52,16 @@ view Rope(line: Line, lines: List<Line>) {
   <path class="rope" data-owner={line.owner().name} d={@path} stroke={line.owner().color}/>
 }
 
-view Drip(upper: Fate, pass: Pass) {
+view Drips(upper: Line, lines: List<Line>) {
+  for pass in passes(upper, lines) key pass.other.owner() {
+    if pass.meeting == :over { <Drip upper={upper} pass={pass}/> }
+  }
+}
+
+view Drip(upper: Line, pass: Pass) {
   <g
     class="drip"
-    class.dyed={upper.line.load.washing.dye == :red}
+    class.dyed={upper.load.washing.dye == :red}
     data-upper={upper.owner().name}
     data-lower={pass.other.owner().name}
     transform="translate({pass.at.pair()})"

@@ -1,4 +1,4 @@
-.profile { position: relative; flex: 0 1 30rem; margin: 0 }
+.profile { flex: 1.9 1 19rem; max-width: 30rem; margin: 0 }
 svg { display: block; width: 100% }
 figcaption { color: var(--faint-ink); font-size: 0.72rem; line-height: 1.3; text-align: center }
 

@@ -41,3 +41,4 @@ p { margin: 0 }
 .dripping { left: 0; background: repeating-linear-gradient(115deg, #7db8e0 0 2px, #dcedf8 2px 6px) }
 .endless { background: repeating-linear-gradient(115deg, #e2706f 0 2px, #fbe3e0 2px 6px) }
 .track .limit { inset-block: -2px; width: 2px; background: var(--ink) }
+.track .future { right: 0; border-left: 2px solid var(--sun); background: #fffcf5aa; transition: none }

@@ -1,5 +1,6 @@
 // The washing list. Each load has a bar that shows when it's dripped on and when it dries.
 import icons { Icon }
+import ./afternoon
 import ./clothes
 import ./forecast { Fate }
 import ./game
@@ -114,10 +115,12 @@ view Track(load: Load, fate: Fate?) {
         ></div>
       }
     }
+    if afternoon.minute is some(now) { <div class="future" style.left="{percent(now)}%"></div> }
     if load.patience is some(minutes) { <div class="limit" style.left="{percent(minutes)}%"></div> }
   </div>
 }
 
+// While the afternoon plays, this is what the load is doing. Otherwise it's how it will end up.
 fn outlook(fate: Fate) -> Text {
   spell = fate.spell else {
     return if fate.circle.is_empty() {
@@ -127,14 +130,19 @@ fn outlook(fate: Fate) -> Text {
     }
   }
 
+  upper = spell.waited_for.map(last => hand.fates[last].owner())
+  if afternoon.minute is some(now) and not afternoon.is_over {
+    if now < spell.start and upper is some(owner) { return "Waiting for {owner.label}" }
+    return if fate.is_dry_by(now) { "Dry at {words.clock(spell.finish)}" } else { "Drying" }
+  }
+
   ending = if fate.is_dry_by(game.valley.sunset) {
     "dry at {words.clock(spell.finish)}"
   } else {
     "wet at sunset"
   }
 
-  upper = spell.waited_for else return "No drips, {ending}"
-  "Waits for {hand.fates[upper].owner().label}, {ending}"
+  if upper is some(owner) { "After {owner.label}, {ending}" } else { "No drips, {ending}" }
 }
 
 fn why_waiting(home: Home) -> Str {

@@ -21,11 +21,8 @@ test "a load waits for the one above it, and its bar starts where the other's en
   tab = open_tab("/")
   join(tab, 37, 49)
   join(tab, 32, 28)
-  expect tab.texts(css(".outlook")) == [
-    "No drips, dry at 12:45 pm",
-    "Waits for Ada, dry at 1:45 pm",
-    "Waits for Bruno, dry at 3:45 pm",
-  ]
+  expect tab.texts(css(".outlook"))
+    == ["No drips, dry at 12:45 pm", "After Ada, dry at 1:45 pm", "After Bruno, dry at 3:45 pm"]
 
   // The bars are 345 minutes wide.
   expect style_of(tab, "cleo", ".dripping") == "width: 30.43%;"

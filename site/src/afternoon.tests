@@ -1,0 +1,50 @@
+import test_tabs { BrowserTab, css, open_tab, wait }
+import ./player { advice, hook, stacked_valley }
+
+with test_tabs
+
+fn time_of_day(tab: BrowserTab) -> Text { tab.texts(css("time")).join("") }
+
+test "the afternoon can't start until everything is out" {
+  expect open_tab("/").is_disabled("2 loads still to hang")
+}
+
+test "the clock runs, pauses, and stops at sunset" {
+  tab = stacked_valley()
+  tab.set_frame_rate(4)
+  tab.click("Start the afternoon")
+  expect time_of_day(tab) == "noon"
+  wait(3s)
+  tab.click("Pause")
+  paused_at = time_of_day(tab)
+  expect advice(tab) == "Ada's white shirts are dry, so Bruno's towels can start."
+  wait(3s)
+  expect time_of_day(tab) == paused_at
+  tab.click("Go on")
+  wait(15s)
+  expect time_of_day(tab) == "5:00 pm" and advice(tab) == "Everything was dry by 3:45 pm."
+  tab.click("Replay")
+  expect time_of_day(tab) == "noon"
+}
+
+test "a load billows, and stops dripping, from the very minute that it's dry" {
+  tab = stacked_valley()
+  tab.click("Start the afternoon")
+  tab.type("Time of day", "104")
+  expect tab.count(css(".washing .shirts.dry")) > 0 and tab.count(css(".washing .towels.dry")) == 0
+  expect tab.count(css(".drip")) == 1
+    and tab.count(css(".drip[data-upper=bruno][data-lower=cleo]")) == 1
+  expect tab.texts(css(".outlook")) == ["Dry at 12:45 pm", "Drying", "Waiting for Bruno"]
+  tab.type("Time of day", "105")
+  expect tab.count(css(".washing .towels.dry")) > 0 and tab.count(css(".drip")) == 0
+  expect tab.texts(css(".outlook")) == ["Dry at 12:45 pm", "Dry at 1:45 pm", "Drying"]
+}
+
+test "touching a line in the middle of the afternoon goes back to stringing" {
+  tab = stacked_valley()
+  tab.click("Start the afternoon")
+  wait(1s)
+  tab.click(each(hook(37), "Take down Bruno's towels", "Restring"))
+  wait(1s)
+  expect time_of_day(tab) == "" and tab.count(css(".washing .dry")) == 0
+}

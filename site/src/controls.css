@@ -1,0 +1,27 @@
+.controls { display: flex; gap: 0.4rem }
+.controls button { flex: 1 1 auto; white-space: nowrap }
+
+.clock { display: flex; align-items: center; gap: 0.75rem; width: 100% }
+time { flex: 0 0 5.4rem; font: 700 1.25rem var(--font-heading); white-space: nowrap }
+
+/* The slider is the sky, and its thumb is the sun. */
+input {
+  flex: 1;
+  min-width: 0;
+  height: 0.7rem;
+  appearance: none;
+  border-radius: 1rem;
+  background: linear-gradient(to right, #9bd4ee, #cfe6e4 45%, #fbd58c 75%, #f19a6b 92%, #8a6ba8);
+  cursor: pointer;
+}
+
+input::-webkit-slider-thumb {
+  width: 1.3rem;
+  height: 1.3rem;
+  appearance: none;
+  border: 2px solid #d98a12;
+  border-radius: 50%;
+  background: #ffd84d;
+}
+
+input::-moz-range-thumb { border: 2px solid #d98a12; background: #ffd84d }
