@@ -48,3 +48,12 @@ test "touching a line in the middle of the afternoon goes back to stringing" {
   wait(1s)
   expect time_of_day(tab) == "" and tab.count(css(".washing .dry")) == 0
 }
+
+test "a neighbor says so when their washing is dry" {
+  tab = stacked_valley()
+  tab.click("Start the afternoon")
+  tab.type("Time of day", "44")
+  expect tab.count(css(".bubble")) == 0
+  tab.type("Time of day", "45")
+  expect tab.texts(css(".bubble")) == ["Dry!"] and tab.count(css(".bubble[data-owner=ada]")) == 1
+}

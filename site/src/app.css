@@ -28,6 +28,7 @@ h1 { margin: 0 auto 0 0; font-size: 1.55rem }
   padding: 0.4rem 1rem;
 }
 
+.playing { align-content: start; padding-block: 0.6rem }
 .list-panel { flex: 1; padding: 0.8rem 1rem 0.5rem }
 .goals-panel { display: grid; gap: 0.5rem; padding: 0.7rem 1rem }
 h2 { margin: 0; font-size: 1.35rem }

@@ -2,6 +2,7 @@ import widgets/tooltips
 import ./advice
 import ./afternoon
 import ./board
+import ./chain
 import ./controls
 import ./game
 import ./hand
@@ -32,10 +33,12 @@ view Page() {
 
 // The panel below the map.
 view Strip() {
-  <section class="strip panel">
+  <section class="strip panel" class.playing={afternoon.minute is not none}>
     if afternoon.minute is some(minute) { <controls.Clock minute={minute}/> }
     <advice.Sentence/>
-    if afternoon.minute is none and hand.watched is some(line) {
+    if afternoon.minute is some(minute) {
+      <chain.Chains fates={game.fates} minute={minute}/>
+    } else if hand.watched is some(line) {
       <profile.Profile line={line} lines={game.rigging.lines}/>
     }
   </section>

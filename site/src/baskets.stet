@@ -1,7 +1,7 @@
 // A basket stands beside each home whose washing isn't out yet, with the length that it needs.
 import ./clothes
 import ./forecast { Fate }
-import ./place { Place }
+import ./place
 import ./valley { Home, Load }
 
 pub view Baskets(homes: List<Home>, fates: List<Fate>) {
@@ -12,10 +12,7 @@ pub view Baskets(homes: List<Home>, fates: List<Fate>) {
 }
 
 view Basket(home: Home, load: Load) {
-  live house = place.of_home(home)
-  live at = @house + Place { x: if @house.x < place.center.x { -58.0 } else { 58.0 }, y: 6.0 }
-
-  <g class="basket" data-owner={home.owner.name} transform="translate({@at.pair()})">
+  <g class="basket" data-owner={home.owner.name} transform="translate({place.beside(home).pair()})">
     <g class="heap">
       <g transform="translate(0 -32) scale(0.85)"><clothes.Piece washing={load.washing} is_dry/></g>
     </g>

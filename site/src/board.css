@@ -32,7 +32,7 @@
   line-height: 1;
   cursor: pointer;
   touch-action: none;
-  transition: scale 0.12s, opacity 0.12s;
+  transition: scale 0.12s;
 }
 
 .tied { background: var(--color); border-color: #fffdf7; color: #fff }
@@ -40,7 +40,9 @@
 .hook:focus-visible { outline: 3px solid var(--ink); outline-offset: 2px }
 .hook[aria-pressed="true"] { scale: 1.22; box-shadow: 0 0 0 4px var(--ink) }
 .open { box-shadow: 0 0 0 5px #ffe066, 0 0 16px 7px #fff3b0 }
-.shut { opacity: 0.55 }
+.shut { filter: grayscale(1) contrast(0.6) brightness(1.15) }
 
 .loose { fill: none; stroke: #fffaf0; stroke-width: 5; stroke-linecap: round; stroke-dasharray: 12 10 }
 .refused { stroke: var(--alarm) }
+
+.evening { --window: #ffe14d }

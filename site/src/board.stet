@@ -7,12 +7,14 @@ import ./lines
 import ./pegging
 import ./place { Place, picture_height, picture_width }
 import ./scenery
+import ./sunlight
 import ./valley { Hook }
 import ./words
 
 pub view Board() {
   <div
     class="board"
+    class.evening={afternoon.progress > 0.85}
     role="group"
     aria-label="Map of the valley"
     on.pointermove={hand.move_to(place_of(event))}
@@ -21,6 +23,7 @@ pub view Board() {
     on.pointerleave={hand.look_away()}
   >
     <scenery.Land homes={game.valley.homes}/>
+    <sunlight.Dusk progress={afternoon.progress}/>
     <svg
       class="air"
       viewBox="0 0 {picture_width} {picture_height}"
@@ -28,9 +31,13 @@ pub view Board() {
       aria-hidden="true"
       on.click={hand.click_at(place_of(event))}
     >
+      <sunlight.Shadows fates={hand.fates} progress={afternoon.progress}/>
       <baskets.Baskets homes={game.valley.homes} fates={hand.fates}/>
       <lines.Lines fates={hand.fates} minute={afternoon.minute else 0}/>
       <LooseRope/>
+      if afternoon.minute is some(minute) {
+        <sunlight.Remarks homes={game.valley.homes} fates={game.fates} minute={minute}/>
+      }
     </svg>
     for hook in game.valley.hooks() key hook.at.height { <HookButton hook={hook}/> }
   </div>

@@ -25,7 +25,7 @@
 .dry .cloth { fill: var(--cloth) }
 .dry.sheets .cloth { animation: fill-out 0.7s ease-in-out calc(var(--order) * -0.3s) infinite alternate }
 
-.still { width: 2.1rem; flex: none }
+.still { width: var(--badge-width, 2.1rem); flex: none }
 .still .piece, .still .dry.sheets .cloth { animation: none }
 
 @keyframes sway {

@@ -13,6 +13,15 @@ pub Place is vector
 pub fn of_point(point: Point) -> Place { Place { x: F64(point.x), y: F64(point.y) } * scale }
 pub fn of_home(home: Home) -> Place { Place { x: F64(home.x), y: F64(home.y) } * scale }
 
+// The spot by a house that's away from the valley, where it's clear of the hooks.
+pub fn beside(home: Home) -> Place {
+  house = of_home(home)
+  Place {
+    x: (house.x + 62.0.copysign(house.x - center.x)).clamp(34.0, picture_width - 34.0),
+    y: house.y + 6.0,
+  }
+}
+
 // One unit in this direction.
 pub fn heading(radians: F64) -> Place { Place { x: radians.cos(), y: radians.sin() } }
 

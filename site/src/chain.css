@@ -1,0 +1,36 @@
+ul { display: grid; gap: 0.2rem; margin: 0; padding: 0; list-style: none }
+li { display: flex; align-items: flex-start; margin: 0 }
+.chains { flex: 1 0 100%; overflow-x: auto; font-size: 0.78rem }
+.stuck { flex-wrap: wrap; align-items: center; gap: 0.2rem 0.4rem; color: var(--alarm); font-weight: 600 }
+
+.waiters > li::before {
+  content: "→" / "";
+  width: 1.5rem;
+  flex: none;
+  color: var(--water);
+  font-size: 1rem;
+  line-height: 1.55rem;
+  text-align: center;
+}
+
+.waiters > li + li::before { content: "↳" / "" }
+.freed > li::before { color: var(--ink) }
+
+.chain-link {
+  --badge-width: 1.3rem;
+  display: flex;
+  align-items: center;
+  gap: 0.25rem;
+  height: 1.55rem;
+  padding: 0 0.5rem 0 0.3rem;
+  border: 1px dashed var(--color);
+  border-radius: 1rem;
+  background: #e6f1f8;
+  color: var(--faint-ink);
+  white-space: nowrap;
+  transition: background 0.4s;
+}
+
+.chain-link strong { color: var(--color) }
+.state { min-width: 3.1rem; font-weight: 400 }
+.done { border-style: solid; background: #fff3cf; color: var(--ink) }

@@ -1,0 +1,14 @@
+import test_tabs { css }
+import ./player { stacked_valley }
+
+with test_tabs
+
+test "the chain nests each load inside the one that it waited for" {
+  tab = stacked_valley()
+  tab.click("Start the afternoon")
+  tab.type("Time of day", "45")
+  expect tab.texts(css(".chain-link")) == ["Ada 12:45 pm", "Bruno drying", "Cleo waiting"]
+  tab.click("Skip to sunset")
+  expect tab.texts(css(".chain-link")) == ["Ada 12:45 pm", "Bruno 1:45 pm", "Cleo 3:45 pm"]
+  expect tab.count(css(".chains > [data-owner=ada] [data-owner=bruno] [data-owner=cleo]")) == 1
+}
