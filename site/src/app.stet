@@ -6,6 +6,7 @@ import ./chain
 import ./controls
 import ./game
 import ./hand
+import ./pegs
 import ./profile
 import ./timeline
 
@@ -25,7 +26,10 @@ view Page() {
         <p class="story">{game.valley.story}</p>
         <timeline.Timeline/>
       </section>
-      <section class="goals-panel panel"><controls.Controls/></section>
+      <section class="goals-panel panel">
+        <pegs.Goals/>
+        <controls.Controls/>
+      </section>
     </div>
     <tooltips.Tooltips/>
   </main>

@@ -5,6 +5,7 @@ import ./game
 import ./hand
 import ./lines
 import ./pegging
+import ./pegs
 import ./place { Place, picture_height, picture_width }
 import ./scenery
 import ./sunlight
@@ -40,6 +41,7 @@ pub view Board() {
       }
     </svg>
     for hook in game.valley.hooks() key hook.at.height { <HookButton hook={hook}/> }
+    if afternoon.is_over { <pegs.Verdict pegs={game.pegs}/> }
   </div>
 }
 

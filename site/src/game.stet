@@ -2,12 +2,14 @@
 import ./afternoon
 import ./forecast { forecast }
 import ./rigging { Rigging }
+import ./score
 import ./valley { Neighbor }
 import ./valleys
 
 pub live valley = valleys.all[0]
 pub var rigging = Rigging.of(@valley, @valley.opening)
 pub live fates = forecast(@rigging.lines)
+pub live pegs = score.pegs_for(@valley, @fates)
 
 // The neighbors whose washing is still in its basket.
 pub live waiting = @valley.washers().filter(owner => @rigging.line_of(owner) is none)
