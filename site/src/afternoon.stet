@@ -36,7 +36,10 @@ pub fn leave() { (@minute, @is_playing) = (none, false) }
 
 fn set_clock(time: Int) {
   @minute = time.clamp(0, game.valley.sunset)
-  if @is_over { @is_playing = false }
+  if @is_over {
+    @is_playing = false
+    game.award_pegs()
+  }
 }
 
 task run_clock {

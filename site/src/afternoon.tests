@@ -11,7 +11,6 @@ test "the afternoon can't start until everything is out" {
 
 test "the clock runs, pauses, and stops at sunset" {
   tab = stacked_valley()
-  tab.set_frame_rate(4)
   tab.click("Start the afternoon")
   expect time_of_day(tab) == "noon"
   wait(3s)

@@ -11,10 +11,6 @@
   color: var(--ink);
 }
 
-header { grid-column: 1 / -1; display: flex; flex-wrap: wrap; align-items: center; gap: 0.25rem 0.6rem }
-header img { width: 2rem }
-h1 { margin: 0 auto 0 0; font-size: 1.55rem }
-
 .column { display: flex; flex-direction: column; gap: 0.625rem }
 
 .strip {
@@ -39,5 +35,4 @@ h2 { margin: 0; font-size: 1.35rem }
   .page { grid-template-columns: minmax(0, 48rem); padding-inline: 0.5rem }
   .column { display: contents }
   .list-panel { order: 1 }
-  h1 { font-size: 1.15rem }
 }

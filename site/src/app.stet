@@ -9,20 +9,18 @@ import ./hand
 import ./pegs
 import ./profile
 import ./timeline
+import ./toolbar
 
 view Page() {
   <main class="page light" on.keydown.escape={hand.let_go()}>
-    <header>
-      <img src="/icon.svg" alt=""/>
-      <h1>"Laundry Over the Valley"</h1>
-    </header>
+    <toolbar.Toolbar/>
     <div class="column">
       <board.Board/>
       <Strip/>
     </div>
     <div class="column">
       <section class="list-panel panel">
-        <h2>{game.valley.name}</h2>
+        <h2>"{game.number}. {game.valley.name}"</h2>
         <p class="story">{game.valley.story}</p>
         <timeline.Timeline/>
       </section>

@@ -3,6 +3,7 @@ import icons { Icon }
 import ./afternoon
 import ./game
 import ./hand
+import ./valleys { ValleyNumber }
 import ./words
 
 pub fn play_or_pause() {
@@ -25,7 +26,14 @@ pub view Controls() {
       if not afternoon.is_over {
         <button on.click={afternoon.wind_to(game.valley.sunset)}>"Skip to sunset"</button>
       }
-      <button on.click={afternoon.leave()}>"Restring"</button>
+      <button class.primary={afternoon.is_over and game.pegs == 0} on.click={afternoon.leave()}>
+        "Restring"
+      </button>
+      if afternoon.is_over and game.pegs > 0 and ValleyNumber.of(game.number + 1) is some(next) {
+        <button class="primary" on.click={game.go_to(next)}>
+          "Next valley"<Icon name={icons.arrow_right}/>
+        </button>
+      }
     }
   </div>
 }

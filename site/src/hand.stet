@@ -85,7 +85,6 @@ fn tie_to(hook: Hook) {
   match attempt_at(hook) {
     some(:refused(_, why)) => @complaint = why
     some(:allowed(line, rigging)) => {
-      let_go()
       watch(line.owner())
       game.restring(rigging)
     }

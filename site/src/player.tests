@@ -1,5 +1,6 @@
 // What a player does and sees, for the page's tests.
-import test_tabs { BrowserTab, css, open_tab }
+import json
+import test_tabs { BrowserTab, css, open_blank_tab }
 
 // No two hooks in a valley have the same height.
 pub fn hook(height: Int) -> Text { css(".hook", text: "{height}") }
@@ -20,9 +21,23 @@ pub fn rope(tab: BrowserTab, owner: Str) -> Text? {
 
 // The first valley, with Ada's line over Bruno's and Bruno's over Cleo's. They're dry at 12:45,
 // 1:45 and 3:45.
-pub fn stacked_valley() -> BrowserTab {
-  tab = open_tab("/")
-  join(tab, 37, 49)
-  join(tab, 32, 28)
+pub fn stacked_valley() -> BrowserTab { open_valley(1, [(12, 60), (37, 49), (32, 28)]) }
+
+// Opens the page as though these lines had been left up. Each is the heights of its two hooks.
+pub fn open_valley(number: Int, lines: [(Int, Int)]) -> BrowserTab {
+  knots = lines.map(((from, to)) => json.fill(`{"from": ?, "to": ?}`, from, to)).join(",")
+  tab = open_blank_tab()
+  tab.store(
+    :local,
+    "laundry",
+    "\{\"last_played\": {number}, \"valleys\": [[{number}, \{\"lines\": [{knots}]}]]}",
+  )
+  tab.visit("/")
+  tab.set_frame_rate(4)
   tab
+}
+
+pub fn play_out(tab: BrowserTab) {
+  tab.click("Start the afternoon")
+  tab.click("Skip to sunset")
 }

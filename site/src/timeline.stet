@@ -81,10 +81,7 @@ view Row(home: Home, load: Load, fate: Fate?) {
         class="ghost icon small"
         aria-label="Take down {@name}"
         data-tip="Take down"
-        on.click={
-          hand.let_go()
-          game.take_down(home.owner)
-        }
+        on.click={game.take_down(home.owner)}
       >
         <Icon name={icons.x}/>
       </button>

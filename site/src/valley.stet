@@ -1,4 +1,5 @@
 // A valley is one puzzle: its homes, their hooks, and the washing that has to dry.
+import json { Json }
 import ./drying { Minutes }
 import ./geometry { Meters, Point, Span }
 
@@ -42,7 +43,7 @@ pub data Hook { owner: Neighbor, at: Point }
 pub data Line { load: Load, from: Hook, to: Hook }
 
 // A line as it's saved, by the heights of its hooks. No two hooks in a valley have the same height.
-pub data Knots { from: Meters, to: Meters }
+pub data Knots is Json { from: Meters, to: Meters }
 
 // `sunset` and `best` are in minutes after noon. `best` is the earliest that everything can be dry
 // with nobody cross and nothing pink. `opening` has the lines that are up when the player arrives.

@@ -18,6 +18,10 @@ fn load(washing: Washing, length: Meters, minutes: Minutes, patience: Int? = non
   Load { washing, length, minutes, patience }
 }
 
+pub type ValleyNumber = Int where 1 <= it <= 8
+
+pub fn numbered(number: ValleyNumber) -> Valley { all[number - 1] }
+
 pub const all: List<Valley> = [
   first_wash,
   over_and_under,

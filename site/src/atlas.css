@@ -1,0 +1,22 @@
+.atlas { width: min(58rem, 94vw); max-width: none; background: var(--sheet) }
+header { display: flex; align-items: center; justify-content: space-between }
+h2 { margin: 0; font-size: 1.35rem }
+
+.cards { display: grid; grid-template-columns: repeat(auto-fill, minmax(min(12rem, 45%), 1fr)); gap: 0.75rem }
+
+.valley-card {
+  display: grid;
+  gap: 0;
+  align-content: start;
+  grid-template-columns: minmax(0, 1fr);
+  padding: 0;
+  overflow: hidden;
+  border: 1px solid var(--rule);
+  border-radius: 10px;
+  background: var(--paper);
+}
+
+.valley-card :global(.name) { display: none }
+.valley-card:hover { border-color: var(--ink) }
+.valley-card[aria-current="true"] { box-shadow: 0 0 0 3px var(--primary) }
+.caption { display: flex; flex-wrap: wrap; justify-content: space-between; gap: 0.2rem; padding: 0.45rem 0.6rem; font-size: 0.875rem; font-weight: 600 }

@@ -1,0 +1,30 @@
+// What the browser keeps between visits.
+import json { Json }
+import storage
+import ./game
+import ./score { Pegs }
+import ./valley { Knots }
+import ./valleys { ValleyNumber }
+
+// `pegs` is the most that any afternoon in the valley has earned.
+data Progress is Json { lines: List<Knots>, pegs: Pegs = 0 }
+data Saved is Json { last_played: ValleyNumber = 1, valleys: Map<ValleyNumber, Progress> = Map() }
+
+live slot = storage.slot("laundry", Saved {}, on.outside_change: game.settle())
+
+pub live last_played = @slot.value.last_played
+
+// It's none if the player has yet to change anything in this valley.
+pub fn lines_in(number: ValleyNumber) -> List<Knots>? { @slot.value.valleys.get(number)?.lines }
+
+pub fn pegs_in(number: ValleyNumber) -> Pegs { @slot.value.valleys.get(number)?.pegs else 0 }
+
+pub fn visit(number: ValleyNumber) { @slot.change(saved => saved.last_played = number) }
+
+// A worse afternoon never takes a peg away.
+pub fn keep(number: ValleyNumber, lines: List<Knots>, pegs: Pegs = 0) {
+  @slot.change(saved => {
+    most = max(pegs, saved.valleys.get(number)?.pegs else 0)
+    saved.valleys[number] = Progress { lines, pegs: most }
+  })
+}

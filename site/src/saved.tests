@@ -1,0 +1,76 @@
+import test_tabs { BrowserTab, css, open_tab }
+import ./player { hook, join, open_valley, play_out, stacked_valley, tied }
+
+with test_tabs
+
+fn pegs_in_atlas(tab: BrowserTab) -> Int {
+  tab.click("Valleys")
+  count = tab.count(css(".valley-card .earned"))
+  tab.click("Close")
+  count
+}
+
+test "each valley keeps its own lines, and a reload comes back to the same one" {
+  tab = stacked_valley()
+  tab.click("Valleys")
+  tab.click("Over and Under")
+  expect tied(tab) == ""
+  join(tab, 63, 34)
+  tab.reload()
+  expect tab.texts(css("h2")) == ["2. Over and Under"] and tied(tab) == "34 63"
+  tab.click("Valleys")
+  tab.click("First Wash")
+  expect tied(tab) == "12 28 32 37 49 60"
+}
+
+test "pegs are earned at sunset, and a worse afternoon doesn't lose them" {
+  tab = stacked_valley()
+  expect pegs_in_atlas(tab) == 0
+  join(tab, 28, 52)
+  play_out(tab)
+  expect pegs_in_atlas(tab) == 3
+  join(tab, 52, 28)
+  play_out(tab)
+  tab.reload()
+  expect pegs_in_atlas(tab) == 3
+}
+
+test "a good afternoon leads on to the next valley, at noon and with nothing earned" {
+  tab = stacked_valley()
+  play_out(tab)
+  tab.click("Next valley")
+  expect tab.texts(css("h2")) == ["2. Over and Under"] and tab.count(css("time")) == 0
+  expect pegs_in_atlas(tab) == 2
+}
+
+test "going to another valley drops the rope that's in hand" {
+  tab = open_tab("/")
+  tab.click(hook(37))
+  tab.click("Valleys")
+  tab.click("Over and Under")
+  expect tab.count(css(".hook.open, .hook.shut")) == 0
+}
+
+test "a change in another tab shows here, and ends this tab's afternoon" {
+  tab = stacked_valley()
+  other = open_tab("/")
+  tab.click("Start the afternoon")
+  other.click("Take down Bruno's towels")
+  expect tied(tab) == "12 37 49 60" and tab.count(css("time")) == 0
+}
+
+test "damaged saves don't stop the page, and saved lines that break the rules stay down" {
+  tab = open_valley(1, [(37, 32), (12, 60), (32, 60), (7, 8)])
+  expect tied(tab) == "12 60"
+  tab.store(:local, "laundry", each("nonsense", `{"last_played":0}`))
+  tab.reload()
+  expect tab.texts(css("h2")) == ["1. First Wash"]
+}
+
+test "the game goes on when nothing can be saved" {
+  tab = open_tab("/")
+  tab.set_storage_full(true)
+  join(tab, 37, 49)
+  join(tab, 32, 28)
+  expect tied(tab) == "12 28 32 37 49 60"
+}

@@ -1,0 +1,9 @@
+header { grid-column: 1 / -1; display: flex; flex-wrap: wrap; align-items: center; gap: 0.25rem 0.6rem }
+img { width: 2rem }
+h1 { margin: 0 auto 0 0; font-size: 1.55rem }
+nav { display: flex; gap: 0.25rem }
+
+@media (width < 40rem) {
+  h1 { font-size: 1.25rem }
+  nav { flex: 1 0 100%; justify-content: space-between; gap: 0 }
+}
