@@ -25,14 +25,16 @@
 }
 
 .playing { align-content: start; padding-block: 0.6rem }
-.list-panel { flex: 1; padding: 0.8rem 1rem 0.5rem }
+.list-panel, .loads { flex: 1; display: flex; flex-direction: column; gap: 0.4rem }
+.list-panel { padding: 0.8rem 1rem 0.5rem }
 .goals-panel { display: grid; gap: 0.5rem; padding: 0.7rem 1rem }
 h2 { margin: 0; font-size: 1.35rem }
-.story { margin: 0.15rem 0 0.5rem; color: var(--faint-ink); font-size: 0.875rem; line-height: 1.4 }
+.story { margin: 0.15rem 0 0; color: var(--faint-ink); font-size: 0.875rem; line-height: 1.4 }
 
-/* In one column, the buttons come before the long list, so that they stay near the map. */
+/* In one column, the story goes above the map, and the buttons before the long list. */
 @media (width < 60rem) {
   .page { grid-template-columns: minmax(0, 48rem); padding-inline: 0.5rem }
-  .column { display: contents }
-  .list-panel { order: 1 }
+  .column, .list-panel { display: contents }
+  hgroup { order: -1; padding-inline: 0.25rem }
+  .loads { order: 1; padding: 0.5rem 0.75rem }
 }

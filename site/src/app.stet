@@ -6,6 +6,7 @@ import ./chain
 import ./controls
 import ./game
 import ./hand
+import ./legend
 import ./pegs
 import ./profile
 import ./timeline
@@ -20,9 +21,14 @@ view Page() {
     </div>
     <div class="column">
       <section class="list-panel panel">
-        <h2>"{game.number}. {game.valley.name}"</h2>
-        <p class="story">{game.valley.story}</p>
-        <timeline.Timeline/>
+        <hgroup>
+          <h2>"{game.number}. {game.valley.name}"</h2>
+          <p class="story">{game.valley.story}</p>
+        </hgroup>
+        <div class="loads">
+          <timeline.Timeline/>
+          <legend.Legend/>
+        </div>
       </section>
       <section class="goals-panel panel">
         <pegs.Goals/>

@@ -1,4 +1,5 @@
 import test_tabs { css, open_tab }
+import ./player { open_valley, play_out }
 
 with test_tabs
 
@@ -14,4 +15,14 @@ test "the first valley opens with Cleo's sheets out, between the right hooks" {
   expect tab.texts(css(".hook.tied")) == ["12", "60"]
   expect tab.attribute(css(".rope"), "d") == "M 770 210 L 210 210"
   expect tab.count(css(".washing .sheets")) > 0
+}
+
+test "the busiest valley fits a phone, and a laptop without scrolling" {
+  tab = open_valley(8, [(58, 15), (25, 24), (26, 47), (34, 35), (49, 45), (36, 62)])
+  tab.resize(1280, 800)
+  expect tab.bounding_box(css("main")).height <= 800.0
+  tab.resize(360, 740)
+  expect not tab.overflows_horizontally(css("html"))
+  play_out(tab)
+  expect not tab.overflows_horizontally(css("html"))
 }

@@ -44,5 +44,3 @@
 
 .loose { fill: none; stroke: #fffaf0; stroke-width: 5; stroke-linecap: round; stroke-dasharray: 12 10 }
 .refused { stroke: var(--alarm) }
-
-.evening { --window: #ffe14d }

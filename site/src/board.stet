@@ -15,7 +15,6 @@ import ./words
 pub view Board() {
   <div
     class="board"
-    class.evening={afternoon.progress > 0.85}
     role="group"
     aria-label="Map of the valley"
     on.pointermove={hand.move_to(place_of(event))}
@@ -33,6 +32,7 @@ pub view Board() {
       on.click={hand.click_at(place_of(event))}
     >
       <sunlight.Shadows fates={hand.fates} progress={afternoon.progress}/>
+      if afternoon.progress > 0.85 { <sunlight.Lamps homes={game.valley.homes}/> }
       <baskets.Baskets homes={game.valley.homes} fates={hand.fates}/>
       <lines.Lines fates={hand.fates} minute={afternoon.minute else 0}/>
       <LooseRope/>

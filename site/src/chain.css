@@ -32,5 +32,8 @@ li { display: flex; align-items: flex-start; margin: 0 }
 }
 
 .chain-link strong { color: var(--color) }
-.state { min-width: 3.1rem; font-weight: 400 }
+.state { font-weight: 400 }
+
+/* The width holds still as "waiting" turns into a time. */
+[data-owner] .state { min-width: 3.3rem }
 .done { border-style: solid; background: #fff3cf; color: var(--ink) }

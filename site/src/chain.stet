@@ -14,7 +14,7 @@ pub view Chains(fates: List<Fate>, minute: Int) {
     }
     if not @never_dry.is_empty() {
       <li class="stuck">
-        "Waiting for ever:"
+        "Waiting forever:"
         for fate in @never_dry key fate.owner() { <Link fate={fate} minute={minute}/> }
       </li>
     }

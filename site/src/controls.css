@@ -6,22 +6,14 @@ time { flex: 0 0 5.4rem; font: 700 1.25rem var(--font-heading); white-space: now
 
 /* The slider is the sky, and its thumb is the sun. */
 input {
+  --primary: #ffd84d;
   flex: 1;
   min-width: 0;
-  height: 0.7rem;
   appearance: none;
   border-radius: 1rem;
   background: linear-gradient(to right, #9bd4ee, #cfe6e4 45%, #fbd58c 75%, #f19a6b 92%, #8a6ba8);
   cursor: pointer;
 }
 
-input::-webkit-slider-thumb {
-  width: 1.3rem;
-  height: 1.3rem;
-  appearance: none;
-  border: 2px solid #d98a12;
-  border-radius: 50%;
-  background: #ffd84d;
-}
-
-input::-moz-range-thumb { border: 2px solid #d98a12; background: #ffd84d }
+input::-webkit-slider-thumb { border: 2px solid #d98a12 }
+input::-moz-range-thumb { border: 2px solid #d98a12 }

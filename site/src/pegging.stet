@@ -28,11 +28,18 @@ pub fn rope(line: Line, lines: [Line]) -> Text {
 // A transform for each piece of washing. They're pegged all along the line, but leave the crossings
 // in plain view.
 pub fn pieces(line: Line, lines: [Line], width: F64) -> List<Text> {
+  others = lines.filter(other => other.owner() != line.owner())
+  spaced = pieces_clear_of(others, line, width)
+
+  // A line that's crowded all along still has to show its washing.
+  if spaced.size >= 2 { spaced } else { pieces_clear_of([], line, width) }
+}
+
+fn pieces_clear_of(others: [Line], line: Line, width: F64) -> List<Text> {
   (a, b) = (start_of(line), end_of(line))
   (left, right) = if a.x <= b.x { (a, b) } else { (b, a) }
   angle = (right - left).radians()
   (across, down) = (place.heading(angle), place.heading(angle + math.pi / 2.0))
-  others = lines.filter(other => other.owner() != line.owner())
   var transforms = List<Text>(), distance = 30.0 + width / 2.0
   while distance < left.distance_to(right) - 30.0 - width / 2.0 {
     peg = left + across * distance

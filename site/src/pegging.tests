@@ -13,3 +13,8 @@ test "washing hangs the right way up, whichever end is its home" {
   expect pieces(westward, [westward], 60.0)
     == ["translate(60 200) rotate(0)", "translate(129 200) rotate(0)"]
 }
+
+test "a line that's crowded by another still has washing on it" {
+  alongside = line(:bruno, (0, 21, 30), (60, 21, 31))
+  expect pieces(upper, [upper, alongside], 46.0).size == 9
+}

@@ -10,26 +10,24 @@
 
 .verdict {
   position: absolute;
-  top: 50%;
-  left: 50%;
-  display: grid;
-  justify-items: center;
-  gap: 0.2em;
-  padding: 0.6em 1.1em;
-  translate: -50% -50%;
-  box-shadow: 0 8px 30px #24153a66;
-  font-size: clamp(1rem, 3.2cqw, 2rem);
+  top: 1.2%;
+  left: 1%;
+  display: flex;
+  align-items: center;
+  gap: 0.5em;
+  padding: 0.3em 0.7em;
+  box-shadow: 0 2px 10px #24153a55;
+  font-size: clamp(0.7rem, 2.1cqw, 1.4rem);
   white-space: nowrap;
   pointer-events: none;
-  animation: show-and-rise 3.2s ease-in-out both;
+  animation: announce 3s ease-in-out;
 }
 
 .verdict h3 { margin: 0; font-size: 1em }
-.verdict .peg { height: 1.9em }
 
-/* The verdict gets out of the way, so that the washing can be seen. */
-@keyframes show-and-rise {
-  0% { opacity: 0; scale: 0.7 }
-  10%, 80% { opacity: 1; scale: 1; top: 50%; left: 50% }
-  100% { scale: 0.6; top: 9%; left: 14% }
+/* The verdict starts in the middle, and then gets out of the way of the washing. */
+@keyframes announce {
+  0%, 10%, 80% { top: 50%; left: 50%; translate: -50% -50% }
+  0% { opacity: 0; scale: 1 }
+  10%, 80% { opacity: 1; scale: 2 }
 }

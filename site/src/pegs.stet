@@ -6,7 +6,7 @@ import ./score { Pegs }
 import ./words
 
 table verdict(pegs: Pegs) -> Str {
-  0 => "A damp evening"
+  0 => "An unhappy valley"
   1 => "Dry, but rather pink"
   2 => "A good drying day"
   3 => "A perfect wash day"

@@ -9,6 +9,7 @@ text { font-size: 13px; font-weight: 700; text-anchor: middle; dominant-baseline
 .end { fill: var(--ink) }
 
 .other text { fill: currentColor; paint-order: stroke; stroke: #e3f1f6; stroke-width: 3 }
+.other .meters { fill: #fff; stroke: none; font-size: 11px }
 .other circle { fill: currentColor; stroke: #fff; stroke-width: 1.5 }
 .touching circle { stroke: var(--alarm); stroke-width: 12; stroke-opacity: 0.45 }
 .fall { stroke: var(--water); stroke-width: 2.5; stroke-linecap: round; stroke-dasharray: 2 6; animation: fall 0.5s linear infinite }

@@ -72,8 +72,9 @@ view Other(pass: Pass, x: F64, heights: Heights) {
 
   <g class="other {pass.meeting.name}" style.color={pass.other.owner().color}>
     <path class="fall" d="M {x} {min(@y, @own_y)} V {max(@y, @own_y)}"/>
-    <circle cx={x} cy={@y} r="6"/>
-    <text x={x} y={if pass.meeting == :over { @y + 17.0 } else { @y - 16.0 }}>
+    <circle cx={x} cy={@y} r="9"/>
+    <text class="meters" x={x} y={@y}>{pass.other_height.to_fixed(0)}</text>
+    <text x={x} y={if pass.meeting == :over { @y + 19.0 } else { @y - 18.0 }}>
       {pass.other.owner().label}
     </text>
   </g>

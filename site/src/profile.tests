@@ -12,6 +12,7 @@ test "the side view shows the last line tied, with each line that crosses it" {
   expect tab.attribute(css(".profile svg"), "aria-label")
     == "It passes 12 m under Ada's and 7 m over Cleo's."
   expect tab.texts(css(".profile .end")) == ["32 m", "28 m"]
+  expect tab.texts(css(".other text")) == ["43", "Ada", "22", "Cleo"]
 
   // Ada's is 35% of the way along, and is the highest thing in the drawing.
   expect tab.attribute(css(".other.under circle"), "cx") == "182.1"

@@ -2,7 +2,6 @@
 
 .floor { fill: #6fa565 }
 .cliff { fill: #27412f; opacity: 0.2 }
-.terrace { stroke: none }
 .level-0 { fill: #7db06b }
 .level-1 { fill: #8dba72 }
 .level-2 { fill: #9fc47c }
@@ -28,7 +27,7 @@
 .timber { fill: #b9834f }
 .roof { stroke: currentColor; stroke-width: 8 }
 .door { fill: currentColor }
-.window { fill: var(--window, #4d6272); transition: fill 1s }
+.window { fill: #4d6272 }
 
 .name {
   fill: currentColor;

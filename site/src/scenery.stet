@@ -3,6 +3,8 @@ import ./landscape
 import ./place { Place, center, picture_height, picture_width }
 import ./valley { Home }
 
+pub const windows = "M -17 9 h 7 v 7 h -7 Z M 10 9 h 7 v 7 h -7 Z M -4 -9 h 8 v 8 h -8 Z"
+
 pub view Land(homes: List<Home>) {
   live land = landscape.around(homes)
 
@@ -10,7 +12,7 @@ pub view Land(homes: List<Home>) {
     <rect class="floor" width={picture_width} height={picture_height}/>
     for level, outline in @land.terraces key level {
       <path class="cliff" d={outline} transform="translate(2 7)"/>
-      <path class="terrace level-{level}" d={outline}/>
+      <path class="level-{level}" d={outline}/>
     }
     <path class="bank" d={@land.river}/>
     <path class="river" d={@land.river}/>
@@ -42,7 +44,7 @@ view House(home: Home) {
       <path class="timber" d="M -22 4 V -4 L 0 -22 L 22 -4 V 4 Z"/>
       <path class="roof" d="M -29 0 L 0 -24 L 29 0"/>
       <path class="door" d="M -4.5 23 V 13 a 4.5 4.5 0 0 1 9 0 V 23 Z"/>
-      <path class="window" d="M -17 9 h 7 v 7 h -7 Z M 10 9 h 7 v 7 h -7 Z M -4 -9 h 8 v 8 h -8 Z"/>
+      <path class="window" d={windows}/>
       // The name goes on the side that's away from the hooks.
       <text class="name" y={if @at.y < center.y { -48 } else { 46 }}>
         {home.owner.label}

@@ -3,9 +3,12 @@
 .dusk {
   position: absolute;
   inset: 0;
-  background: linear-gradient(100deg, #ff9a3c88, #e2647a66 45%, #3b2d7a99);
+  background: linear-gradient(100deg, #ffc98a, #f5b5a0 45%, #9d94d8);
+  mix-blend-mode: multiply;
   pointer-events: none;
 }
+
+.lamp { fill: #ffe95c; stroke: #ffe95c; stroke-width: 4; stroke-opacity: 0.4; stroke-linejoin: round }
 
 .bubble { animation: pop 0.35s cubic-bezier(0.3, 1.8, 0.6, 1) }
 .bubble rect { fill: #fff3cf; stroke: var(--ink); stroke-width: 1.5 }

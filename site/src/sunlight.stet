@@ -2,6 +2,7 @@
 import ./diary
 import ./forecast { Fate }
 import ./place { Place }
+import ./scenery
 import ./valley { Home, Hook }
 
 // A high line's shadow falls further from it than a low one's. `progress` is 0 at noon and 1 at
@@ -21,6 +22,13 @@ fn shadow_of(hook: Hook, progress: F64) -> Place {
 
 pub view Dusk(progress: F64) {
   <div class="dusk" style.opacity={progress.powi(3).round_to(2)}></div>
+}
+
+// The lamps are drawn over the dusk, so that it doesn't dim them.
+pub view Lamps(homes: List<Home>) {
+  for home in homes {
+    <path class="lamp" d={scenery.windows} transform="translate({place.of_home(home).pair()})"/>
+  }
 }
 
 pub view Remarks(homes: List<Home>, fates: List<Fate>, minute: Int) {

@@ -1,4 +1,4 @@
-header { grid-column: 1 / -1; display: flex; flex-wrap: wrap; align-items: center; gap: 0.25rem 0.6rem }
+header { order: -2; grid-column: 1 / -1; display: flex; flex-wrap: wrap; align-items: center; gap: 0.25rem 0.6rem }
 img { width: 2rem }
 h1 { margin: 0 auto 0 0; font-size: 1.55rem }
 nav { display: flex; gap: 0.25rem }
