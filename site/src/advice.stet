@@ -3,6 +3,7 @@ import ./afternoon
 import ./diary
 import ./game
 import ./hand
+import ./hints { Hint }
 import ./valley { Hook }
 import ./words
 
@@ -26,6 +27,7 @@ fn what_to_say() -> Advice {
   }
 
   if hand.complaint is some(why) { return Advice { text: why, is_warning: true } }
+  if game.hint is some(hint) { return Advice { text: hint_text(hint) } }
   if hand.anchor is some(anchor) { return Advice { text: while_holding(anchor) } }
   if game.fates.first_where(fate => not fate.circle.is_empty()) is some(fate) {
     text =
@@ -41,6 +43,14 @@ fn what_to_say() -> Advice {
 
   Advice {
     text: "Join a hook at a home with a basket to a hook across the valley. Drag, or pick one and then the other.",
+  }
+}
+
+fn hint_text(hint: Hint) -> Text {
+  match hint {
+    :hang(line) => "Try a line from {words.hook(line.from)} to {words.hook(line.to)}."
+    :take_down(line) => "Try taking down {line.owner().label}'s line."
+    :perfect => "These lines can't be bettered. Start the afternoon!"
   }
 }
 

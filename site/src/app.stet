@@ -6,6 +6,7 @@ import ./chain
 import ./controls
 import ./game
 import ./hand
+import ./keys
 import ./legend
 import ./pegs
 import ./profile
@@ -13,7 +14,7 @@ import ./timeline
 import ./toolbar
 
 view Page() {
-  <main class="page light" on.keydown.escape={hand.let_go()}>
+  <main class="page light" on.keydown={keys.press(event)}>
     <toolbar.Toolbar/>
     <div class="column">
       <board.Board/>

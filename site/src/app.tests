@@ -26,3 +26,11 @@ test "the busiest valley fits a phone, and a laptop without scrolling" {
   play_out(tab)
   expect not tab.overflows_horizontally(css("html"))
 }
+
+test "the help opens and closes" {
+  tab = open_tab("/")
+  tab.click("How to play")
+  expect tab.is_visible("Put the rope back")
+  tab.click("Back to the washing")
+  expect not tab.is_visible("Put the rope back")
+}

@@ -44,3 +44,4 @@
 
 .loose { fill: none; stroke: #fffaf0; stroke-width: 5; stroke-linecap: round; stroke-dasharray: 12 10 }
 .refused { stroke: var(--alarm) }
+.hinted { fill: none; stroke: #ffe94d; stroke-width: 14; stroke-linecap: round; stroke-dasharray: 1 22 }

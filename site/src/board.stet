@@ -34,6 +34,9 @@ pub view Board() {
       <sunlight.Shadows fates={hand.fates} progress={afternoon.progress}/>
       if afternoon.progress > 0.85 { <sunlight.Lamps homes={game.valley.homes}/> }
       <baskets.Baskets homes={game.valley.homes} fates={hand.fates}/>
+      if game.hint is some(:hang(line) | :take_down(line)) {
+        <path class="hinted" d={pegging.rope(line, [])}/>
+      }
       <lines.Lines fates={hand.fates} minute={afternoon.minute else 0}/>
       <LooseRope/>
       if afternoon.minute is some(minute) {

@@ -1,14 +1,19 @@
 // The valley that's being played, and the lines that are up in it.
+import extra/undo { History }
 import ./afternoon
 import ./forecast { forecast }
 import ./hand
+import ./hints { Hint }
 import ./rigging { Rigging }
 import ./saved
 import ./score
-import ./valley { Neighbor }
+import ./valley { Knots, Neighbor }
 import ./valleys { ValleyNumber }
 
 pub var number = saved.last_played
+pub var history = History<List<Knots>>.new()
+pub var hint: Hint? = none
+
 pub live valley = valleys.numbered(@number)
 
 // Saved lines are hung again by the rules, so nothing that's stored can break them.
@@ -19,21 +24,54 @@ pub live pegs = score.pegs_for(@valley, @fates)
 // The neighbors whose washing is still in its basket.
 pub live waiting = @valley.washers().filter(owner => @rigging.line_of(owner) is none)
 
+pub live is_untouched = Set.of(@rigging.knots()) == Set.of(@valley.opening)
+
 pub fn go_to(next: ValleyNumber) {
-  settle()
+  start_afresh()
   @number = next
   saved.visit(next)
 }
 
 // Ends whatever was going on, before the lines change under it.
-pub fn settle() {
+fn settle() {
   hand.let_go()
   afternoon.leave()
+  @hint = none
+}
+
+// For when the lines are no longer the ones that the history leads up to.
+pub fn start_afresh() {
+  settle()
+  @history.clear()
 }
 
 pub fn restring(next: Rigging) {
   settle()
+  if Set.of(next.knots()) == Set.of(@rigging.knots()) { return }
+  @history.record(@rigging.knots())
   saved.keep(@number, next.knots())
+}
+
+pub fn start_over() { restring(Rigging.of(@valley, @valley.opening)) }
+
+pub fn undo_change() {
+  var knots = @rigging.knots()
+  if @history.undo(edit knots) { go_back_to(knots) }
+}
+
+pub fn redo_change() {
+  var knots = @rigging.knots()
+  if @history.redo(edit knots) { go_back_to(knots) }
+}
+
+fn go_back_to(knots: List<Knots>) {
+  settle()
+  saved.keep(@number, knots)
+}
+
+pub fn ask_for_hint() {
+  settle()
+  @hint = hints.next_step(@valley, @rigging)
 }
 
 pub fn take_down(owner: Neighbor) {

@@ -97,6 +97,12 @@ pub fn aim_at(hook: Hook) {
   if @picked is not none { (@aim, @pointer) = (hook, none) }
 }
 
+pub fn take_down_held_line() {
+  if @anchor is some(hook) and game.rigging.line_on(hook) is some(line) {
+    game.take_down(line.owner())
+  }
+}
+
 pub fn press(hook: Hook) { (@pressed, @has_dragged) = (hook, false) }
 
 pub fn move_to(at: Place) {

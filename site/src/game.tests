@@ -1,0 +1,60 @@
+import test_tabs { css, open_tab }
+import ./player { advice, hook, join, open_valley, stacked_valley, tied }
+
+with test_tabs
+
+test "each change can be undone and redone, by the buttons or the keys" {
+  tab = stacked_valley()
+  expect tab.is_disabled("Undo")
+  tab.click("Take down Ada's white shirts")
+  tab.click("Start over")
+  expect tied(tab) == "12 60" and tab.is_disabled("Start over")
+  tab.click("Undo")
+  expect tied(tab) == "12 28 32 60"
+  tab.press("ctrl+z")
+  expect tied(tab) == "12 28 32 37 49 60" and tab.is_disabled("Undo")
+  tab.press("ctrl+shift+z")
+  tab.click("Redo")
+  expect tied(tab) == "12 60"
+}
+
+test "tying a line where it already is leaves nothing to undo" {
+  tab = stacked_valley()
+  join(tab, 37, 49)
+  expect tab.is_disabled("Undo") and tab.count(css(".hook[aria-pressed=true]")) == 0
+}
+
+test "Undo doesn't reach into another valley, or erase another tab's work" {
+  tab = stacked_valley()
+  tab.click("Take down Ada's white shirts")
+  if each(true, false) {
+    tab.click("Valleys")
+    tab.click("The Knot")
+  } else {
+    open_tab("/").click("Take down Bruno's towels")
+  }
+
+  expect tab.is_disabled("Undo")
+}
+
+test "Delete takes down the line that's in hand" {
+  tab = stacked_valley()
+  tab.press("delete")
+  expect tied(tab) == "12 28 32 37 49 60"
+  tab.click(hook(49))
+  tab.press("delete")
+  expect tied(tab) == "12 28 32 60"
+}
+
+test "a hint shows one line, and stays until the lines change" {
+  tab = open_valley(2, [(63, 34), (29, 47)])
+  tab.click("Hint")
+  expect advice(tab) == "Try a line from Elke's hook at 24 m to Cleo's hook at 51 m."
+  expect tab.attribute(css(".hinted"), "d") == "M 840 410 L 230 190"
+  tab.click(hook(24))
+  expect tab.count(css(".hinted")) == 1
+  tab.click(hook(51))
+  expect tab.count(css(".hinted")) == 0
+  tab.click("Hint")
+  expect advice(tab) == "These lines can't be bettered. Start the afternoon!"
+}

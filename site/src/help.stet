@@ -1,0 +1,29 @@
+// The dialog that explains the game.
+import widgets/dialog
+import ./geometry { clearance }
+import ./keys
+
+pub view Help(on.close) {
+  <dialog.Dialog aria-label="How to play" on.close={on.close()}>
+    <h2 tabindex="-1" autofocus>"How to play"</h2>
+    <ol>
+      <li>
+        <strong>"Hang every load. "</strong>
+        "Start at a home with a basket, and join its hook to one at another home. The line has to be as long as the basket says, measured along its slope. A hook holds one line."
+      </li>
+      <li>
+        <strong>"Mind the crossings. "</strong>
+        "Whichever line is higher at the crossing drips on the other, and they need {clearance} m between them. The lower load only starts to dry when all those above it are dry. Lines that drip in a circle never dry."
+      </li>
+      <li>
+        <strong>"Keep the peace. "</strong>
+        "Some neighbors will only wait so long, and red washing turns the whites right below it pink."
+      </li>
+    </ol>
+    <p>
+      "To move a line, pick either of its hooks and then a new one. Tab goes from hook to hook, and Enter picks."
+    </p>
+    <keys.Keys/>
+    <button class="primary" on.click={on.close()}>"Back to the washing"</button>
+  </dialog.Dialog>
+}
