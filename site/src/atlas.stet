@@ -23,7 +23,33 @@ pub view Atlas(on.close) {
     <div class="cards">
       for number in 1..=valleys.all.size { <Card number={number} on.choose={choose(number)}/> }
     </div>
+    <Wilds on.choose={choose(value)}/>
   </dialog.Dialog>
+}
+
+type WildNumber = Int where valleys.all.size < it <= valleys.last_number
+
+view Wilds(on.choose: ValleyNumber) {
+  var wanted: WildNumber? = WildNumber.of(max(saved.played.max() else 0, valleys.all.size) + 1)
+
+  <form class="wilds" on.submit={if @wanted is some(number) { on.choose(number) }}>
+    <div>
+      <h3>"Beyond the map"</h3>
+      <p>
+        "Valleys {valleys.all.size + 1} to {valleys.last_number} are made up as you go. A number is the same valley for everyone."
+      </p>
+    </div>
+    <input aria-label="Valley number" inputmode="numeric" value={edit @wanted}/>
+    <button class="primary" disabled={@wanted is none}>"Explore"</button>
+  </form>
+  <div class="explored">
+    for number in saved.played if number > valleys.all.size {
+      <button class="small" aria-label="Valley {number}" on.click={on.choose(number)}>
+        "{number}"
+        <pegs.Row pegs={saved.pegs_in(number)}/>
+      </button>
+    }
+  </div>
 }
 
 view Card(number: ValleyNumber, on.choose) {

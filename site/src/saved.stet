@@ -13,6 +13,7 @@ data Saved is Json { last_played: ValleyNumber = 1, valleys: Map<ValleyNumber, P
 live slot = storage.slot("laundry", Saved {}, on.outside_change: game.start_afresh())
 
 pub live last_played = @slot.value.last_played
+pub live played = @slot.value.valleys.keys().sorted()
 
 // It's none if the player has yet to change anything in this valley.
 pub fn lines_in(number: ValleyNumber) -> List<Knots>? { @slot.value.valleys.get(number)?.lines }

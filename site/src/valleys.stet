@@ -2,6 +2,7 @@
 import ./drying { Minutes }
 import ./geometry { Meters, Point }
 import ./valley { Home, Knots, Load, Neighbor, Valley, Washing }
+import ./wilds
 
 // `at` is an x and a y, and each hook is an x, a y and a height.
 fn home(
@@ -18,9 +19,13 @@ fn load(washing: Washing, length: Meters, minutes: Minutes, patience: Int? = non
   Load { washing, length, minutes, patience }
 }
 
-pub type ValleyNumber = Int where 1 <= it <= 8
+pub const last_number = 999
 
-pub fn numbered(number: ValleyNumber) -> Valley { all[number - 1] }
+pub type ValleyNumber = Int where 1 <= it <= last_number
+
+pub fn numbered(number: ValleyNumber) -> Valley {
+  if number <= all.size { all[number - 1] } else { wilds.invent(number) }
+}
 
 pub const all: List<Valley> = [
   first_wash,
