@@ -34,3 +34,9 @@ test "the help opens and closes" {
   tab.click("Back to the washing")
   expect not tab.is_visible("Put the rope back")
 }
+
+test "random clicking, typing and reloading never breaks the page" {
+  set_time_limit(2m)
+  tab = open_valley(4, [(41, 32), (56, 30), (20, 42), (22, 53)])
+  tab.run_random_steps(80)
+}

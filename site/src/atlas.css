@@ -24,6 +24,8 @@ h2 { margin: 0; font-size: 1.35rem }
 .wilds { display: flex; flex-direction: row; flex-wrap: wrap; align-items: center; gap: 0.5rem; max-width: none }
 .wilds div { flex: 1 1 20rem }
 .wilds input { width: 5rem }
+.wilds button { align-self: center }
+h3 { font-size: 1.1rem }
 h3, p { margin: 0 }
 p { color: var(--faint-ink); font-size: 0.875rem }
 

@@ -6,3 +6,8 @@ text { fill: var(--ink); font-size: 16px; font-weight: 700; text-anchor: middle;
 @keyframes bob {
   to { transform: translateY(-4px) }
 }
+
+@media (width < 40rem) {
+  .basket > * { scale: 1.25 }
+  text { font-size: 18px }
+}

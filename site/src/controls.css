@@ -6,7 +6,8 @@ time { flex: 0 0 5.4rem; font: 700 1.25rem var(--font-heading); white-space: now
 
 /* The slider is the sky, and its thumb is the sun. */
 input {
-  --primary: #ffd84d;
+  accent-color: #ffd84d;
+  color: #ffd84d;
   flex: 1;
   min-width: 0;
   appearance: none;
@@ -15,5 +16,5 @@ input {
   cursor: pointer;
 }
 
-input::-webkit-slider-thumb { border: 2px solid #d98a12 }
-input::-moz-range-thumb { border: 2px solid #d98a12 }
+input::-webkit-slider-thumb { border: 2px solid #d98a12; background: #ffd84d; box-shadow: none }
+input::-moz-range-thumb { border: 2px solid #d98a12; background: #ffd84d; box-shadow: none }

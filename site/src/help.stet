@@ -4,7 +4,7 @@ import ./geometry { clearance }
 import ./keys
 
 pub view Help(on.close) {
-  <dialog.Dialog aria-label="How to play" on.close={on.close()}>
+  <dialog.Dialog class="help" aria-label="How to play" on.close={on.close()}>
     <h2 tabindex="-1" autofocus>"How to play"</h2>
     <ol>
       <li>

@@ -21,3 +21,7 @@
 @keyframes throb {
   to { opacity: 0.3 }
 }
+
+@media (width < 40rem) {
+  .bead, .drop, .circle-sign > * { scale: 1.45 }
+}

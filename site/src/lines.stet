@@ -14,7 +14,9 @@ pub view Lines(fates: List<Fate>, minute: Int) {
   for fate in fates key fate.owner() {
     if not fate.circle.is_empty() { <path class="halo" d={pegging.rope(fate.line, [])}/> }
   }
-  for fate in fates key fate.owner() {
+
+  // A load dries later than any that's above it, so this draws the upper washing over the lower.
+  for fate in fates.sorted_by(it => -(it.spell?.finish else Int.max_value())) key fate.owner() {
     <Washing
       line={fate.line}
       lines={@lines}

@@ -20,3 +20,7 @@
 @keyframes pop {
   from { transform: scale(0) }
 }
+
+@media (width < 40rem) {
+  .bubble { scale: 1.3 }
+}
