@@ -1,6 +1,6 @@
 // What the afternoon holds for each load that's up.
 import ./drying { Spell, Wash }
-import ./geometry { meeting }
+import ./geometry { clears, crossing, meeting }
 import ./valley { Line, Neighbor }
 
 // `spell` is none for a load that never dries, and its `waited_for` is a position in the forecast.
@@ -8,7 +8,14 @@ import ./valley { Line, Neighbor }
 // a load that turns it pink.
 pub data Fate { line: Line, spell: Spell?, circle: List<Neighbor>, stained_by: Neighbor? }
 
-pub fn drips_on(upper: Line, lower: Line) -> Bool { meeting(upper.span(), lower.span()) == :over }
+// One line drips on another if they cross on the map, and it's the higher at that very place.
+pub fn drips_on(upper: Line, lower: Line) -> Bool {
+  claim result
+    == (crossing(upper.span(), lower.span()) is some(spot)
+      and clears(upper.span(), lower.span(), spot))
+
+  meeting(upper.span(), lower.span()) == :over
+}
 
 pub fn stains(upper: Line, lower: Line) -> Bool {
   upper.load.washing.dye == :red and lower.load.washing.dye == :white and drips_on(upper, lower)
@@ -42,13 +49,14 @@ pub fn forecast(lines: [Line]) -> List<Fate> {
     }
   }
 
-  // A load only stays wet for ever if one that drips on it does too.
+  // A load only stays wet forever if one that drips on it does too.
   claim every fate in result {
     if fate.spell is none {
       any upper in result { drips_on(upper.line, fate.line) and upper.spell is none }
     }
   }
 
+  // Whites turn pink just where red washing drips on them.
   claim every fate in result {
     (fate.stained_by is not none) == any upper in lines { stains(upper, fate.line) }
   }

@@ -104,3 +104,20 @@ pub proof fn a_hook_holds_one_line(a: Line, b: Line, hook: Hook) {
 
   geometry.meeting_is_mutual(b.span(), a.span())
 }
+
+// At any place where two lines that are up pass each other, there's room for washing between them.
+pub proof fn lines_keep_their_distance(rigging: Rigging, i: Size, j: Size, spot: geometry.Spot) {
+  require i < rigging.lines.size and j < rigging.lines.size and i != j
+
+  spec a = rigging.lines[i].span()
+  spec b = rigging.lines[j].span()
+  spec swapped = geometry.Spot { first: spot.second, second: spot.first, parts: spot.parts }
+
+  require geometry.is_shared(a, b, spot)
+
+  claim geometry.clears(a, b, spot) or geometry.clears(b, a, swapped)
+
+  geometry.no_crossing_is_missed(a, b, spot)
+  geometry.no_crossing_is_missed(b, a, swapped)
+  geometry.meeting_is_mutual(b, a)
+}

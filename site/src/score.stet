@@ -15,7 +15,9 @@ pub fn pegs_for(valley: Valley, fates: [Fate]) -> Pegs {
 
   // The second is for keeping the whites white, and the third for the best time.
   claim (result >= 2) == (result >= 1 and every fate in fates { fate.stained_by is none })
-  claim (result == 3) == (result >= 2 and every fate in fates { fate.is_dry_by(valley.best) })
+  claim (result == 3)
+    == (result >= 2
+      and every fate in fates { fate.spell is some(spell) and spell.finish <= valley.best })
 
   if not is_all_hung(valley, fates) { return 0 }
   if fates.any(fate => fate.is_cross() or not fate.is_dry_by(valley.sunset)) { return 0 }
