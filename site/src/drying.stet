@@ -44,7 +44,6 @@ pub fn schedule(washes: [Wash]) -> List<Spell?> {
 
   var spells = List<Spell?>.filled(washes.size, none)
   loop {
-    invariant spells.size == washes.size
     invariant every i, wash in washes {
       if spells[i] is some(spell) { is_on_time(wash, spell, spells) and spell.start >= 0 }
     }

@@ -88,21 +88,6 @@ pub fn Rigging.take_down(edit self, owner: Neighbor) {
 pub proof fn a_hook_holds_one_line(a: Line, b: Line, hook: Hook) {
   require a.uses(hook) and b.uses(hook)
   claim touch(a, b)
-
-  spec spot = geometry.Spot {
-    first: if a.from == hook { 0 } else { 1 },
-    second: if b.from == hook { 0 } else { 1 },
-    parts: 1,
-  }
-
-  geometry.no_crossing_is_missed(a.span(), b.span(), spot)
-  geometry.no_crossing_is_missed(b.span(), a.span(), geometry.Spot {
-    first: spot.second,
-    second: spot.first,
-    parts: 1,
-  })
-
-  geometry.meeting_is_mutual(b.span(), a.span())
 }
 
 // At any place where two lines that are up pass each other, there's room for washing between them.
@@ -119,5 +104,4 @@ pub proof fn lines_keep_their_distance(rigging: Rigging, i: Size, j: Size, spot:
 
   geometry.no_crossing_is_missed(a, b, spot)
   geometry.no_crossing_is_missed(b, a, swapped)
-  geometry.meeting_is_mutual(b, a)
 }

@@ -7,45 +7,16 @@ spec fn is_same_place(one: Spot, other: Spot) -> Bool {
     and one.second * other.parts == other.second * one.parts
 }
 
-// A shared spot is on both spans, so it's on neither side of either.
-proof fn shared_spot_has_no_side(a: Span, b: Span, spot: Spot) {
-  require is_shared(a, b, spot)
-  claim between(b.side_of(a.from), b.side_of(a.to), spot.first, spot.parts) == 0
-  claim between(a.side_of(b.from), a.side_of(b.to), spot.second, spot.parts) == 0
-  claim b.side_of(a.from) - b.side_of(a.to) == a.side_of(b.to) - a.side_of(b.from)
-
-  spec east = between(a.from.x, a.to.x, spot.first, spot.parts)
-    - between(b.from.x, b.to.x, spot.second, spot.parts)
-  spec south = between(a.from.y, a.to.y, spot.first, spot.parts)
-    - between(b.from.y, b.to.y, spot.second, spot.parts)
-  prove between(b.side_of(a.from), b.side_of(a.to), spot.first, spot.parts)
-    == (b.to.x - b.from.x) * south - (b.to.y - b.from.y) * east
-  prove between(a.side_of(b.from), a.side_of(b.to), spot.second, spot.parts)
-    == (a.to.y - a.from.y) * east - (a.to.x - a.from.x) * south
-}
-
-proof fn stays_between(from: Int, to: Int, steps: Int, parts: Int) {
-  require 0 <= steps <= parts
-  claim min(from, to) * parts <= between(from, to, steps, parts) <= max(from, to) * parts
-
-  mul_monotonic(min(from, to), max(from, to), steps)
-  mul_monotonic(min(from, to), max(from, to), parts - steps)
-}
-
 proof fn shared_value_is_in_both_ranges(a: Int, b: Int, c: Int, d: Int, spot: Spot) {
   require spot.parts > 0 and 0 <= spot.first <= spot.parts and 0 <= spot.second <= spot.parts
   require between(a, b, spot.first, spot.parts) == between(c, d, spot.second, spot.parts)
   claim ranges_overlap(a, b, c, d)
-
-  stays_between(a, b, spot.first, spot.parts)
-  stays_between(c, d, spot.second, spot.parts)
 }
 
 proof fn parallel_spans_run_along(a: Span, b: Span, spot: Spot) {
   require is_shared(a, b, spot) and b.side_of(a.from) == b.side_of(a.to)
   claim crossing(a, b) is none and runs_along(a, b)
 
-  shared_spot_has_no_side(a, b, spot)
   shared_value_is_in_both_ranges(a.from.x, a.to.x, b.from.x, b.to.x, spot)
   shared_value_is_in_both_ranges(a.from.y, a.to.y, b.from.y, b.to.y, spot)
 }
@@ -55,15 +26,12 @@ proof fn passes_zero(from: Int, to: Int, steps: Int, parts: Int) {
   require parts > 0 and 0 <= steps <= parts and between(from, to, steps, parts) == 0
   claim from * parts == steps * (from - to)
   claim if from > to { to <= 0 <= from } else { from <= 0 <= to }
-
-  stays_between(from, to, steps, parts)
 }
 
 proof fn slanting_spans_cross(a: Span, b: Span, spot: Spot) {
   require is_shared(a, b, spot) and b.side_of(a.from) != b.side_of(a.to)
   claim crossing(a, b) is some(found) and is_same_place(found, spot)
 
-  shared_spot_has_no_side(a, b, spot)
   passes_zero(b.side_of(a.from), b.side_of(a.to), spot.first, spot.parts)
   passes_zero(a.side_of(b.from), a.side_of(b.to), spot.second, spot.parts)
 }
@@ -73,8 +41,6 @@ proof fn clears_in_other_parts(a: Span, b: Span, one: Spot, other: Spot) {
   claim clears(a, b, other)
 
   prove spare_height(a, b, one) * other.parts == spare_height(a, b, other) * one.parts
-
-  mul_nonnegative(spare_height(a, b, one), other.parts)
 }
 
 spec fn spare_height(a: Span, b: Span, spot: Spot) -> Int {
