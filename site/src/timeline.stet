@@ -21,11 +21,7 @@ pub view Timeline() {
     <ul aria-label="The washing">
       for home in game.valley.homes {
         load = home.load else continue
-        <Row
-          home={home}
-          load={load}
-          fate={hand.fates.first_where(fate => fate.owner() == home.owner)}
-        />
+        <Row home={home} load={load} fates={hand.fates}/>
       }
     </ul>
   </div>
@@ -42,9 +38,9 @@ view Hours() {
   </div>
 }
 
-view Row(home: Home, load: Load, fate: Fate?) {
+view Row(home: Home, load: Load, fates: List<Fate>) {
+  live fate = fates.first_where(it => it.owner() == home.owner)
   live name = words.laundry(home.owner, load)
-  live is_pink = fate?.stained_by is not none
 
   <li
     class="load"
@@ -53,26 +49,26 @@ view Row(home: Home, load: Load, fate: Fate?) {
     style.--color={home.owner.color}
     on.pointerenter={hand.watch(home.owner)}
   >
-    <clothes.Badge washing={load.washing} is_pink={@is_pink}/>
+    <clothes.Badge washing={load.washing} is_pink={@fate?.stained_by is not none}/>
     <div class="details">
       <p class="title">
         <strong>{@name}</strong>
         <span class="needs">"{load.length} m · {words.duration(load.minutes)}"</span>
       </p>
-      <Track load={load} fate={fate}/>
+      <Track load={load} fate={@fate}/>
       <p class="notes">
-        if fate is some(it) {
+        if @fate is some(it) {
           <span class="outlook" class.bad={not it.is_dry_by(game.valley.sunset)}>
-            {outlook(it)}
+            {outlook(it, fates)}
           </span>
         } else {
           <span class="outlook">{why_waiting(home)}</span>
         }
-        if fate?.stained_by is some(owner) {
+        if @fate?.stained_by is some(owner) {
           <span class="tag stain">"Pink from {owner.label}"</span>
         }
         if load.patience is some(minutes) {
-          <Patience minutes={minutes} is_cross={fate?.is_cross() else false}/>
+          <Patience minutes={minutes} is_cross={@fate?.is_cross() else false}/>
         }
       </p>
     </div>
@@ -118,7 +114,7 @@ view Track(load: Load, fate: Fate?) {
 }
 
 // While the afternoon plays, this is what the load is doing. Otherwise it's how it will end up.
-fn outlook(fate: Fate) -> Text {
+fn outlook(fate: Fate, fates: [Fate]) -> Text {
   spell = fate.spell else {
     return if fate.circle.is_empty() {
       "Never dries, below a circle"
@@ -127,7 +123,7 @@ fn outlook(fate: Fate) -> Text {
     }
   }
 
-  upper = spell.waited_for.map(last => hand.fates[last].owner())
+  upper = spell.waited_for.map(last => fates[last].owner())
   if afternoon.minute is some(now) and not afternoon.is_over {
     if now < spell.start and upper is some(owner) { return "Waiting for {owner.label}" }
     return if fate.is_dry_by(now) { "Dry at {words.clock(spell.finish)}" } else { "Drying" }
