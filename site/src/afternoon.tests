@@ -6,7 +6,17 @@ with test_tabs
 fn time_of_day(tab: BrowserTab) -> Text { tab.texts(css("time")).join("") }
 
 test "the afternoon can't start until everything is out" {
-  expect open_tab("/").is_disabled("2 loads still to hang")
+  tab = open_tab("/")
+  expect tab.is_disabled("2 loads still to hang")
+  tab.press("p")
+  expect time_of_day(tab) == ""
+}
+
+test "P starts the afternoon, and drops the rope that's in hand" {
+  tab = stacked_valley()
+  tab.click(hook(37))
+  tab.press("p")
+  expect time_of_day(tab) == "noon" and tab.count(css(".hook[aria-pressed=true]")) == 0
 }
 
 test "the clock runs, pauses, and stops at sunset" {

@@ -12,6 +12,8 @@ test "a drip is drawn at each crossing, and the lower rope has the gap" {
     == "translate(466.8 396.7)"
   expect tab.attribute(css(".drip[data-upper=bruno][data-lower=cleo]"), "transform")
     == "translate(658.9 210)"
+  expect tab.attribute(css(".drip[data-upper=ada] .bead"), "stroke")
+    == tab.attribute(css(".rope[data-owner=ada]"), "stroke")
   expect rope(tab, "cleo") == "M 770 210 L 675.9 210 M 641.9 210 L 210 210"
 }
 

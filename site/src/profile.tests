@@ -17,6 +17,7 @@ test "the side view shows the last line tied, with each line that crosses it" {
   // Ada's is 35% of the way along, and is the highest thing in the drawing.
   expect tab.attribute(css(".other.under circle"), "cx") == "182.1"
   expect tab.attribute(css(".other.under circle"), "cy") == "31.6"
+  expect tab.attribute(css(".cord"), "d") == "M 44 70.3 L 436 84.9"
 }
 
 test "the side view follows the hook that has the focus, and keeps the map's left on its left" {

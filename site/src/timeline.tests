@@ -1,5 +1,5 @@
 import test_tabs { BrowserTab, css, open_tab }
-import ./player { join, tied }
+import ./player { join, open_valley, tied }
 
 with test_tabs
 
@@ -39,4 +39,14 @@ test "the list says when a neighbor's line has a home's only hook" {
   tab = open_tab("/")
   join(tab, 52, 32)
   expect tab.texts(css(".outlook"))[1] == "In the basket, with no free hook"
+}
+
+// Sunset in the fifth valley is at 5:30, so its bars are 375 minutes wide.
+test "the bars mark the sunset, a neighbor's patience and the time of day" {
+  tab = open_valley(5, [(61, 26), (48, 50), (14, 49), (35, 27)])
+  expect tab.attribute(css(".timeline"), "style") == "--sunset: 88%;"
+  expect style_of(tab, "cleo", ".limit") == "left: 16%;"
+  tab.click("Start the afternoon")
+  tab.type("Time of day", "150")
+  expect style_of(tab, "cleo", ".future") == "left: 40%;"
 }
