@@ -1,12 +1,18 @@
 ul { display: grid; gap: 0.2rem; margin: 0; padding: 0; list-style: none }
-li { display: flex; align-items: flex-start; margin: 0 }
-.chains { flex: 1 0 100%; overflow-x: auto; font-size: 0.78rem }
-.stuck { flex-wrap: wrap; align-items: center; gap: 0.2rem 0.4rem; color: var(--alarm); font-weight: 600 }
+figure { flex: 1 0 100%; margin: 0; font-size: 0.78rem }
+figcaption { margin: 0 0 0.15rem; color: var(--faint-ink); font-size: 0.72rem }
+
+/* A chain that's too long for one row goes on below, indented. */
+li { position: relative; display: flex; flex-wrap: wrap; align-items: flex-start; row-gap: 0.2rem; margin: 0 }
+.stuck { align-items: center; gap: 0.2rem 0.4rem; color: var(--alarm); font-weight: 600 }
+
+.waiters > li { padding-left: 1.5rem }
 
 .waiters > li::before {
   content: "→" / "";
+  position: absolute;
+  left: 0;
   width: 1.5rem;
-  flex: none;
   color: var(--water);
   font-size: 1rem;
   line-height: 1.55rem;

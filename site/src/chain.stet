@@ -8,17 +8,20 @@ import ./words
 pub view Chains(fates: List<Fate>, minute: Int) {
   live never_dry = fates.filter(fate => fate.spell is none)
 
-  <ul class="chains" aria-label="Who waited for whom">
-    for fate in fates key fate.owner() {
-      if fate.spell?.start == 0 { <Chain first={fate} fates={fates} minute={minute}/> }
-    }
-    if not @never_dry.is_empty() {
-      <li class="stuck">
-        "Waiting forever:"
-        for fate in @never_dry key fate.owner() { <Link fate={fate} minute={minute}/> }
-      </li>
-    }
-  </ul>
+  <figure>
+    <figcaption>"Who waited for whom"</figcaption>
+    <ul class="chains">
+      for fate in fates key fate.owner() {
+        if fate.spell?.start == 0 { <Chain first={fate} fates={fates} minute={minute}/> }
+      }
+      if not @never_dry.is_empty() {
+        <li class="stuck">
+          "Waiting forever:"
+          for fate in @never_dry key fate.owner() { <Link fate={fate} minute={minute}/> }
+        </li>
+      }
+    </ul>
+  </figure>
 }
 
 view Chain(first: Fate, fates: List<Fate>, minute: Int) {

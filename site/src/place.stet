@@ -17,7 +17,7 @@ pub fn of_home(home: Home) -> Place { Place { x: F64(home.x), y: F64(home.y) } *
 pub fn beside(home: Home) -> Place {
   house = of_home(home)
   Place {
-    x: (house.x + 62.0.copysign(house.x - center.x)).clamp(34.0, picture_width - 34.0),
+    x: (house.x + 62.0.copysign(house.x - center.x)).clamp(41.0, picture_width - 41.0),
     y: house.y + 6.0,
   }
 }

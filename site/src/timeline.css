@@ -33,8 +33,10 @@ p { margin: 0 }
   position: relative;
   height: 0.65rem;
   border-radius: 3px;
-  background: linear-gradient(to right, #f5ead0 var(--sunset), #b8560f 0 calc(var(--sunset) + 2px), #c9c3da 0);
+  background: linear-gradient(to right, #f5ead0 var(--sunset), #c9c3da 0);
 }
+
+.track::after { content: ""; position: absolute; inset-block: -2px; left: var(--sunset); width: 2px; background: #b8560f }
 
 .track div { position: absolute; inset-block: 0; transition: left 0.2s, right 0.2s, width 0.2s }
 .drying { border-radius: 3px; background: var(--color) }
