@@ -17,7 +17,7 @@ pub fn drips_on(upper: Line, lower: Line) -> Bool {
   meeting(upper.span(), lower.span()) == :over
 }
 
-pub fn stains(upper: Line, lower: Line) -> Bool {
+fn stains(upper: Line, lower: Line) -> Bool {
   upper.load.washing.dye == :red and lower.load.washing.dye == :white and drips_on(upper, lower)
 }
 
@@ -58,7 +58,10 @@ pub fn forecast(lines: [Line]) -> List<Fate> {
 
   // Whites turn pink just where red washing drips on them.
   claim every fate in result {
-    (fate.stained_by is not none) == any upper in lines { stains(upper, fate.line) }
+    (fate.stained_by is not none)
+      == (fate.line.load.washing.dye == :white and any upper in lines {
+        upper.load.washing.dye == :red and drips_on(upper, fate.line)
+      })
   }
 
   washes = washes_of(lines)

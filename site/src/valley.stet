@@ -62,7 +62,13 @@ fn has_no_repeats(homes: [Home]) -> Bool {
 }
 
 pub fn Line.owner(self) -> Neighbor { @from.owner }
-pub fn Line.span(self) -> Span { Span { from: @from.at, to: @to.at } }
+
+pub fn Line.span(self) -> Span {
+  claim result.from == @from.at and result.to == @to.at
+
+  Span { from: @from.at, to: @to.at }
+}
+
 pub fn Line.uses(self, hook: Hook) -> Bool { @from == hook or @to == hook }
 pub fn Line.knots(self) -> Knots { Knots { from: @from.at.height, to: @to.at.height } }
 
