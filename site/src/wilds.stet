@@ -1,5 +1,8 @@
 // Makes up the valleys beyond the first eight. A number always gives the same valley, and drafts
 // are thrown away until the solver finds one that's worth playing.
+//
+// Saves rely on these valleys, so valleys.tests holds each of them fixed. Even a change to the
+// order of the random draws, or to the rules that the solver follows, would make different ones.
 import math { pi, tau }
 import random { Rng }
 import ./drying { Minutes }
