@@ -1,6 +1,6 @@
 // What the afternoon holds for each load that's up.
 import ./drying { Spell, Wash }
-import ./geometry { clears, crossing, meeting }
+import ./geometry { meeting, passes_over }
 import ./valley { Line, Neighbor }
 
 // `spell` is none for a load that never dries, and its `waited_for` is a position in the forecast.
@@ -10,10 +10,9 @@ pub data Fate { line: Line, spell: Spell?, circle: List<Neighbor>, stained_by: N
 
 // One line drips on another if they cross on the map, and it's the higher at that very place.
 pub fn drips_on(upper: Line, lower: Line) -> Bool {
-  claim result
-    == (crossing(upper.span(), lower.span()) is some(spot)
-      and clears(upper.span(), lower.span(), spot))
+  claim result == passes_over(upper.span(), lower.span())
 
+  proof geometry.meeting_is_exact(upper.span(), lower.span())
   meeting(upper.span(), lower.span()) == :over
 }
 

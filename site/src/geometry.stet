@@ -33,10 +33,41 @@ pub spec fn is_shared(a: Span, b: Span, spot: Spot) -> Bool {
     and between(a.from.y, a.to.y, first, parts) == between(b.from.y, b.to.y, second, parts)
 }
 
-// Whether the first span is at least the clearance above the second at this spot.
+// Whether the first span is at least 2 m above the second at this spot.
 pub spec fn clears(a: Span, b: Span, spot: Spot) -> Bool {
   between(a.from.height, a.to.height, spot.first, spot.parts)
-    >= between(b.from.height, b.to.height, spot.second, spot.parts) + clearance * spot.parts
+    >= between(b.from.height, b.to.height, spot.second, spot.parts) + 2 * spot.parts
+}
+
+// Whether the spans are less than 2 m apart in height at this spot.
+pub spec fn is_too_close(a: Span, b: Span, spot: Spot) -> Bool {
+  gap = between(a.from.height, a.to.height, spot.first, spot.parts)
+    - between(b.from.height, b.to.height, spot.second, spot.parts)
+  gap.abs() < 2 * spot.parts
+}
+
+// Whether the spans have the same direction on the map, or opposite ones.
+pub spec fn are_parallel(a: Span, b: Span) -> Bool {
+  (a.to.x - a.from.x) * (b.to.y - b.from.y) == (a.to.y - a.from.y) * (b.to.x - b.from.x)
+}
+
+// The next three say what the words of the rules mean, with nothing taken from the code below.
+
+// Two spans meet if some place on the map is on both.
+pub spec fn meet(a: Span, b: Span) -> Bool {
+  any spot: Spot { is_shared(a, b, spot) }
+}
+
+// One passes over another if they cross, and it's at least 2 m higher at that place.
+pub spec fn passes_over(a: Span, b: Span) -> Bool {
+  not are_parallel(a, b) and any spot: Spot { is_shared(a, b, spot) and clears(a, b, spot) }
+}
+
+// They would touch if they're less than 2 m apart where they meet, or one lies along the other.
+pub spec fn would_touch(a: Span, b: Span) -> Bool {
+  any spot: Spot {
+    is_shared(a, b, spot) and (is_too_close(a, b, spot) or are_parallel(a, b))
+  }
 }
 
 pub fn Span.squared_length(self) -> Int {
@@ -101,6 +132,29 @@ pub fn meeting(a: Span, b: Span) -> Meeting {
 // A span is only called the upper one if the two really cross, and it's the higher at that place.
 pub proof fn over_is_decided_at_the_crossing(a: Span, b: Span) {
   claim (meeting(a, b) == :over) == (crossing(a, b) is some(spot) and clears(a, b, spot))
+}
+
+// Each of the four answers is given exactly when it's true of the spans.
+pub proof fn meeting_is_exact(a: Span, b: Span) {
+  claim (meeting(a, b) == :apart) == not meet(a, b)
+  claim (meeting(a, b) == :over) == passes_over(a, b)
+  claim (meeting(a, b) == :under) == passes_over(b, a)
+  claim (meeting(a, b) == :touching) == would_touch(a, b)
+
+  meeting_is_mutual(a, b)
+  each_answer_has_a_spot(a, b)
+  each_answer_has_a_spot(b, a)
+  prove every spot: Spot {
+    if is_shared(a, b, spot) { is_answer_at(a, b, spot) }
+  } by {
+    any_spot_gives_the_answer(a, b, spot)
+  }
+
+  prove every spot: Spot {
+    if is_shared(b, a, spot) { is_answer_at(b, a, spot) }
+  } by {
+    any_spot_gives_the_answer(b, a, spot)
+  }
 }
 
 // The order in which two lines were strung makes no difference.

@@ -1,5 +1,5 @@
 // The lines that are up, and the rules for putting up another.
-import ./geometry { meeting }
+import ./geometry { meet, meeting, would_touch }
 import ./valley { Hook, Knots, Line, Neighbor, Valley }
 
 pub type Refusal = same_home | too_short | touches(Line)
@@ -10,7 +10,9 @@ pub type Rigging { pub readonly lines: List<Line> }
   claim every line in @lines { line.from.owner != line.to.owner and is_long_enough(line) }
   // No household has two lines, and no two lines touch.
   claim every i, a in @lines {
-    every j, b in @lines { i == j or (a.from.owner != b.from.owner and not touch(a, b)) }
+    every j, b in @lines {
+      i == j or (a.from.owner != b.from.owner and not would_touch(a.span(), b.span()))
+    }
   }
 
 // A line's length is measured along its slope.
@@ -26,7 +28,15 @@ spec fn squared_distance(a: Hook, b: Hook) -> Int {
     + (a.at.height - b.at.height) * (a.at.height - b.at.height)
 }
 
-fn touch(a: Line, b: Line) -> Bool { meeting(a.span(), b.span()) == :touching }
+fn touch(a: Line, b: Line) -> Bool {
+  claim result == would_touch(a.span(), b.span())
+  claim result == would_touch(b.span(), a.span())
+
+  proof geometry.meeting_is_exact(a.span(), b.span())
+  proof geometry.meeting_is_exact(b.span(), a.span())
+  proof geometry.meeting_is_mutual(a.span(), b.span())
+  meeting(a.span(), b.span()) == :touching
+}
 
 pub fn Rigging.new() -> Rigging { Rigging { lines: [] } }
 
@@ -52,13 +62,23 @@ pub fn Rigging.line_on(self, hook: Hook) -> Line? { @lines.first_where(line => l
 // Puts up a line, in place of any that its household already has.
 pub fn Rigging.hang(edit self, line: Line) fails Refusal {
   spec is_clear = every other in old @lines {
-    other.from.owner == line.from.owner or not touch(line, other)
+    other.from.owner == line.from.owner or not would_touch(line.span(), other.span())
   }
 
   claim succeeds == (line.from.owner != line.to.owner and is_long_enough(line) and is_clear)
   claim if fails { identical(self, old self) }
   claim if succeeds {
     @lines == (old @lines).filter(other => other.from.owner != line.from.owner) + [line]
+  }
+
+  // The reason that's given is true. So a line is never refused for one that it doesn't even meet.
+  claim if fails :same_home { line.from.owner == line.to.owner }
+  claim if fails :too_short { not is_long_enough(line) }
+  claim if fails :touches(other) {
+    @lines.has(other)
+      and other.from.owner != line.from.owner
+      and meet(line.span(), other.span())
+      and would_touch(line.span(), other.span())
   }
 
   if line.from.owner == line.to.owner { fail Refusal.same_home }
@@ -87,7 +107,9 @@ pub fn Rigging.take_down(edit self, owner: Neighbor) {
 // Whatever else is up, two lines never share a hook.
 pub proof fn a_hook_holds_one_line(a: Line, b: Line, hook: Hook) {
   require a.uses(hook) and b.uses(hook)
-  claim touch(a, b)
+  claim would_touch(a.span(), b.span())
+
+  prove touch(a, b)
 }
 
 // At any place where two lines that are up pass each other, there's room for washing between them.
@@ -102,6 +124,5 @@ pub proof fn lines_keep_their_distance(rigging: Rigging, i: Size, j: Size, spot:
 
   claim geometry.clears(a, b, spot) or geometry.clears(b, a, swapped)
 
-  geometry.no_crossing_is_missed(a, b, spot)
-  geometry.no_crossing_is_missed(b, a, swapped)
+  prove not would_touch(a, b)
 }
