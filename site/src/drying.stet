@@ -1,5 +1,6 @@
 // When each load dries, given who drips on whom. A load is known by its position in a list, and
 // times are in minutes after noon.
+part proofs/drying
 
 pub type Minutes = Int where 1 <= it <= 24 * 60
 
@@ -72,12 +73,57 @@ fn finish_of(load: Size, spells: [Spell?]) -> Int {
   spells[load]?.finish else panic("a load was timed before one that's above it")
 }
 
+// Whether each position in an `above` is that of a load.
+pub spec fn names_only_loads(washes: [Wash]) -> Bool {
+  every wash in washes {
+    every upper in wash.above { upper < washes.size }
+  }
+}
+
+// A number of steps, with no limit.
+pub spec data Steps { count: Int }
+
+// Whether there's a chain of at most this many drips that starts at `upper` and ends at `lower`.
+pub spec fn reaches_in(washes: [Wash], upper: Size, lower: Size, steps: Int) -> Bool {
+  steps > 0 and lower < washes.size and any next in washes[lower].above {
+    next == upper or reaches_in(washes, upper, next, steps - 1)
+  }
+}
+
 // Whether drips from `upper` reach `lower`, directly or by holding up loads in between.
+pub spec fn reaches(washes: [Wash], upper: Size, lower: Size) -> Bool {
+  any steps: Steps { reaches_in(washes, upper, lower, steps.count) }
+}
+
 fn holds_up(washes: [Wash], upper: Size, lower: Size) -> Bool {
+  proved require names_only_loads(washes) and lower < washes.size
+  claim result == reaches(washes, upper, lower)
+
   var seen = Set<Size>(), to_visit = copy washes[lower].above
+  proof one_drip_reaches(washes, lower)
   while to_visit.pop() is some(load) {
+    // Only loads that reach `lower` are visited, and none that's above a visited one is left out.
+    invariant every it in to_visit { it < washes.size and reaches(washes, it, lower) }
+    invariant every it in washes[lower].above { seen.has(it) or to_visit.has(it) }
+    invariant every it in seen {
+      it != upper
+        and it < washes.size
+        and every above in washes[it].above { seen.has(above) or to_visit.has(above) }
+    }
+
     if load == upper { return true }
-    if seen.add(load) { to_visit.extend(washes[load].above) }
+    if seen.add(load) {
+      prove every it in washes[load].above { reaches(washes, it, lower) } by {
+        one_drip_reaches(washes, load)
+        chains_join(washes, it, load, lower)
+      }
+
+      to_visit.extend(washes[load].above)
+    }
+  }
+
+  prove every steps: Steps { not reaches_in(washes, upper, lower, steps.count) } by {
+    chains_stay_inside(washes, seen, upper, lower, steps)
   }
 
   false
@@ -86,12 +132,46 @@ fn holds_up(washes: [Wash], upper: Size, lower: Size) -> Bool {
 // The loads that drip on each other in a circle with this one, itself included. It's empty if the
 // load is in no circle, even if it hangs below one.
 pub fn circle_of(washes: [Wash], load: Size) -> List<Size> {
+  proved require names_only_loads(washes) and load < washes.size
+  claim every other in result { other < washes.size }
+  claim every other in 0..washes.size {
+    result.has(other) == (reaches(washes, other, load) and reaches(washes, load, other))
+  }
+
   var circle = List<Size>()
   for other, _ in washes {
     if holds_up(washes, other, load) and holds_up(washes, load, other) { circle.push(other) }
   }
 
   circle
+}
+
+// A load stays wet forever exactly when it's in a circle, or a circle's drips reach it.
+pub proof fn only_circles_keep_loads_wet(washes: [Wash], spells: [Spell?], load: Size) {
+  require is_schedule(washes, spells) and load < washes.size
+  claim (spells[load] is none) == any upper in 0..washes.size {
+    reaches(washes, upper, upper) and reaches(washes, upper, load)
+  }
+
+  if spells[load] is none {
+    wet_load_has_a_circle(washes, spells, load)
+  } else {
+    prove every upper in 0..washes.size {
+      every steps: Steps {
+        if reaches_in(washes, upper, load, steps.count) { spells[upper] is not none }
+      }
+    } by {
+      upper_loads_dry_first(washes, spells, upper, load, steps)
+    }
+
+    prove every upper in 0..washes.size {
+      every steps: Steps {
+        if reaches_in(washes, upper, upper, steps.count) { spells[upper] is none }
+      }
+    } by {
+      upper_loads_dry_first(washes, spells, upper, upper, steps)
+    }
+  }
 }
 
 // If each load in a group hangs below another of the group, as in any circle, none of them dries.

@@ -1,5 +1,7 @@
 // What the afternoon holds for each load that's up.
-import ./drying { Spell, Wash }
+part proofs/forecast
+
+import ./drying { Spell, Steps, Wash }
 import ./geometry { meeting, passes_over }
 import ./valley { Line, Neighbor }
 
@@ -16,8 +18,31 @@ pub fn drips_on(upper: Line, lower: Line) -> Bool {
   meeting(upper.span(), lower.span()) == :over
 }
 
+// Whether there's a chain of at most this many lines, each dripping on the next, that starts with
+// the line at position `upper` and drips on the one at `lower`.
+spec fn holds_up_in(lines: [Line], upper: Size, lower: Size, steps: Int) -> Bool {
+  steps > 0 and lower < lines.size and any next in 0..lines.size {
+    drips_on(lines[next], lines[lower])
+      and (next == upper or holds_up_in(lines, upper, next, steps - 1))
+  }
+}
+
+// Whether one line drips on another, directly or by way of any number of others.
+pub spec fn holds_up(lines: [Line], upper: Size, lower: Size) -> Bool {
+  any steps: Steps { holds_up_in(lines, upper, lower, steps.count) }
+}
+
 fn stains(upper: Line, lower: Line) -> Bool {
   upper.load.washing.dye == :red and lower.load.washing.dye == :white and drips_on(upper, lower)
+}
+
+// Whether these are the owners of the lines that are in a circle with the one at this position.
+pub spec fn is_circle_of(lines: [Line], at: Size, owners: [Neighbor]) -> Bool {
+  every owner: Neighbor {
+    owners.has(owner) == any other, line in lines {
+      line.from.owner == owner and holds_up(lines, other, at) and holds_up(lines, at, other)
+    }
+  }
 }
 
 // The fate of each line, in the same order.
@@ -55,6 +80,19 @@ pub fn forecast(lines: [Line]) -> List<Fate> {
     }
   }
 
+  // A load's circle names just those who hold it up, and whom it holds up in turn.
+  claim every i, fate in result { is_circle_of(lines, i, fate.circle) }
+
+  // So a load is highlighted exactly when its own drips come round to it, and then it never dries.
+  claim every i, fate in result { fate.circle.is_empty() == not holds_up(lines, i, i) }
+  claim every fate in result { fate.circle.is_empty() or fate.spell is none }
+
+  // Nothing stays wet forever unless a circle that's highlighted is to blame.
+  claim every i, fate in result {
+    (fate.spell is none)
+      == any j, upper in result { not upper.circle.is_empty() and holds_up(lines, j, i) }
+  }
+
   // Whites turn pink just where red washing drips on them.
   claim every fate in result {
     (fate.stained_by is not none)
@@ -65,6 +103,7 @@ pub fn forecast(lines: [Line]) -> List<Fate> {
 
   washes = washes_of(lines)
   spells = drying.schedule(washes)
+  proof wet_lines_have_circles(lines, washes, spells)
   var fates = List<Fate>()
   for i, line in lines {
     invariant fates.size == i
@@ -72,7 +111,11 @@ pub fn forecast(lines: [Line]) -> List<Fate> {
       fate.line == lines[j]
         and fate.spell == spells[j]
         and fate.stained_by == stainer_of(lines[j], lines)
+        and is_circle_of(lines, j, fate.circle)
+        and fate.circle.is_empty() == not holds_up(lines, j, j)
     }
+
+    proof circles_come_round(lines, washes, i)
 
     circle = if spells[i] is none { circle_of(lines, washes, i) } else { [] }
     fates.push(Fate { line, spell: spells[i], circle, stained_by: stainer_of(line, lines) })
@@ -81,15 +124,19 @@ pub fn forecast(lines: [Line]) -> List<Fate> {
   fates
 }
 
-fn washes_of(lines: [Line]) -> List<Wash> {
-  claim result.size == lines.size
-  claim every i, wash in result {
+// Whether the washes have these lines' drying times, and say just who drips on whom.
+spec fn describes(washes: [Wash], lines: [Line]) -> Bool {
+  washes.size == lines.size and every i, wash in washes {
     wash.minutes == lines[i].load.minutes
       and (every j in wash.above { j < lines.size and drips_on(lines[j], lines[i]) })
       and every j, upper in lines {
         if drips_on(upper, lines[i]) { wash.above.has(j) }
       }
   }
+}
+
+fn washes_of(lines: [Line]) -> List<Wash> {
+  claim describes(result, lines)
 
   lines.map(line => Wash { minutes: line.load.minutes, above: lines_above(line, lines) })
 }
@@ -109,6 +156,12 @@ fn lines_above(lower: Line, lines: [Line]) -> List<Size> {
 }
 
 fn circle_of(lines: [Line], washes: [Wash], load: Size) -> List<Neighbor> {
+  proved require describes(washes, lines) and load < lines.size
+  claim is_circle_of(lines, load, result)
+  claim result.is_empty() == not holds_up(lines, load, load)
+
+  proof washes_have_the_same_chains(lines, washes)
+  proof circles_come_round(lines, washes, load)
   drying.circle_of(washes, load).map(i => lines[i].owner())
 }
 
