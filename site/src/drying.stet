@@ -49,13 +49,33 @@ pub fn schedule(washes: [Wash]) -> List<Spell?> {
       if spells[i] is some(spell) { is_on_time(wash, spell, spells) and spell.start >= 0 }
     }
 
+    invariant every spell in spells {
+      if spell is some(it) {
+        it.finish <= 24 * 60 * (spells.size - spells.count(is_untimed))
+      }
+    }
+
+    decreases spells.count(is_untimed)
+
     next = next_to_dry(washes, spells) else return spells
     spells[next] = spell_after_drips(washes[next], spells)
   }
 }
 
+spec fn is_untimed(spell: Spell?) -> Bool { spell is none }
+
+spec fn is_ready(wash: Wash, spell: Spell?, spells: [Spell?]) -> Bool {
+  spell is none and every upper in wash.above { spells.get(upper) is some(some(_)) }
+}
+
 // A load that has no spell yet, though all those above it have.
 fn next_to_dry(washes: [Wash], spells: [Spell?]) -> Size? {
+  proved require names_only_loads(washes) and spells.size == washes.size
+  claim match result {
+    some(i) => i < washes.size and is_ready(washes[i], spells[i], spells)
+    none => every i, wash in washes { not is_ready(wash, spells[i], spells) }
+  }
+
   for i, wash in washes {
     if spells[i] is none and wash.above.all(upper => spells[upper] is not none) { return i }
   }
@@ -64,12 +84,20 @@ fn next_to_dry(washes: [Wash], spells: [Spell?]) -> Size? {
 }
 
 fn spell_after_drips(wash: Wash, spells: [Spell?]) -> Spell {
+  proved require every upper in wash.above {
+    spells.get(upper) is some(some(theirs)) and theirs.finish <= Int.max_value() - wash.minutes
+  }
+
+  claim is_on_time(wash, result, spells)
+
   last = wash.above.max_by(upper => finish_of(upper, spells))
   start = if last is some(upper) { finish_of(upper, spells) } else { 0 }
   Spell { start, finish: start + wash.minutes, waited_for: last }
 }
 
 fn finish_of(load: Size, spells: [Spell?]) -> Int {
+  proved require spells.get(load) is some(some(_))
+
   spells[load]?.finish else panic("a load was timed before one that's above it")
 }
 
@@ -111,8 +139,11 @@ fn holds_up(washes: [Wash], upper: Size, lower: Size) -> Bool {
         and every above in washes[it].above { seen.has(above) or to_visit.has(above) }
     }
 
+    decreases (max(washes.size - seen.size, 0), to_visit.size)
+
     if load == upper { return true }
     if seen.add(load) {
+      proof pigeonhole_in_range(seen.keys(), it => it, 0, washes.size)
       prove every it in washes[load].above { reaches(washes, it, lower) } by {
         one_drip_reaches(washes, load)
         chains_join(washes, it, load, lower)

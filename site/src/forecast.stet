@@ -47,6 +47,8 @@ pub spec fn is_circle_of(lines: [Line], at: Size, owners: [Neighbor]) -> Bool {
 
 // The fate of each line, in the same order.
 pub fn forecast(lines: [Line]) -> List<Fate> {
+  claim terminates
+  claim never panics
   claim result.size == lines.size and every i, fate in result { fate.line == lines[i] }
 
   // Nothing starts drying while it's dripped on, and then it takes exactly its drying time.
@@ -99,6 +101,15 @@ pub fn forecast(lines: [Line]) -> List<Fate> {
       == (fate.line.load.washing.dye == :white and any upper in lines {
         upper.load.washing.dye == :red and drips_on(upper, fate.line)
       })
+  }
+
+  // The neighbor who's blamed for that has red washing right above them.
+  claim every fate in result {
+    if fate.stained_by is some(owner) {
+      any upper in lines {
+        upper.from.owner == owner and upper.load.washing.dye == :red and drips_on(upper, fate.line)
+      }
+    }
   }
 
   washes = washes_of(lines)
@@ -172,11 +183,16 @@ fn stainer_of(lower: Line, lines: [Line]) -> Neighbor? {
 pub fn Fate.owner(self) -> Neighbor { @line.owner() }
 
 pub fn Fate.is_dry_by(self, minute: Int) -> Bool {
+  claim result == (@spell is some(spell) and minute >= spell.finish)
+
   @spell is some(spell) and spell.finish <= minute
 }
 
 // Whether the load is dripped on for longer than its owner will stand.
 pub fn Fate.is_cross(self) -> Bool {
+  claim result
+    == (@line.load.patience is some(limit) and not (@spell is some(spell) and spell.start <= limit))
+
   patience = @line.load.patience else return false
   spell = @spell else return true
   spell.start > patience
@@ -201,6 +217,15 @@ pub fn last_finish(fates: [Fate]) -> Int? {
 
 // The loads that start drying just as this one finishes.
 pub fn waiting_for(upper: Fate, fates: [Fate]) -> List<Fate> {
+  claim every fate in result { fates.has(fate) }
+  claim every fate in fates {
+    result.has(fate)
+      == (fate.spell is some(spell)
+        and spell.waited_for is some(last)
+        and fates.get(last) is some(theirs)
+        and theirs.line.from.owner == upper.line.from.owner)
+  }
+
   fates.filter(
     fate => fate.spell?.waited_for is some(last) and fates[last].owner() == upper.owner()
   )
