@@ -40,10 +40,32 @@ fn touch(a: Line, b: Line) -> Bool {
 
 pub fn Rigging.new() -> Rigging { Rigging { lines: [] } }
 
+// Whether each line joins two of the valley's hooks, and carries its own home's load.
+pub spec fn Rigging.belongs_in(self, valley: Valley) -> Bool {
+  every line in @lines { valley.has_line(line) }
+}
+
 // Puts up each of these lines that the valley and the rules allow.
 pub fn Rigging.of(valley: Valley, saved: [Knots]) -> Rigging {
+  // Whatever has been saved, the lines that come of it are this valley's, and were asked for.
+  claim result.belongs_in(valley)
+  claim every line in result.lines { saved.has(line.knots()) }
+
+  // Lines that were up come back from their save just as they were.
+  claim every before: Rigging {
+    if before.belongs_in(valley) and before.is_saved_as(saved) { result.lines == before.lines }
+  }
+
   var rigging = Rigging()
-  for knots in saved {
+  for at, knots in saved {
+    invariant rigging.belongs_in(valley)
+    invariant every line in rigging.lines { saved.has(line.knots()) }
+    invariant every before: Rigging {
+      if before.belongs_in(valley) and before.is_saved_as(saved) {
+        rigging.lines == before.lines[..at]
+      }
+    }
+
     line = valley.line_at(knots) else continue
     rigging.hang(line) catch _ { continue }
   }
@@ -51,21 +73,45 @@ pub fn Rigging.of(valley: Valley, saved: [Knots]) -> Rigging {
   rigging
 }
 
-pub fn Rigging.knots(self) -> List<Knots> { @lines.map(line => line.knots()) }
+spec fn Rigging.is_saved_as(self, saved: [Knots]) -> Bool {
+  saved.size == @lines.size and every i, line in @lines {
+    saved[i].from == line.from.at.height and saved[i].to == line.to.at.height
+  }
+}
+
+pub fn Rigging.knots(self) -> List<Knots> {
+  claim @is_saved_as(result)
+
+  @lines.map(line => line.knots())
+}
 
 pub fn Rigging.line_of(self, owner: Neighbor) -> Line? {
+  claim every line: Line {
+    (result == line) == (@lines.has(line) and line.from.owner == owner)
+  }
+
   @lines.first_where(line => line.owner() == owner)
 }
 
-pub fn Rigging.line_on(self, hook: Hook) -> Line? { @lines.first_where(line => line.uses(hook)) }
+pub fn Rigging.line_on(self, hook: Hook) -> Line? {
+  claim if result is some(line) { @lines.has(line) and (line.from == hook or line.to == hook) }
+  claim if result is none {
+    every line in @lines { line.from != hook and line.to != hook }
+  }
+
+  @lines.first_where(line => line.uses(hook))
+}
+
+// Whether the line goes to another home, is long enough, and would touch nobody else's.
+pub spec fn Rigging.allows(self, line: Line) -> Bool {
+  line.from.owner != line.to.owner and is_long_enough(line) and every other in @lines {
+    other.from.owner == line.from.owner or not would_touch(line.span(), other.span())
+  }
+}
 
 // Puts up a line, in place of any that its household already has.
 pub fn Rigging.hang(edit self, line: Line) fails Refusal {
-  spec is_clear = every other in old @lines {
-    other.from.owner == line.from.owner or not would_touch(line.span(), other.span())
-  }
-
-  claim succeeds == (line.from.owner != line.to.owner and is_long_enough(line) and is_clear)
+  claim succeeds == (old self).allows(line)
   claim if fails { identical(self, old self) }
   claim if succeeds {
     @lines == (old @lines).filter(other => other.from.owner != line.from.owner) + [line]
@@ -93,6 +139,11 @@ pub fn Rigging.hang(edit self, line: Line) fails Refusal {
 
 // The rigging as it would be with this line up, or none if the line would be refused.
 pub fn Rigging.having(self, line: Line) -> Rigging? {
+  claim (result is not none) == @allows(line)
+  claim if result is some(next) {
+    next.lines == @lines.filter(other => other.from.owner != line.from.owner) + [line]
+  }
+
   var next = self
   next.hang(line) catch _ { return none }
   next

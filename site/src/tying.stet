@@ -10,10 +10,42 @@ pub type Attempt = allowed(line: Line, rigging: Rigging) | refused(line: Line?, 
 // A rope is held fast at the hook that was picked. But picking either end of a line that's up holds
 // it at its own home, so that the far end moves.
 pub fn anchor_for(rigging: Rigging, picked: Hook) -> Hook {
+  claim result == picked or any line in rigging.lines { line.from == result and line.to == picked }
+  claim if any line in rigging.lines { line.to == picked } {
+    any line in rigging.lines { line.from == result }
+  }
+
   rigging.line_on(picked)?.from else picked
 }
 
+// Taking a line that's up to a hook at its own home moves its near end there. Otherwise the line
+// joins the two hooks, and runs from the anchor if that home has washing.
+spec fn is_meant(valley: Valley, rigging: Rigging, anchor: Hook, target: Hook, line: Line) -> Bool {
+  if rigging.line_on(anchor) is some(held) and held.from.owner == target.owner {
+    return line.load == held.load and line.from == target and line.to == held.to
+  }
+
+  ends = if valley.has_washing(anchor.owner) { (anchor, target) } else { (target, anchor) }
+  (line.from, line.to) == ends and valley.has_load(line.from.owner, line.load)
+}
+
 pub fn attempt(valley: Valley, rigging: Rigging, anchor: Hook, target: Hook) -> Attempt {
+  // A gesture between two of the valley's hooks only hangs a home's own load between its hooks.
+  claim if rigging.belongs_in(valley) and valley.has_hook(anchor) and valley.has_hook(target) {
+    if result is :allowed(line, next) { valley.has_line(line) and next.belongs_in(valley) }
+  }
+
+  // It hangs the line that was meant whenever the rules allow, and leaves the neighbors' alone.
+  claim match result {
+    :allowed(line, next) => is_meant(valley, rigging, anchor, target, line)
+      and rigging.allows(line)
+      and next.lines == rigging.lines.filter(other => other.from.owner != line.from.owner) + [line]
+    :refused(some(line), _) =>
+      is_meant(valley, rigging, anchor, target, line) and not rigging.allows(line)
+    :refused(none, _) =>
+      not valley.has_washing(anchor.owner) and not valley.has_washing(target.owner)
+  }
+
   line = line_between(valley, rigging, anchor, target)
     else return :refused(none, "Neither end has any washing. Start from a home that has.")
 

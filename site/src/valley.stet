@@ -57,8 +57,19 @@ pub data Valley {
 } where has_no_repeats(homes), "each neighbor has one home, and each hook its own height"
 
 fn has_no_repeats(homes: [Home]) -> Bool {
-  heights = homes.flat_map(home => home.hooks.map(point => Int(point.height)))
+  claim if result { homes.all_distinct(home => home.owner) }
+  claim if result { hooks_of(homes).all_distinct(hook => hook.at.height) }
+
+  heights = hooks_of(homes).map(hook => Int(hook.at.height))
   Set.of(heights).size == heights.size and Set.of(homes.map(home => home.owner)).size == homes.size
+}
+
+fn hooks_of(homes: [Home]) -> List<Hook> {
+  claim every hook: Hook {
+    result.has(hook) == any home in homes { home.owner == hook.owner and home.hooks.has(hook.at) }
+  }
+
+  homes.flat_map(home => home.hooks.map(at => Hook { owner: home.owner, at }))
 }
 
 pub fn Line.owner(self) -> Neighbor { @from.owner }
@@ -72,26 +83,61 @@ pub fn Line.span(self) -> Span {
 pub fn Line.uses(self, hook: Hook) -> Bool { @from == hook or @to == hook }
 pub fn Line.knots(self) -> Knots { Knots { from: @from.at.height, to: @to.at.height } }
 
+pub spec fn Valley.has_hook(self, hook: Hook) -> Bool {
+  any home in @homes { home.owner == hook.owner and home.hooks.has(hook.at) }
+}
+
+// Whether this is the washing that the neighbor has to hang.
+pub spec fn Valley.has_load(self, owner: Neighbor, load: Load) -> Bool {
+  any home in @homes { home.owner == owner and home.load == load }
+}
+
+pub spec fn Valley.has_washing(self, owner: Neighbor) -> Bool {
+  any home in @homes { home.owner == owner and home.load is not none }
+}
+
+// Whether the line joins two of this valley's hooks, and carries the load of the first one's home.
+pub spec fn Valley.has_line(self, line: Line) -> Bool {
+  @has_hook(line.from) and @has_hook(line.to) and @has_load(line.from.owner, line.load)
+}
+
 pub fn Valley.hooks(self) -> List<Hook> {
-  @homes.flat_map(home => home.hooks.map(at => Hook { owner: home.owner, at }))
+  claim every hook: Hook { result.has(hook) == @has_hook(hook) }
+
+  hooks_of(@homes)
 }
 
 pub fn Valley.load_of(self, owner: Neighbor) -> Load? {
+  claim every load: Load { (result == load) == @has_load(owner, load) }
+  claim (result is not none) == @has_washing(owner)
+
   @homes.first_where(home => home.owner == owner)?.load
 }
 
 // The neighbors who have washing to hang.
 pub fn Valley.washers(self) -> List<Neighbor> {
+  claim every owner: Neighbor { result.has(owner) == @has_washing(owner) }
+
   @homes.filter(home => home.load is not none).map(home => home.owner)
 }
 
 // It's none if the first hook's home has no washing.
 pub fn Valley.line(self, from: Hook, to: Hook) -> Line? {
+  claim (result is not none) == @has_washing(from.owner)
+  claim if result is some(line) {
+    line.from == from and line.to == to and @has_load(from.owner, line.load)
+  }
+
   Line { load: try @load_of(from.owner), from, to }
 }
 
 // It's none if the knots don't fit this valley, as when saved data has been changed by hand.
 pub fn Valley.line_at(self, knots: Knots) -> Line? {
+  claim every line: Line {
+    (result == line)
+      == (@has_line(line) and line.from.at.height == knots.from and line.to.at.height == knots.to)
+  }
+
   hooks = @hooks()
   from = try hooks.first_where(hook => hook.at.height == knots.from)
   @line(from, try hooks.first_where(hook => hook.at.height == knots.to))
