@@ -10,6 +10,10 @@ const hurried_pace = 100.0
 pub var minute: Int? = none
 pub var is_playing = false
 
+// An afternoon only goes on between noon and sunset, with all the washing out.
+tested claim if @minute is some(now) { 0 <= now <= game.valley.sunset and game.waiting.is_empty() }
+tested claim if @is_playing { @minute is not none }
+
 pub live is_over = @minute == game.valley.sunset
 
 // How far the sun has gone, from 0 at noon to 1 at sunset.

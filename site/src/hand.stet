@@ -18,6 +18,14 @@ pub var pointer: Place? = none
 var pressed: Hook? = none
 var has_dragged = false
 
+// What's proved of `tying.attempt` is for hooks of the valley that's being played.
+tested claim every held in [@picked, @aim, @pressed] {
+  if held is some(hook) { game.valley.hooks().has(hook) }
+}
+
+// No line can be changed or tried out while an afternoon is being shown.
+tested claim if @picked is not none { afternoon.minute is none }
+
 // Why the last line was refused.
 pub var complaint: Text? = none
 

@@ -22,10 +22,24 @@ pub fn pegs_in(number: ValleyNumber) -> Pegs { @slot.value.valleys.get(number)?.
 
 pub fn visit(number: ValleyNumber) { @slot.change(saved => saved.last_played = number) }
 
-// A worse afternoon never takes a peg away.
 pub fn keep(number: ValleyNumber, lines: List<Knots>, pegs: Pegs = 0) {
-  @slot.change(saved => {
-    most = max(pegs, saved.valleys.get(number)?.pegs else 0)
-    saved.valleys[number] = Progress { lines, pegs: most }
-  })
+  @slot.change(saved => saved.record(number, lines, pegs))
+}
+
+fn Saved.record(edit self, number: ValleyNumber, lines: List<Knots>, pegs: Pegs) {
+  spec earlier = (old @valleys).get(number)?.pegs else 0
+  claim @valleys.get(number) is some(it) and it.lines == lines and it.pegs == max(pegs, earlier)
+  claim every other: ValleyNumber {
+    other == number or @valleys.get(other) == (old @valleys).get(other)
+  }
+
+  claim @last_played == old @last_played
+
+  // A worse afternoon never takes a peg away, in this valley or any other.
+  claim every other, before in old @valleys {
+    @valleys.get(other) is some(now) and now.pegs >= before.pegs
+  }
+
+  most = max(pegs, @valleys.get(number)?.pegs else 0)
+  @valleys[number] = Progress { lines, pegs: most }
 }
