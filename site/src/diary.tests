@@ -1,5 +1,6 @@
 import ./forecast { forecast }
 import ./samples { line }
+import ./valleys
 
 // Ada's socks drip on Bruno's sheets and on Cleo's towels.
 const fates = forecast([
@@ -22,4 +23,12 @@ test "the summary has everything that went wrong" {
   troubles = "The drips went on too long for Bruno. Bruno's white sheets came in pink."
   expect summary(fates, 150) == "Everything was dry by 2:30 pm. {troubles}"
   expect summary(fates, 149) == "Bruno and Cleo still had wet washing at sunset. {troubles}"
+}
+
+test "in every valley, red washing drips for long enough that its stain is seen" {
+  set_time_limit(5m)
+  for number in 1..=valleys.last_number {
+    loads = valleys.numbered(number).homes.filter_map(home => home.load)
+    expect loads.all(load => load.minutes >= minutes_to_stain)
+  }
 }

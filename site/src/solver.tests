@@ -1,20 +1,34 @@
 import ./score { pegs_for }
 import ./valleys
 
-// Every way to hang all the washing, with no shortcuts.
-fn all_riggings(valley: Valley) -> List<Rigging> {
+// Every way to hang all the washing, with no shortcuts. This uses only rules that are proved, and
+// nothing of the solver's.
+pub fn all_riggings(valley: Valley) -> List<Rigging> {
   var riggings: List<Rigging> = [Rigging()]
   for owner in valley.washers() {
-    lines = lines_for(valley, owner)
-    riggings = riggings.flat_map(rigging => lines.filter_map(line => rigging.having(line)))
+    var next = List<Rigging>()
+    for from in valley.hooks() {
+      if from.owner != owner { continue }
+      for to in valley.hooks() {
+        line = valley.line(from, to) else continue
+        next.append(riggings.filter_map(rigging => rigging.having(line)))
+      }
+    }
+
+    riggings = next
   }
 
   riggings
 }
 
-test "the search finds just the riggings that earn three pegs" {
-  for valley in valleys.all {
+test "in all 999 valleys, nothing beats the best time, and the search finds all that equal it" {
+  set_time_limit(5m)
+  for number in 1..=valleys.last_number {
+    valley = valleys.numbered(number)
     perfect = all_riggings(valley).filter(it => pegs_for(valley, forecast(it.lines)) == 3)
+    expect not perfect.is_empty()
+    expect perfect.all(it => last_finish(forecast(it.lines)) == valley.best)
+
     found = quickest(valley, valley.sunset).riggings
     expect found.size == perfect.size
     expect perfect.all(a => found.any(b => a.lines.all(line => b.lines.has(line))))

@@ -26,6 +26,15 @@ test "The Knot opens with a circle" {
   expect fates.count(fate => not fate.circle.is_empty()) >= 3
 }
 
+// Two lines that met end to end would count as lying along each other, whatever their heights.
+test "no two hooks of a valley are at the same place on the map" {
+  set_time_limit(5m)
+  for number in 1..=last_number {
+    places = numbered(number).hooks().map(hook => (hook.at.x, hook.at.y))
+    expect Set.of(places).size == places.size
+  }
+}
+
 // All that a player's saved lines and pegs depend on, with a row for each home.
 fn survey(valley: Valley) -> List<Text> {
   var rows: List<Text> = ["{valley.name}: best {valley.best}, sunset {valley.sunset}"]
