@@ -1,0 +1,231 @@
+// Plays generated sessions on the page and on a plain model, and compares them after each step.
+import random { Rng }
+import test_tabs { BrowserTab, css, open_tab }
+import ./forecast { forecast }
+import ./player { hook }
+import ./rigging { Rigging }
+import ./score { pegs_for }
+import ./screen { expect_stringing }
+import ./valley { Hook, Line, Valley }
+import ./valleys
+import ./words
+
+with test_tabs
+
+// A number picks one of the hooks, lines or valleys that there are to choose from.
+type Step =
+  | join(u8, u8)
+  | hang(u8)
+  | hang_the_rest
+  | take_down(u8)
+  | start_over
+  | undo
+  | redo
+  | play
+  | go_to(u8)
+  | reload
+  | change_tab
+
+// The first is simple, the second opens with a circle, and the third is made up.
+const numbers = [1, 4, 77]
+
+// What a tab keeps to itself. `past` and `future` are what Undo and Redo would bring back.
+data Seat { number: Int, past: List<Rigging> = [], future: List<Rigging> = [] }
+
+// `seats[0]` is the tab in use.
+data Model {
+  seats: List<Seat> = [Seat { number: 1 }, Seat { number: 1 }],
+  last_played: Int = 1,
+  riggings: Map<Int, Rigging> = Map(),
+  pegs: Map<Int, Int> = Map(),
+}
+
+fn Model.valley(self) -> Valley { valleys.numbered(@seats[0].number) }
+
+fn Model.rigging(self, seat: Size = 0) -> Rigging {
+  valley = valleys.numbered(@seats[seat].number)
+  @riggings.get(@seats[seat].number) else Rigging.of(valley, valley.opening)
+}
+
+fn Model.restring(edit self, next: Rigging) {
+  now = @rigging()
+  if Set.of(next.knots()) == Set.of(now.knots()) { return }
+  @seats[0].past.push(now)
+  @seats[0].future.clear()
+  @riggings[@seats[0].number] = next
+}
+
+// The line that's meant by picking two hooks, as README.md tells it.
+fn Model.meant_by(self, first: Hook, second: Hook) -> Line? {
+  held = @rigging().lines.first_where(line => line.from == first or line.to == first)
+  if first == second or held?.from == second { return none }
+  if held is some(line) {
+    return if second.owner == line.from.owner {
+      Line { ..line, from: second }
+    } else {
+      Line { ..line, to: second }
+    }
+  }
+
+  if @valley().line(first, second) is some(line) { line } else { @valley().line(second, first) }
+}
+
+fn join(tab: BrowserTab, edit model: Model, first: Hook, second: Hook) {
+  tab.press_in(hook(first.at.height), "enter")
+  tab.press_in(hook(second.at.height), "enter")
+  tab.press("escape")
+  if model.meant_by(first, second) is some(line) and model.rigging().having(line) is some(next) {
+    model.restring(next)
+  }
+}
+
+// Most pairs of hooks are refused, so these are needed to get anywhere.
+fn allowed_lines(model: Model) -> List<Line> {
+  (valley, rigging) = (model.valley(), model.rigging())
+  valley.hooks()
+    .flat_map(from => valley.hooks().filter_map(to => valley.line(from, to)))
+    .filter(line => rigging.having(line) is not none)
+}
+
+fn pick<T: Copy>(choices: [T], number: u8) -> T? {
+  if choices.is_empty() { none } else { choices[Int(number) % choices.size] }
+}
+
+fn press(tab: BrowserTab, button: Str) { tab.press_in(button, "enter") }
+
+fn take_step(edit tabs: List<BrowserTab>, edit model: Model, step: Step) {
+  (tab, valley, rigging) = (copy tabs[0], model.valley(), model.rigging())
+  number = model.seats[0].number
+  match step {
+    :join(a, b) => if (pick(valley.hooks(), a), pick(valley.hooks(), b)) is (some(from), some(to)) {
+      join(tab, edit model, from, to)
+    }
+    :hang(n) => if pick(allowed_lines(model), n) is some(line) {
+      join(tab, edit model, line.from, line.to)
+    }
+    :hang_the_rest => for owner in valley.washers() {
+      if rigging.line_of(owner) is not none { continue }
+      line = allowed_lines(model).first_where(it => it.owner() == owner) else continue
+      join(tab, edit model, line.from, line.to)
+    }
+    :take_down(n) => if pick(rigging.lines, n) is some(line) {
+      press(tab, "Take down {words.laundry_on(line)}")
+      var next = copy rigging
+      next.take_down(line.owner())
+      model.restring(next)
+    }
+    :start_over => {
+      if not tab.is_disabled("Start over") { press(tab, "Start over") }
+      model.restring(Rigging.of(valley, valley.opening))
+    }
+    :undo => if model.seats[0].past.pop() is some(earlier) {
+      press(tab, "Undo")
+      model.seats[0].future.push(rigging)
+      model.riggings[number] = earlier
+    }
+    :redo => if model.seats[0].future.pop() is some(later) {
+      press(tab, "Redo")
+      model.seats[0].past.push(rigging)
+      model.riggings[number] = later
+    }
+    :play => if rigging.lines.size == valley.washers().size {
+      press(tab, "Start the afternoon")
+      press(tab, "Skip to sunset")
+      press(tab, "Restring")
+      model.riggings[number] = rigging
+      earned = pegs_for(valley, forecast(rigging.lines))
+      model.pegs[number] = max(earned, model.pegs.get(number) else 0)
+    }
+    :go_to(n) => if pick(numbers, n) is some(next) {
+      go_to(tab, next)
+      if next != number {
+        (model.seats[0], model.last_played) = (Seat { number: next }, next)
+      }
+    }
+    :reload => {
+      tab.reload()
+      model.seats[0] = Seat { number: model.last_played }
+    }
+    :change_tab => {
+      tabs.swap(0, 1)
+      model.seats.swap(0, 1)
+    }
+  }
+}
+
+fn go_to(tab: BrowserTab, number: Int) {
+  press(tab, "Valleys")
+  if number <= valleys.all.size {
+    press(tab, valleys.numbered(number).name)
+  } else {
+    tab.type("Valley number", "{number}")
+    press(tab, "Explore")
+  }
+}
+
+fn expect_pegs(tab: BrowserTab, model: Model) {
+  press(tab, "Valleys")
+  for number in numbers {
+    label = if number <= valleys.all.size {
+      valleys.numbered(number).name
+    } else {
+      "Valley {number}"
+    }
+
+    expect tab.count(css("[aria-label='{label}'] .earned")) == (model.pegs.get(number) else 0)
+  }
+
+  press(tab, "Close")
+}
+
+fn play_session(steps: [Step]) {
+  var tabs: List<BrowserTab> = [open_tab("/"), open_tab("/")], model = Model {}
+  for step in steps {
+    saved_before = tabs[0].stored(:local, "laundry")
+    take_step(edit tabs, edit model, step)
+
+    // Once one tab has saved anything, the other can't undo over it.
+    if tabs[0].stored(:local, "laundry") != saved_before {
+      model.seats[1] = Seat { number: model.seats[1].number }
+    }
+
+    for i, tab in tabs {
+      seat = model.seats[i]
+      valley = valleys.numbered(seat.number)
+      expect tab.texts(css("h2")) == ["{seat.number}. {valley.name}"]
+      expect_stringing(tab, valley, model.rigging(seat: i))
+      expect tab.is_disabled("Undo") == seat.past.is_empty()
+      expect tab.is_disabled("Redo") == seat.future.is_empty()
+    }
+  }
+
+  expect_pegs(tabs[1], model)
+}
+
+fn draw_step(edit rng: Rng) -> Step {
+  (a, b) = (u8(rng.below(256)), u8(rng.below(256)))
+  steps: List<Step> = [
+    :join(a, b), :join(a, b), :hang(a), :hang(a), :hang_the_rest, :hang_the_rest, :take_down(a),
+    :start_over, :undo, :undo, :redo, :play, :play, :go_to(a), :reload, :change_tab,
+  ]
+  steps[rng.below(steps.size)]
+}
+
+// A session takes some seconds, so these come from a few seeds. Widen the range for a longer
+// search.
+test "two tabs agree with a plain model, whatever is done in them" {
+  set_time_limit(3m)
+  var rng = random.new(each(0..8))
+  var steps = List<Step>()
+  for _ in 0..24 { steps.push(draw_step(edit rng)) }
+
+  play_session(steps)
+}
+
+test "two tabs earn pegs in different valleys, and neither loses the other's" {
+  set_time_limit(3m)
+  play_session([
+    :hang_the_rest, :change_tab, :go_to(2), :hang_the_rest, :change_tab, :play, :change_tab, :play,
+    :take_down(0), :undo, :redo, :change_tab, :start_over, :reload, :go_to(0),
+  ])
+}
