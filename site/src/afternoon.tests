@@ -66,3 +66,21 @@ test "a neighbor says so when their washing is dry" {
   tab.type("Time of day", "45")
   expect tab.texts(css(".bubble")) == ["Dry!"] and tab.count(css(".bubble[data-owner=ada]")) == 1
 }
+
+test "Undo in the middle of the afternoon goes back to stringing" {
+  tab = stacked_valley()
+  player.join(tab, 28, 52)
+  tab.click("Start the afternoon")
+  expect time_of_day(tab) == "noon"
+  tab.click("Undo")
+  expect time_of_day(tab) == ""
+}
+
+test "the clock goes on from where it was wound to" {
+  tab = stacked_valley()
+  tab.click("Start the afternoon")
+  tab.type("Time of day", "120")
+  tab.click("Go on")
+  wait(1s)
+  expect time_of_day(tab).starts_with("2:")
+}

@@ -1,5 +1,6 @@
 import test_tabs { css, open_tab }
 import ./player { open_valley, play_out, tied }
+import ./solver
 
 with test_tabs
 
@@ -32,4 +33,16 @@ test "a valley that's been begun is listed, and the next is offered" {
   tab = open_valley(40, [])
   tab.click("Valleys")
   expect tab.is_visible("Valley 40") and tab.value("Valley number") == "41"
+}
+
+test "the last valley leads nowhere, and keeps its pegs when another is played" {
+  valley = valleys.numbered(999)
+  best = solver.quickest(valley, valley.best).riggings[0]
+  tab = open_valley(999, best.knots().map(it => (Int(it.from), Int(it.to))))
+  play_out(tab)
+  expect tab.is_visible("A perfect wash day") and not tab.is_visible("Next valley")
+  tab.click("Valleys")
+  tab.click("First Wash")
+  tab.click("Valleys")
+  expect tab.count(css("[aria-label='Valley 999'] .earned")) == 3
 }

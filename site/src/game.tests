@@ -58,3 +58,10 @@ test "a hint shows one line, and stays until the lines change" {
   tab.click("Hint")
   expect advice(tab) == "These lines can't be bettered. Start the afternoon!"
 }
+
+test "a hint can be to take down a line that's in the way" {
+  tab = open_valley(1, [(37, 60), (32, 52), (12, 49)])
+  tab.click("Hint")
+  expect advice(tab) == "Try taking down Ada's line."
+  expect tab.attribute(css(".hinted"), "d") == "M 750 510 L 210 210"
+}

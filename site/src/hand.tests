@@ -1,5 +1,5 @@
 import test_tabs { css, open_tab }
-import ./player { advice, hook, join, rope, tied }
+import ./player { advice, hook, join, open_valley, rope, tied }
 
 with test_tabs
 
@@ -118,4 +118,40 @@ test "a line that was only being tried goes when the focus moves on" {
   tab.focus(hook(49))
   tab.press("tab")
   expect tied(tab) == "12 60"
+}
+
+test "a touch that's interrupted ties nothing" {
+  tab = test_tabs.open_blank_tab()
+  tab.add_touch_screen()
+  tab.visit("/")
+  tab.finger_down(hook(37), 10.0, 10.0)
+  tab.finger_move(hook(49), 10.0, 10.0)
+  expect tied(tab) == "12 37 49 60"
+  tab.cancel_touch()
+  expect tied(tab) == "12 60" and tab.count(css(".hook[aria-pressed=true]")) == 0
+}
+
+// Dov's hook at 49 m is at 150, 270 in the picture.
+test "a click just beside a hook ties the rope to it" {
+  tab = open_tab("/")
+  tab.click(hook(37))
+  tab.point_at(css(".air"), 150.0, 305.0)
+  tab.pointer_down()
+  tab.pointer_up()
+  expect tied(tab) == "12 37 49 60" and tab.count(css(".hook[aria-pressed=true]")) == 0
+}
+
+// Ada's hook is 75 m along a map that's 100 m wide, and 51 m down its 70.
+test "a hook's button is at the end of its rope" {
+  style = open_tab("/").attribute(hook(37), "style") else ""
+  expect style.contains("left: 75%;") and style.contains("top: 72.857")
+}
+
+// Elke's overalls need 70 m, and only Cleo's two hooks are that far from hers at 24 m.
+test "a rope that no hook will take says so" {
+  tab = open_valley(2, [(63, 34), (29, 51)])
+  tab.click(hook(24))
+  expect tab.count(css(".hook.open")) == 0
+  expect advice(tab)
+    == "No other hook will take Elke's overalls from here. Move another line, or try a different hook."
 }

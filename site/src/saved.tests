@@ -74,3 +74,11 @@ test "the game goes on when nothing can be saved" {
   join(tab, 32, 28)
   expect tied(tab) == "12 28 32 37 49 60"
 }
+
+test "an afternoon that's left a minute before sunset earns nothing" {
+  tab = stacked_valley()
+  tab.click("Start the afternoon")
+  tab.type("Time of day", "299")
+  tab.click("Restring")
+  expect pegs_in_atlas(tab) == 0
+}

@@ -24,7 +24,7 @@ fn expect_map(tab: BrowserTab, fates: [Fate], minute: Int) {
   circles = Set.of(fates.filter(fate => not fate.circle.is_empty()).map(fate => fate.circle))
   expect tab.count(css(".circle-sign")) == circles.size
 
-  var drips = 0
+  var drips = 0, rings = 0
   for fate in fates {
     (name, from, to) = (fate.owner().name, spot(fate.line.from), spot(fate.line.to))
     rope = player.rope(tab, name) else ""
@@ -38,7 +38,15 @@ fn expect_map(tab: BrowserTab, fates: [Fate], minute: Int) {
     expect shows(tab, "{washing} .pink") == (fate.stained_by is not none and minute >= 15)
 
     for lower in fates {
-      if fate.is_dry_by(minute) or not drips_on(fate.line, lower.line) { continue }
+      if not drips_on(fate.line, lower.line) { continue }
+      if fate.circle.has(lower.owner()) { rings += 1 }
+
+      // The upper washing is drawn over the lower, unless it never dries.
+      if fate.spell is not none {
+        expect shows(tab, ".washing[data-owner={lower.owner().name}] ~ {washing}")
+      }
+
+      if fate.is_dry_by(minute) { continue }
       drips += 1
       drip = ".drip[data-upper={name}][data-lower={lower.owner().name}]"
       expect shows(tab, drip)
@@ -47,6 +55,7 @@ fn expect_map(tab: BrowserTab, fates: [Fate], minute: Int) {
   }
 
   expect tab.count(css(".drip")) == drips
+  expect tab.count(css(".alarm-ring")) == rings
 }
 
 fn expected_outlook(valley: Valley, fate: Fate, fates: [Fate]) -> Text {
@@ -57,15 +66,33 @@ fn expected_outlook(valley: Valley, fate: Fate, fates: [Fate]) -> Text {
   "{start}, dry at {clock(spell.finish)}"
 }
 
+// The bars go from noon until 45 minutes after sunset.
+fn expect_bars(tab: BrowserTab, row: Str, valley: Valley, fate: Fate) {
+  width = valley.sunset + 45
+  start = percent(min(fate.spell?.start else width, width), width)
+  expect tab.attribute(css("{row} .dripping"), "style") == "width: {start}%;"
+  if fate.spell is some(spell) {
+    expect tab.attribute(css("{row} .drying"), "style")
+      == "left: {start}%; right: {percent(max(width - spell.finish, 0), width)}%;"
+  } else {
+    expect not shows(tab, "{row} .drying")
+  }
+}
+
+fn percent(part: Int, whole: Int) -> F64 { (F64(part * 100) / F64(whole)).round_to(2) }
+
 fn expect_list(tab: BrowserTab, valley: Valley, fates: [Fate]) {
   expect tab.count(css(".load")) == valley.washers().size
   expect tab.count(css(".basket")) == valley.washers().size - fates.size
   expect tab.count(css(".goals .met")) == pegs_for(valley, fates)
+  expect tab.has_text(css(".goals"), "with nobody cross")
+    == valley.homes.any(home => home.load?.patience is not none)
   for fate in fates {
     row = ".load[data-owner={fate.owner().name}]"
     expect tab.texts(css("{row} .outlook")) == [expected_outlook(valley, fate, fates)]
     expect shows(tab, "{row} .bad") == not fate.is_dry_by(valley.sunset)
     expect shows(tab, "{row} .endless") == (fate.spell is none)
+    expect_bars(tab, row, valley, fate)
     expect shows(tab, "{row} .cross") == fate.is_cross()
     expect shows(tab, "{row} .pink") == (fate.stained_by is not none)
     expect tab.texts(css("{row} .stain")).first()
@@ -110,6 +137,34 @@ fn expect_chains(tab: BrowserTab, fates: [Fate], minute: Int) {
   }
 }
 
+// What the list and each neighbor say of a load before the sun has set.
+fn expect_progress(tab: BrowserTab, fate: Fate, fates: [Fate], minute: Int) {
+  owner = "[data-owner={fate.owner().name}]"
+  dripped_on_for = min(minute, fate.spell?.start else minute)
+  remark = if fate.line.load.patience is some(limit) and dripped_on_for > limit {
+    "Hmph!"
+  } else if fate.stained_by is not none and minute >= 15 {
+    "Pink!"
+  } else if fate.is_dry_by(minute) {
+    "Dry!"
+  } else {
+    ""
+  }
+
+  expect tab.texts(css(".bubble{owner}")).join("") == remark
+
+  spell = fate.spell else return
+  outlook = if spell.waited_for is some(i) and minute < spell.start {
+    "Waiting for {fates[i].owner().label}"
+  } else if minute < spell.finish {
+    "Drying"
+  } else {
+    "Dry at {clock(spell.finish)}"
+  }
+
+  expect tab.texts(css(".load{owner} .outlook")) == [outlook]
+}
+
 // Looks at each minute when something changes, and at the one before it.
 fn expect_afternoon(tab: BrowserTab, valley: Valley, rigging: Rigging) {
   fates = forecast(rigging.lines)
@@ -121,6 +176,8 @@ fn expect_afternoon(tab: BrowserTab, valley: Valley, rigging: Rigging) {
       expect_map(tab, fates, minute)
       expect_chains(tab, fates, minute)
       expect shows(tab, ".verdict") == (minute == valley.sunset)
+      if minute == valley.sunset { continue }
+      for fate in fates { expect_progress(tab, fate, fates, minute) }
     }
   }
 
@@ -131,12 +188,22 @@ fn expect_afternoon(tab: BrowserTab, valley: Valley, rigging: Rigging) {
 }
 
 // A random rigging seldom has a circle or earns three pegs, so each kind is looked for.
-type Kind = circle | below_circle | two_pinks | cross | late | just_in_time | perfect | forked
+type Kind =
+  | circle
+  | below_circle
+  | cross_forever
+  | two_pinks
+  | cross
+  | late
+  | just_in_time
+  | perfect
+  | forked
 
 fn is_of_kind(valley: Valley, fates: [Fate], kind: Kind) -> Bool {
   match kind {
     :circle => fates.any(it => it.circle.size > 3) and fates.any(it => it.spell is not none)
     :below_circle => fates.any(it => it.spell is none and it.circle.is_empty())
+    :cross_forever => fates.any(it => it.is_cross() and it.spell is none)
     :two_pinks => Set.of(fates.filter_map(it => it.stained_by)).size == 2
     :cross => fates.any(it => it.is_cross() and it.spell is not none)
     :late => forecast.last_finish(fates) is some(last) and last > valley.sunset
@@ -162,5 +229,9 @@ test "the page shows what the rules say of each kind of rigging, all afternoon" 
   valley = valleys.numbered(number)
   tab = open_valley(number, rigging.knots().map(it => (Int(it.from), Int(it.to))))
   expect_stringing(tab, valley, rigging)
+  if forecast(rigging.lines).first_where(fate => not fate.circle.is_empty()) is some(fate) {
+    expect advice(tab).starts_with("{words.names(fate.circle)} drip on each other in a circle")
+  }
+
   expect_afternoon(tab, valley, rigging)
 }

@@ -70,13 +70,22 @@ fn Model.meant_by(self, first: Hook, second: Hook) -> Line? {
   if @valley().line(first, second) is some(line) { line } else { @valley().line(second, first) }
 }
 
+fn Model.after_joining(self, first: Hook, second: Hook) -> Rigging? {
+  @rigging().having(try @meant_by(first, second))
+}
+
+// The hooks that would take the rope glow, and the page shows the outcome before it's tied.
 fn join(tab: BrowserTab, edit model: Model, first: Hook, second: Hook) {
   tab.press_in(hook(first.at.height), "enter")
+  open = model.valley().hooks().filter(it => model.after_joining(first, it) is not none)
+  expect tab.texts(css(".hook.open")) == open.map(it => "{it.at.height}")
+
+  next = model.after_joining(first, second) else model.rigging()
+  tab.focus(hook(second.at.height))
+  expect_stringing(tab, model.valley(), next)
   tab.press_in(hook(second.at.height), "enter")
   tab.press("escape")
-  if model.meant_by(first, second) is some(line) and model.rigging().having(line) is some(next) {
-    model.restring(next)
-  }
+  model.restring(next)
 }
 
 // Most pairs of hooks are refused, so these are needed to get anywhere.
