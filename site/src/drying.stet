@@ -45,10 +45,12 @@ pub fn schedule(washes: [Wash]) -> List<Spell?> {
 
   var spells = List<Spell?>.filled(washes.size, none)
   loop {
+    // A load is only timed once all those above it are, so its spell never has to change.
     invariant every i, wash in washes {
       if spells[i] is some(spell) { is_on_time(wash, spell, spells) and spell.start >= 0 }
     }
 
+    // Each load adds a day at most, so no time overflows.
     invariant every spell in spells {
       if spell is some(it) {
         it.finish <= 24 * 60 * (spells.size - spells.count(is_untimed))
@@ -193,14 +195,6 @@ pub proof fn only_circles_keep_loads_wet(washes: [Wash], spells: [Spell?], load:
       }
     } by {
       upper_loads_dry_first(washes, spells, upper, load, steps)
-    }
-
-    prove every upper in 0..washes.size {
-      every steps: Steps {
-        if reaches_in(washes, upper, upper, steps.count) { spells[upper] is none }
-      }
-    } by {
-      upper_loads_dry_first(washes, spells, upper, upper, steps)
     }
   }
 }

@@ -117,7 +117,6 @@ pub fn forecast(lines: [Line]) -> List<Fate> {
   proof wet_lines_have_circles(lines, washes, spells)
   var fates = List<Fate>()
   for i, line in lines {
-    invariant fates.size == i
     invariant every j, fate in fates {
       fate.line == lines[j]
         and fate.spell == spells[j]

@@ -142,6 +142,8 @@ pub proof fn meeting_is_exact(a: Span, b: Span) {
   claim (meeting(a, b) == :touching) == would_touch(a, b)
 
   meeting_is_mutual(a, b)
+
+  // Spans that aren't apart share a spot, and any such spot settles the answer, either way round.
   each_answer_has_a_spot(a, b)
   each_answer_has_a_spot(b, a)
   prove every spot: Spot {

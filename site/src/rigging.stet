@@ -34,7 +34,6 @@ fn touch(a: Line, b: Line) -> Bool {
 
   proof geometry.meeting_is_exact(a.span(), b.span())
   proof geometry.meeting_is_exact(b.span(), a.span())
-  proof geometry.meeting_is_mutual(a.span(), b.span())
   meeting(a.span(), b.span()) == :touching
 }
 
@@ -58,8 +57,6 @@ pub fn Rigging.of(valley: Valley, saved: [Knots]) -> Rigging {
 
   var rigging = Rigging()
   for at, knots in saved {
-    invariant rigging.belongs_in(valley)
-    invariant every line in rigging.lines { saved.has(line.knots()) }
     invariant every before: Rigging {
       if before.belongs_in(valley) and before.is_saved_as(saved) {
         rigging.lines == before.lines[..at]

@@ -22,8 +22,6 @@ pub proof fn chains_join(washes: [Wash], upper: Size, middle: Size, lower: Size)
     }
   } by {
     steps_add_up(washes, upper, middle, lower, first, second)
-    spec both = Steps { count: first.count + second.count }
-    prove reaches_in(washes, upper, lower, both.count)
   }
 }
 

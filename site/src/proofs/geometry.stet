@@ -64,6 +64,7 @@ proof fn any_spot_gives_the_answer(a: Span, b: Span, spot: Spot) {
   } else {
     slanting_spans_cross(a, b, spot)
     if crossing(a, b) is some(found) {
+      // One span clears the other at the spot that was found just when it does at this one.
       if clears(a, b, found) { clears_in_other_parts(a, b, found, spot) }
       if clears(a, b, spot) { clears_in_other_parts(a, b, spot, found) }
       if clears(b, a, swapped(found)) { clears_in_other_parts(b, a, swapped(found), swapped(spot)) }
