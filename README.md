@@ -29,7 +29,8 @@ It's written in Stet, whose pages are experimental. It has only been tried in Ch
 - Red washing turns whites pink if it drips right on them. The pink goes no further.
 - An afternoon earns one peg if every load is dry by sunset, and nobody has waited longer than they
   will stand. It earns a second if nothing is pink as well, and a third if it's also as quick as
-  that can be done.
+  that can be done. A worse afternoon never takes a peg away.
+- A number is always the same valley, since saved lines and pegs rely on that.
 
 The brief leaves some of this open. The 2 m, the line from one's own home, the limits on waiting and
 the pegs are this page's choices.
@@ -40,35 +41,62 @@ the pegs are this page's choices.
 
 - One line drips on another exactly when they cross and it's at least 2 m higher at that place. No
   crossing is missed, and it makes no difference which line was strung first (geometry.stet).
-- Every line that's up goes to another home and is long enough. No two share a hook, and wherever
-  one passes another there are 2 m between them. A line is refused only if it ends at its own home,
-  is too short or counts as touching, and a refusal changes nothing (rigging.stet).
+- Two lines count as touching exactly when they meet on the map less than 2 m apart in height, or
+  lie along each other. That includes two that meet end to end in one straight row (geometry.stet).
+- Every line that's up goes to another home and is long enough, and no two touch or share a hook. A
+  line is refused exactly when it breaks one of those rules, so never for a line that it doesn't
+  meet. The kind of refusal is true, and a refusal changes nothing (rigging.stet).
+- Whatever a save holds, each line that comes of it joins two hooks of its valley, and carries the
+  load of the home that it runs from. Lines that were up come back from their hooks' heights just as
+  they were (valley.stet, rigging.stet).
+- Joining two of the valley's hooks only hangs such a line too. It has the washing of the home where
+  it was begun, or else of the other end, and the neighbors' lines stay as they were (tying.stet).
 - No load starts drying while it's dripped on. It starts at noon, or at the very minute that a load
   above it is dry, and takes exactly its drying time (forecast.stet).
-- No load in a circle ever dries, and a load only stays wet forever if one above it does too
-  (drying.stet, forecast.stet).
-- A load is stained exactly when it's white and red washing drips on it (forecast.stet).
-- Given those times and a valley's best time, the pegs are awarded as above (score.stet).
+- A load is marked as in a circle exactly when a chain of drips leads from it back to itself, and
+  its circle names just the neighbors on such chains. A load never dries exactly when it's in a
+  circle, or a circle's drips reach it (forecast.stet).
+- A load is stained exactly when it's white and red washing drips on it. The neighbor who's blamed
+  has red washing that drips right on it (forecast.stet).
+- Working out those times, circles and stains always ends, and never panics (forecast.stet).
+- Given those times and a valley's sunset and best time, the pegs are awarded as above (score.stet).
+- Recording a valley's lines keeps the most pegs that it has earned, and changes no other valley
+  (saved.stet).
+
+The proofs stop at those functions' answers. No claim says what the page passes to them, what it
+draws or says of their answers, or what the browser keeps.
+
+## What's checked at run time
+
+That a valley has one home for each neighbor, and no two hooks of one height, is checked whenever
+one is made. The proofs about a valley's lines rely on that.
 
 ## What's only tested
 
-- That lines which never meet aren't refused as touching.
-- Which loads are highlighted as a circle. That's compared with a plain model, for every way that
-  four loads can drip on each other.
-- That all 999 valleys can earn three pegs, and that their best times are the best. The search that
-  finds those is compared with trying every rigging of the first eight.
-- That following the hints earns three pegs.
-- Everything that's drawn or said, and which load a gesture means. Page tests string lines by mouse,
-  touch and keyboard, interrupt them, play afternoons, undo, reload and use two tabs. They read back
-  the times, bars, crossings, side view and chains.
+- That all 999 valleys are as they were published, with the same hooks, loads, sunsets and best
+  times. That's checked both as native code and as JavaScript (valleys.tests, test/).
+- That each can earn three pegs, and that its best time is the best. That's checked by trying every
+  rigging of all 999 (solver.tests).
+- That following the hints earns three pegs, from generated starts.
+- That the page shows what the proved rules say, including the highlight on a circle and "Pink
+  from …". The map, list and chains are read back through whole afternoons, for riggings with
+  circles, stains, tempers and late loads (screen.tests). Other tests have answers that were worked
+  out separately, and cover the side view and the wording.
+- Which hooks a gesture means, and undo, reloading and saving. Page tests string lines by mouse,
+  touch and keyboard, and interrupt them. Sessions in two tabs are compared with a plain model after
+  each step (session.tests).
+- That the rope in hand is on a hook of this valley, and that an afternoon only plays with all the
+  washing out and no rope in hand. These are checked after every event of the page tests.
 
-The scenery and the animations have only been looked at.
+The scenery and the animations have only been looked at. Browsers have no lock on their storage, so
+if two tabs save within a few milliseconds, one change may be lost.
 
     stet prove --thorough && stet test --thorough --scripts    # some tests need Chromium
+    slow/plant.py    # plants each mistake of slow/mistakes.txt in a copy, in about ten minutes
 
 ## The code
 
-It's all in site/src.
+It's all in site/src, with the longer proofs in site/src/proofs.
 
 | Part | Files |
 |-|-|
