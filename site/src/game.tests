@@ -65,3 +65,13 @@ test "a hint can be to take down a line that's in the way" {
   expect advice(tab) == "Try taking down Ada's line."
   expect tab.attribute(css(".hinted"), "d") == "M 750 510 L 210 210"
 }
+
+test "Start over can still be undone after another tab has gone to a different valley" {
+  tab = stacked_valley()
+  other = open_tab("/")
+  tab.click("Start over")
+  other.click("Valleys")
+  other.click("The Knot")
+  tab.click("Undo")
+  expect tied(tab) == "12 28 32 37 49 60"
+}
