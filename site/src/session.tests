@@ -6,7 +6,7 @@ import ./player { hook }
 import ./rigging { Rigging }
 import ./score { pegs_for }
 import ./screen { expect_stringing }
-import ./valley { Hook, Line, Valley }
+import ./valley { Hook, Knots, Line, Valley }
 import ./valleys
 import ./words
 
@@ -190,11 +190,12 @@ fn expect_pegs(tab: BrowserTab, model: Model) {
 fn play_session(steps: [Step]) {
   var tabs: List<BrowserTab> = [open_tab("/"), open_tab("/")], model = Model {}
   for step in steps {
-    saved_before = tabs[0].stored(:local, "laundry")
+    lines_before = Set.of(model.rigging(seat: 1).knots())
     take_step(edit tabs, edit model, step)
 
-    // Once one tab has saved anything, the other can't undo over it.
-    if tabs[0].stored(:local, "laundry") != saved_before {
+    // The other tab can't undo over a change to its own valley's lines, and keeps its Undo
+    // otherwise.
+    if step != :change_tab and Set.of(model.rigging(seat: 1).knots()) != lines_before {
       model.seats[1] = Seat { number: model.seats[1].number }
     }
 
@@ -237,4 +238,44 @@ test "two tabs earn pegs in different valleys, and neither loses the other's" {
     :hang_the_rest, :change_tab, :go_to(2), :hang_the_rest, :change_tab, :play, :change_tab, :play,
     :take_down(0), :undo, :redo, :change_tab, :start_over, :reload, :go_to(0),
   ])
+}
+
+// What a tab can be in the middle of.
+type Activity = afternoon | rope_in_hand | hint
+
+test "whatever another tab does, this one carries on unless its own lines were changed" {
+  set_time_limit(3m)
+  tab = player.stacked_valley()
+  var tabs: List<BrowserTab> = [open_tab("/"), tab], model = Model {}
+  lines = [Knots { from: 12, to: 60 }, Knots { from: 37, to: 49 }, Knots { from: 32, to: 28 }]
+  model.riggings[1] = Rigging.of(model.valley(), lines)
+  at_rest = player.advice(tab)
+
+  match Activity.all[each(0..Activity.all.size)] {
+    :afternoon => {
+      press(tab, "Start the afternoon")
+      tab.type("Time of day", "100")
+    }
+    :rope_in_hand => press(tab, hook(52))
+    :hint => press(tab, "Hint")
+  }
+
+  expect player.advice(tab) != at_rest
+  screen = tab.screen()
+
+  // The other tab works in a different valley, or in this one.
+  steps: List<Step> = if each(true, false) {
+    [:go_to(1), :play, :take_down(0), :undo, :redo, :start_over, :reload, :go_to(0)]
+  } else {
+    [:play, :reload, :join(0, 6), :join(2, 1)]
+  }
+
+  for step in steps {
+    take_step(edit tabs, edit model, step)
+    if Set.of(model.rigging(seat: 1).knots()) == Set.of(lines) {
+      expect tab.screen() == screen
+    } else {
+      expect player.advice(tab) == at_rest
+    }
+  }
 }
