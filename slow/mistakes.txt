@@ -213,7 +213,7 @@ game | session | Pegs go to the valley that another tab opened
 - saved.keep(@number, @rigging.knots(), pegs: @pegs)
 + saved.keep(saved.last_played, @rigging.knots(), pegs: @pegs)
 
-game | session | Undo is saved to the valley that another tab opened
+game | session | Lines are saved to the valley that another tab opened
 -   saved.keep(@number, knots)
 +   saved.keep(saved.last_played, knots)
 

@@ -26,10 +26,19 @@ pub live waiting = @valley.washers().filter(owner => @rigging.line_of(owner) is 
 
 pub live is_untouched = Set.of(@rigging.knots()) == Set.of(@valley.opening)
 
+// The lines that the history leads up to. They're the ones that are up, unless another tab has just
+// changed those.
+var known_lines = Set.of(@rigging.knots())
+
 pub fn go_to(next: ValleyNumber) {
-  start_afresh()
   @number = next
+  start_afresh()
   saved.visit(next)
+}
+
+// Another tab has saved something, which only matters here if it's a change to these lines.
+pub fn notice_outside_change() {
+  if Set.of(@rigging.knots()) != @known_lines { start_afresh() }
 }
 
 // Ends whatever was going on, before the lines change under it.
@@ -40,16 +49,17 @@ fn settle() {
 }
 
 // For when the lines are no longer the ones that the history leads up to.
-pub fn start_afresh() {
+fn start_afresh() {
   settle()
   @history.clear()
+  @known_lines = Set.of(@rigging.knots())
 }
 
 pub fn restring(next: Rigging) {
   settle()
   if Set.of(next.knots()) == Set.of(@rigging.knots()) { return }
   @history.record(@rigging.knots())
-  saved.keep(@number, next.knots())
+  put_up(next.knots())
 }
 
 pub fn start_over() { restring(Rigging.of(@valley, @valley.opening)) }
@@ -66,7 +76,12 @@ pub fn redo_change() {
 
 fn go_back_to(knots: List<Knots>) {
   settle()
+  put_up(knots)
+}
+
+fn put_up(knots: List<Knots>) {
   saved.keep(@number, knots)
+  @known_lines = Set.of(knots)
 }
 
 pub fn ask_for_hint() {

@@ -10,7 +10,7 @@ import ./valleys { ValleyNumber }
 data Progress is Json { lines: List<Knots>, pegs: Pegs = 0 }
 data Saved is Json { last_played: ValleyNumber = 1, valleys: Map<ValleyNumber, Progress> = Map() }
 
-live slot = storage.slot("laundry", Saved {}, on.outside_change: game.start_afresh())
+live slot = storage.slot("laundry", Saved {}, on.outside_change: game.notice_outside_change())
 
 pub live last_played = @slot.value.last_played
 pub live played = @slot.value.valleys.keys().sorted()
