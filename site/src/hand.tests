@@ -1,7 +1,15 @@
-import test_tabs { css, open_tab }
+import test_tabs { BrowserTab, css, open_blank_tab, open_tab }
 import ./player { advice, hook, join, open_valley, rope, tied }
 
 with test_tabs
+
+fn open_phone(width: Int) -> BrowserTab {
+  tab = open_blank_tab()
+  tab.add_touch_screen()
+  tab.resize(width, 800)
+  tab.visit("/")
+  tab
+}
 
 // In the first valley Ada has hooks at 37 and 52, Bruno at 32, Cleo at 12 and 28, and Dov, who has
 // no washing, at 60 and 49. Cleo's line is up from 12 to 60.
@@ -100,10 +108,7 @@ test "a drag that's refused, dropped off the map or canceled changes nothing" {
 }
 
 test "a finger can tap two hooks, or drag between them" {
-  tab = test_tabs.open_blank_tab()
-  tab.add_touch_screen()
-  tab.resize(390, 800)
-  tab.visit("/")
+  tab = open_phone(390)
   tab.tap(hook(37))
   tab.tap(hook(49))
   tab.finger_down(hook(32), 10.0, 10.0)
@@ -121,7 +126,7 @@ test "a line that was only being tried goes when the focus moves on" {
 }
 
 test "a touch that's interrupted ties nothing" {
-  tab = test_tabs.open_blank_tab()
+  tab = open_blank_tab()
   tab.add_touch_screen()
   tab.visit("/")
   tab.finger_down(hook(37), 10.0, 10.0)
@@ -154,4 +159,15 @@ test "a rope that no hook will take says so" {
   expect tab.count(css(".hook.open")) == 0
   expect advice(tab)
     == "No other hook will take Elke's overalls from here. Move another line, or try a different hook."
+}
+
+test "another finger on the grass doesn't tie a line that's still being dragged" {
+  tab = open_phone(390)
+  tab.finger_down(hook(12), 10.0, 10.0)
+  tab.finger_move(hook(49), 10.0, 10.0)
+  tab.finger_down(css(".air"), 500.0, 650.0, finger: 2)
+  tab.finger_up(finger: 2)
+  tab.finger_move(hook(32), 10.0, 10.0)
+  tab.finger_up()
+  expect tied(tab) == "12 32"
 }
