@@ -171,3 +171,40 @@ test "another finger on the grass doesn't tie a line that's still being dragged"
   tab.finger_up()
   expect tied(tab) == "12 32"
 }
+
+// What a second finger does, while the first drags Cleo's line from 12 m past 49 m to 32 m.
+type Stray = rests_on_grass | rests_on_hook | slides_to_hook
+
+fn put_down(tab: BrowserTab, stray: Stray) {
+  match stray {
+    :rests_on_grass => tab.finger_down(css(".air"), 500.0, 650.0, finger: 2)
+    :rests_on_hook => tab.finger_down(hook(37), 10.0, 10.0, finger: 2)
+    :slides_to_hook => {
+      tab.finger_down(hook(37), 10.0, 10.0, finger: 2)
+      tab.finger_move(hook(28), 10.0, 10.0, finger: 2)
+    }
+  }
+}
+
+test "only the finger that took the rope aims it and ties it, whatever another does and when" {
+  set_time_limit(5m)
+  tab = open_phone(390)
+  stray = Stray.all[each(0..Stray.all.size)]
+  (lands_at, lifts_at) = each((0, 0), (0, 1), (1, 1), (1, 2), (2, 2), (2, 3))
+  tab.finger_down(hook(12), 10.0, 10.0)
+  for moment in 0..=3 {
+    match moment {
+      1 => tab.finger_move(hook(49), 10.0, 10.0)
+      2 => tab.finger_move(hook(32), 10.0, 10.0)
+      3 => tab.finger_up()
+      else => {}
+    }
+
+    if moment == lands_at { put_down(tab, stray) }
+    if moment == lifts_at { tab.finger_up(finger: 2) }
+    expect tied(tab) == ["12 60", "12 49", "12 32", "12 32"][moment]
+    expect tab.is_enabled("Undo") == (moment == 3)
+  }
+
+  expect tab.count(css(".hook[aria-pressed=true]")) == 0
+}
