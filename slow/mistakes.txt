@@ -195,7 +195,7 @@ board | hand | A hook is drawn in the wrong place
 
 board | hand | A canceled touch keeps the rope
 - on.pointercancel={hand.let_go()}
-+ on.pointercancel={hand.release()}
++ on.pointercancel={hand.release(event)}
 
 hand | hand | A click beside a hook doesn't tie the rope
 - is some(hook) { tie_to(hook) } else { let_go() }

@@ -17,10 +17,10 @@ pub view Board() {
     class="board"
     role="group"
     aria-label="Map of the valley"
-    on.pointermove={hand.move_to(place_of(event))}
-    on.pointerup={hand.release()}
+    on.pointermove={hand.move_to(place_of(event), event)}
+    on.pointerup={hand.release(event)}
     on.pointercancel={hand.let_go()}
-    on.pointerleave={hand.look_away()}
+    on.pointerleave={hand.leave_map(event)}
   >
     <scenery.Land homes={game.valley.homes}/>
     <sunlight.Dusk progress={afternoon.progress}/>
@@ -84,7 +84,7 @@ view HookButton(hook: Hook) {
     on.click={hand.choose(hook, event.click_count > 0)}
     on.focus={hand.aim_at(hook)}
     on.blur={hand.look_away()}
-    on.pointerdown={if event.button == 0 { hand.press(hook) }}
+    on.pointerdown={hand.press(hook, event)}
     // This makes the button follow the pointer, even off the map. The moves bubble up to the board.
     on.pointermove={}
   >

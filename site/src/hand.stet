@@ -14,12 +14,14 @@ var picked: Hook? = none
 var aim: Hook? = none
 pub var pointer: Place? = none
 
-// The hook that the pointer went down on, until it comes up again.
-var pressed: Hook? = none
+// A finger or a mouse that went down on a hook. It's the only one that counts until it comes up.
+data Press { hook: Hook, pointer_id: Int }
+
+var pressed: Press? = none
 var has_dragged = false
 
 // What's proved of `tying.attempt` is for hooks of the valley that's being played.
-tested claim every held in [@picked, @aim, @pressed] {
+tested claim every held in [@picked, @aim, @pressed?.hook] {
   if held is some(hook) { game.valley.hooks().has(hook) }
 }
 
@@ -111,15 +113,21 @@ pub fn take_down_held_line() {
   }
 }
 
-pub fn press(hook: Hook) { (@pressed, @has_dragged) = (hook, false) }
+fn is_stray(event: PointerEvent) -> Bool { @pressed is some(held) and held.pointer_id != event.id }
 
-pub fn move_to(at: Place) {
+pub fn press(hook: Hook, event: PointerEvent) {
+  if event.button != 0 or is_stray(event) { return }
+  (@pressed, @has_dragged) = (Press { hook, pointer_id: event.id }, false)
+}
+
+pub fn move_to(at: Place, event: PointerEvent) {
+  if is_stray(event) { return }
   watch_line_near(at)
-  if @pressed is some(hook)
+  if @pressed is some(held)
       and not @has_dragged
-      and place.of_point(hook.at).distance_to(at) > reach {
+      and place.of_point(held.hook.at).distance_to(at) > reach {
     @has_dragged = true
-    pick_up(hook)
+    pick_up(held.hook)
   }
 
   if @picked is not none { (@pointer, @aim) = (at, hook_near(at)) }
@@ -132,7 +140,8 @@ fn hook_near(at: Place) -> Hook? {
 }
 
 // The pointer came up. Unless that ends a drag, the click that follows does the work.
-pub fn release() {
+pub fn release(event: PointerEvent) {
+  if is_stray(event) { return }
   was_pressed = @pressed.take() is not none
   if not (was_pressed and @has_dragged) { return }
   if @aim is some(hook) { tie_to(hook) }
@@ -143,6 +152,10 @@ pub fn release() {
 pub fn click_at(at: Place) {
   watch_line_near(at)
   if @picked is not none and hook_near(at) is some(hook) { tie_to(hook) } else { let_go() }
+}
+
+pub fn leave_map(event: PointerEvent) {
+  if not is_stray(event) { look_away() }
 }
 
 // The pointer left the map, or the focus left a hook, so a trial mustn't go on showing.
