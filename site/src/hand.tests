@@ -208,3 +208,13 @@ test "only the finger that took the rope aims it and ties it, whatever another d
 
   expect tab.count(css(".hook[aria-pressed=true]")) == 0
 }
+
+// On a phone a hook's button is 24 pixels wide.
+test "a tap at the edge of a hook ties the rope, though the finger rolls a little" {
+  tab = open_phone(360)
+  tab.tap(hook(37))
+  tab.finger_down(hook(49), 22.0, 12.0)
+  tab.finger_move(hook(49), 28.0, 12.0)
+  tab.finger_up()
+  expect tied(tab) == "12 37 49 60"
+}
