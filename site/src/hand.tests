@@ -1,3 +1,4 @@
+import math
 import test_tabs { BrowserTab, css, open_blank_tab, open_tab }
 import ./player { advice, hook, join, open_valley, rope, tied }
 
@@ -217,4 +218,35 @@ test "a tap at the edge of a hook ties the rope, though the finger rolls a littl
   tab.finger_move(hook(49), 28.0, 12.0)
   tab.finger_up()
   expect tied(tab) == "12 37 49 60"
+}
+
+// The finger lands 10 pixels from the hook's middle, and rolls 9 more the same way.
+fn tap_clumsily(tab: BrowserTab, height: Int, radians: F64) {
+  middle = tab.bounding_box(hook(height)).width / 2.0
+  (across, down) = (radians.cos(), radians.sin())
+  tab.finger_down(hook(height), middle + 10.0 * across, middle + 10.0 * down)
+  tab.finger_move(hook(height), middle + 19.0 * across, middle + 19.0 * down)
+  tab.finger_up()
+}
+
+test "a clumsy tap does what a neat one would, on any side of a hook and any size of screen" {
+  set_time_limit(3m)
+  tab = open_phone(each(320, 390, 768))
+  for eighth in 0..8 {
+    radians = F64(eighth) * math.tau / 8.0
+    tap_clumsily(tab, 37, radians)
+    expect tab.texts(css(".hook[aria-pressed=true]")) == ["37"]
+    tap_clumsily(tab, 49, radians)
+    expect tied(tab) == "12 37 49 60" and tab.count(css(".hook[aria-pressed=true]")) == 0
+    tab.press("ctrl+z")
+  }
+}
+
+// Cleo's two hooks are only 24 pixels apart here.
+test "the shortest drag on the smallest phone is still a drag" {
+  tab = open_phone(320)
+  tab.finger_down(hook(12), 12.0, 12.0)
+  tab.finger_move(hook(28), 12.0, 12.0)
+  tab.finger_up()
+  expect tied(tab) == "28 60"
 }
