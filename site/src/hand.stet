@@ -10,12 +10,15 @@ import ./valley { Hook, Line, Neighbor }
 // How near to a hook the pointer has to be, in the picture's units, for the rope to jump to it.
 const reach = 42.0
 
+// How many pixels a finger may roll during a tap. On a phone, that can take it out of reach.
+const tap_wobble = 12.0
+
 var picked: Hook? = none
 var aim: Hook? = none
 pub var pointer: Place? = none
 
 // A finger or a mouse that went down on a hook. It's the only one that counts until it comes up.
-data Press { hook: Hook, pointer_id: Int }
+data Press { hook: Hook, pointer_id: Int, on_screen: Place }
 
 var pressed: Press? = none
 var has_dragged = false
@@ -113,11 +116,14 @@ pub fn take_down_held_line() {
   }
 }
 
+fn on_screen(event: PointerEvent) -> Place { Place { x: event.client_x, y: event.client_y } }
+
 fn is_stray(event: PointerEvent) -> Bool { @pressed is some(held) and held.pointer_id != event.id }
 
 pub fn press(hook: Hook, event: PointerEvent) {
   if event.button != 0 or is_stray(event) { return }
-  (@pressed, @has_dragged) = (Press { hook, pointer_id: event.id }, false)
+  (@pressed, @has_dragged) =
+    (Press { hook, pointer_id: event.id, on_screen: on_screen(event) }, false)
 }
 
 pub fn move_to(at: Place, event: PointerEvent) {
@@ -125,6 +131,7 @@ pub fn move_to(at: Place, event: PointerEvent) {
   watch_line_near(at)
   if @pressed is some(held)
       and not @has_dragged
+      and held.on_screen.distance_to(on_screen(event)) > tap_wobble
       and place.of_point(held.hook.at).distance_to(at) > reach {
     @has_dragged = true
     pick_up(held.hook)
