@@ -1,6 +1,6 @@
 // Plays generated sessions on the page and on a plain model, and compares them after each step.
 import random { Rng }
-import test_tabs { BrowserTab, css, open_tab }
+import test_tabs { BrowserTab, TabStorageArea, css, open_tab }
 import ./forecast { forecast }
 import ./player { hook }
 import ./rigging { Rigging }
@@ -206,6 +206,11 @@ fn play_session(steps: [Step]) {
       expect_stringing(tab, valley, model.rigging(seat: i))
       expect tab.is_disabled("Undo") == seat.past.is_empty()
       expect tab.is_disabled("Redo") == seat.future.is_empty()
+
+      // Only what's saved in :unsent outlasts a browser that's killed.
+      for area in [TabStorageArea.local, :device, :session, :tab] {
+        expect tab.stored_keys(area) == []
+      }
     }
   }
 
