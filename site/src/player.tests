@@ -1,6 +1,6 @@
 // What a player does and sees, for the page's tests.
 import json
-import test_tabs { BrowserTab, css, open_blank_tab }
+import test_tabs { BrowserTab, css, open_tab }
 
 // No two hooks in a valley have the same height.
 pub fn hook(height: Int) -> Text { css(".hook", text: "{height}") }
@@ -26,13 +26,13 @@ pub fn stacked_valley() -> BrowserTab { open_valley(1, [(12, 60), (37, 49), (32,
 // Opens the page as though these lines had been left up. Each is the heights of its two hooks.
 pub fn open_valley(number: Int, lines: [(Int, Int)]) -> BrowserTab {
   knots = lines.map(((from, to)) => json.fill(`{"from": ?, "to": ?}`, from, to)).join(",")
-  tab = open_blank_tab()
+  tab = open_tab("/")
   tab.store(
-    :local,
+    :unsent,
     "laundry",
     "\{\"last_played\": {number}, \"valleys\": [[{number}, \{\"lines\": [{knots}]}]]}",
   )
-  tab.visit("/")
+  tab.reload()
   tab.set_frame_rate(4)
   tab
 }

@@ -10,7 +10,16 @@ import ./valleys { ValleyNumber }
 data Progress is Json { lines: List<Knots>, pegs: Pegs = 0 }
 data Saved is Json { last_played: ValleyNumber = 1, valleys: Map<ValleyNumber, Progress> = Map() }
 
-live slot = storage.slot("laundry", Saved {}, on.outside_change: game.notice_outside_change())
+// Earlier versions saved here. It stands in until this one first saves, and is never written.
+live old_slot = storage.slot("laundry", Saved {}, on.outside_change: game.notice_outside_change())
+
+// Of the browser's areas, only :unsent outlasts a crash.
+live slot = storage.slot(
+  "laundry",
+  @old_slot.value,
+  area: :unsent,
+  on.outside_change: game.notice_outside_change(),
+)
 
 pub live last_played = @slot.value.last_played
 pub live played = @slot.value.valleys.keys().sorted()

@@ -1,4 +1,4 @@
-import test_tabs { BrowserTab, css, open_tab }
+import test_tabs { BrowserTab, css, open_blank_tab, open_tab }
 import ./player { hook, join, open_valley, play_out, stacked_valley, tied }
 
 with test_tabs
@@ -62,7 +62,7 @@ test "a change in another tab shows here, and ends this tab's afternoon" {
 test "damaged saves don't stop the page, and saved lines that break the rules stay down" {
   tab = open_valley(1, [(37, 32), (12, 60), (32, 60), (7, 8)])
   expect tied(tab) == "12 60"
-  tab.store(:local, "laundry", each("nonsense", `{"last_played":0}`))
+  tab.store(:unsent, "laundry", each("nonsense", `{"last_played":0}`))
   tab.reload()
   expect tab.texts(css("h2")) == ["1. First Wash"]
 }
@@ -81,4 +81,38 @@ test "an afternoon that's left a minute before sunset earns nothing" {
   tab.type("Time of day", "299")
   tab.click("Restring")
   expect pegs_in_atlas(tab) == 0
+}
+
+// The first valley has three pegs, and the second has Cleo's line up.
+const old_save =
+  `{"last_played":2,"valleys":[[1,{"lines":[],"pegs":3}],[2,{"lines":[{"from":63,"to":34}]}]]}`
+
+test "what an earlier version saved is carried on, and is left for it as it was" {
+  tab = open_blank_tab()
+  tab.store(:local, "laundry", old_save)
+  tab.visit("/")
+  expect tab.texts(css("h2")) == ["2. Over and Under"] and tied(tab) == "34 63"
+  join(tab, 29, 47)
+  tab.reload()
+  expect tied(tab) == "29 34 47 63" and pegs_in_atlas(tab) == 3
+  expect tab.stored(:local, "laundry") == old_save
+}
+
+test "until this version has saved, it follows an earlier one that's still open in another tab" {
+  tab = open_tab("/")
+  tab.click(hook(37))
+  tab.store(:local, "laundry", old_save)
+  expect tied(tab) == "" and tab.count(css(".hook[aria-pressed=true]")) == 0
+  join(tab, 37, 49)
+  tab.reload()
+  expect pegs_in_atlas(tab) == 3
+}
+
+test "a damaged save from an earlier version doesn't stop the page" {
+  tab = open_blank_tab()
+  tab.store(:local, "laundry", each("nonsense", `{"last_played":0}`))
+  tab.visit("/")
+  join(tab, 37, 49)
+  tab.reload()
+  expect tied(tab) == "12 37 49 60"
 }
