@@ -1,6 +1,7 @@
 import codec
 import sha256
 import ./forecast { forecast }
+import ./geometry { crossing, meeting }
 import ./rigging { Rigging }
 import ./score { pegs_for }
 import ./solver
@@ -32,6 +33,21 @@ test "no two hooks of a valley are at the same place on the map" {
   for number in 1..=last_number {
     places = numbered(number).hooks().map(hook => (hook.at.x, hook.at.y))
     expect Set.of(places).size == places.size
+  }
+}
+
+// The rules would refuse such a line even if it were far above the other.
+test "no line that can be strung lies along a neighbor's, unless they share a hook" {
+  set_time_limit(5m)
+  for number in 1..=last_number {
+    valley = numbered(number)
+    lines = valley.washers().flat_map(owner => solver.lines_for(valley, owner))
+    for a in lines {
+      for b in lines {
+        if a.owner() == b.owner() or a.uses(b.from) or a.uses(b.to) { continue }
+        expect meeting(a.span(), b.span()) == :apart or crossing(a.span(), b.span()) is not none
+      }
+    }
   }
 }
 
