@@ -240,3 +240,23 @@ controls | atlas | The last valley leads on to the first
 atlas | atlas | A made-up valley shows the pegs of the one being played
 -         <pegs.Row pegs={saved.pegs_in(number)}/>
 +         <pegs.Row pegs={saved.pegs_in(game.number)}/>
+
+game | session | Any save in another tab starts this one afresh
+-   if Set.of(@rigging.knots()) != @known_lines { start_afresh() }
++   start_afresh()
+
+game | session | A tab takes its own lines for another tab's
+-   @known_lines = Set.of(knots)
++   _ = knots
+
+hand | hand | A stray finger that lifts takes the aim away
+-   if not is_stray(event) { look_away() }
++   if event.id >= 0 { look_away() }
+
+hand | hand | A short drag is taken for a tap
+- const tap_wobble = 12.0
++ const tap_wobble = 30.0
+
+saved | saved | An earlier version's pegs are left behind
+-   @old_slot.value,
++   Saved { last_played: @old_slot.value.last_played },
