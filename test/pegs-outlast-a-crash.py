@@ -89,6 +89,9 @@ def until_killed(profile, url):
 
 
 def main():
+    signal.signal(signal.SIGALRM, lambda *_: sys.exit("Chromium took too long."))
+    signal.alarm(180)
+
     files = functools.partial(Files, directory=os.environ["SITE"])
     server = http.server.ThreadingHTTPServer(("127.0.0.1", 0), files)
     threading.Thread(target=server.serve_forever, daemon=True).start()
