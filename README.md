@@ -31,6 +31,8 @@ It's written in Stet, whose pages are experimental. It has only been tried in Ch
   will stand. It earns a second if nothing is pink as well, and a third if it's also as quick as
   that can be done. A worse afternoon never takes a peg away.
 - A number is always the same valley, since saved lines and pegs rely on that.
+- Lines and pegs outlast a crash of the browser. Another tab only interrupts this one, and clears
+  its Undo, if it changes the lines in the same valley.
 
 The brief leaves some of this open. The 2 m, the line from one's own home, the limits on waiting and
 the pegs are this page's choices.
@@ -49,8 +51,8 @@ the pegs are this page's choices.
 - Whatever a save holds, each line that comes of it joins two hooks of its valley, and carries the
   load of the home that it runs from. Lines that were up come back from their hooks' heights just as
   they were (valley.stet, rigging.stet).
-- Joining two of the valley's hooks only hangs such a line too. It has the washing of the home where
-  it was begun, or else of the other end, and the neighbors' lines stay as they were (tying.stet).
+- Joining two of the valley's hooks only hangs such a line too, and the neighbors' lines stay as
+  they were. Begun at a free hook, it has that home's washing, or else the other end's (tying.stet).
 - No load starts drying while it's dripped on. It starts at noon, or at the very minute that a load
   above it is dry, and takes exactly its drying time (forecast.stet).
 - A load is marked as in a circle exactly when a chain of drips leads from it back to itself, and
@@ -64,7 +66,8 @@ the pegs are this page's choices.
   (saved.stet).
 
 The proofs stop at those functions' answers. No claim says what the page passes to them, what it
-draws or says of their answers, or what the browser keeps.
+draws or says of their answers, or what the browser keeps. Nor does any say that the good lines of a
+damaged save come back.
 
 ## What's checked at run time
 
@@ -77,22 +80,37 @@ one is made. The proofs about a valley's lines rely on that.
   times. That's checked both as native code and as JavaScript (valleys.tests, test/).
 - That each can earn three pegs, and that its best time is the best. That's checked by trying every
   rigging of all 999 (solver.tests).
+- That no valley has room for one line to lie along another, unless they share a hook. The rules
+  would refuse that however far apart they were in height (valleys.tests).
 - That following the hints earns three pegs, from generated starts.
 - That the page shows what the proved rules say, including the highlight on a circle and "Pink
   from …". The map, list and chains are read back through whole afternoons, for riggings with
   circles, stains, tempers and late loads (screen.tests). Other tests have answers that were worked
   out separately, and cover the side view and the wording.
 - Which hooks a gesture means, and undo, reloading and saving. Page tests string lines by mouse,
-  touch and keyboard, and interrupt them. Sessions in two tabs are compared with a plain model after
-  each step (session.tests).
+  touch and keyboard, and try interruptions, clumsy taps and a second finger. Sessions in two tabs
+  are compared with a plain model after each step (session.tests).
+- That lines and pegs are still there after Chromium is killed (test/), and that an earlier
+  version's are carried on (saved.tests).
 - That the rope in hand is on a hook of this valley, and that an afternoon only plays with all the
   washing out and no rope in hand. These are checked after every event of the page tests.
 
-The scenery and the animations have only been looked at. Browsers have no lock on their storage, so
-if two tabs save within a few milliseconds, one change may be lost.
+The scenery and the animations have only been looked at.
 
     stet prove --thorough && stet test --thorough --scripts    # some tests need Chromium
     slow/plant.py    # plants each mistake of slow/mistakes.txt in a copy, in about ten minutes
+
+## What can still be lost
+
+- Browsers have no lock on their storage, so if two tabs save within a few milliseconds, one change
+  may be lost.
+- Undo is forgotten on a reload or a change of valley, and with it any lines that Start over took
+  down.
+- If a save can't be read, the game starts without it and doesn't say so. Its text is set aside in
+  the browser, as "laundry.unread".
+- After a crash, the page may open on a valley that was played a little earlier.
+- Versions that saved in the browser's :local area don't see what's been played since, and once this
+  one has saved, it doesn't see what's played in them.
 
 ## The code
 
