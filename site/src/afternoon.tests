@@ -84,3 +84,20 @@ test "the clock goes on from where it was wound to" {
   wait(1s)
   expect time_of_day(tab).starts_with("2:")
 }
+
+test "starting the afternoon ends a hint, which only comes back when it's asked for" {
+  tab = stacked_valley()
+  tab.click("Hint")
+  from_32_to_52 = "M 340 520 L 820 460"
+  expect tab.attribute(css(".hinted"), "d") == from_32_to_52
+  if each(true, false) { tab.click("Start the afternoon") } else { tab.press("p") }
+  expect time_of_day(tab) == "noon" and tab.count(css(".hinted")) == 0
+  tab.type("Time of day", "100")
+  expect time_of_day(tab) == "1:40 pm" and tab.count(css(".hinted")) == 0
+  tab.click("Skip to sunset")
+  expect tab.count(css(".verdict .earned")) == 2 and tab.count(css(".hinted")) == 0
+  tab.click("Restring")
+  expect advice(tab).starts_with("Everything is out.") and tab.count(css(".hinted")) == 0
+  tab.click("Hint")
+  expect tab.attribute(css(".hinted"), "d") == from_32_to_52
+}
