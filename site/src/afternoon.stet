@@ -14,6 +14,9 @@ pub var is_playing = false
 tested claim if @minute is some(now) { 0 <= now <= game.valley.sunset and game.waiting.is_empty() }
 tested claim if @is_playing { @minute is not none }
 
+// No hint is shown while an afternoon is on, however either of them began.
+tested claim if @minute is not none { game.hint is none }
+
 pub live is_over = @minute == game.valley.sunset
 
 // How far the sun has gone, from 0 at noon to 1 at sunset.

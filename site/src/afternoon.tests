@@ -101,3 +101,18 @@ test "starting the afternoon ends a hint, which only comes back when it's asked 
   tab.click("Hint")
   expect tab.attribute(css(".hinted"), "d") == from_32_to_52
 }
+
+test "asking for a hint ends the afternoon, whether it's playing, paused or over" {
+  tab = stacked_valley()
+  tab.click("Start the afternoon")
+  if each(true, false) { tab.click(each("Pause", "Skip to sunset")) }
+  tab.press("h")
+  expect time_of_day(tab) == "" and tab.count(css(".hinted")) == 1
+}
+
+test "a hint stays if the afternoon can't start" {
+  tab = open_tab("/")
+  tab.click("Hint")
+  tab.press("p")
+  expect time_of_day(tab) == "" and tab.count(css(".hinted")) == 1
+}
