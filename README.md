@@ -30,6 +30,7 @@ It's written in Stet, whose pages are experimental. It has only been tried in Ch
 - An afternoon earns one peg if every load is dry by sunset, and nobody has waited longer than they
   will stand. It earns a second if nothing is pink as well, and a third if it's also as quick as
   that can be done. A worse afternoon never takes a peg away.
+- Starting the afternoon ends a hint, which only comes back when Hint is pressed again.
 - A number is always the same valley, since saved lines and pegs rely on that.
 - Lines and pegs outlast a crash of the browser. Another tab only interrupts this one, and clears
   its Undo, if it changes the lines in the same valley.
@@ -93,7 +94,7 @@ one is made. The proofs about a valley's lines rely on that.
 - That lines and pegs are still there after Chromium is killed (test/), and that an earlier
   version's are carried on (saved.tests).
 - That the rope in hand is on a hook of this valley, and that an afternoon only plays with all the
-  washing out and no rope in hand. These are checked after every event of the page tests.
+  washing out, no rope in hand and no hint. These are checked after every event of the page tests.
 
 The scenery and the animations have only been looked at.
 

@@ -28,6 +28,7 @@ pub live latest_news = @entries.last_where(entry => entry.minute <= (@minute els
 // This goes on from where the clock stopped, or else starts at noon.
 pub fn play() {
   if not game.waiting.is_empty() { return }
+  game.end_hint()
   if @minute is none or @is_over { @minute = 0 }
   @is_playing = true
 }

@@ -45,7 +45,7 @@ pub fn notice_outside_change() {
 fn settle() {
   hand.let_go()
   afternoon.leave()
-  @hint = none
+  end_hint()
 }
 
 // For when the lines are no longer the ones that the history leads up to.
@@ -88,6 +88,8 @@ pub fn ask_for_hint() {
   settle()
   @hint = hints.next_step(@valley, @rigging)
 }
+
+pub fn end_hint() { @hint = none }
 
 pub fn take_down(owner: Neighbor) {
   var next = copy @rigging
