@@ -23,6 +23,18 @@ test "each valley keeps its own lines, and a reload comes back to the same one" 
   expect tied(tab) == "12 28 32 37 49 60"
 }
 
+test "a reload stays in its own tab's valley, and a new tab starts in the one last chosen" {
+  first = stacked_valley()
+  second = open_tab("/")
+  second.click("Valleys")
+  second.click("Over and Under")
+  first.reload()
+  expect first.texts(css("h2")) == ["1. First Wash"] and tied(first) == "12 28 32 37 49 60"
+  second.reload()
+  expect second.texts(css("h2")) == ["2. Over and Under"]
+  expect open_tab("/").texts(css("h2")) == ["2. Over and Under"]
+}
+
 test "pegs are earned at sunset, and a worse afternoon doesn't lose them" {
   tab = stacked_valley()
   expect pegs_in_atlas(tab) == 0
