@@ -24,6 +24,7 @@ type Step =
   | play
   | go_to(u8)
   | reload
+  | close_and_open
   | change_tab
 
 // The first is simple, the second opens with a circle, and the third is made up.
@@ -153,6 +154,11 @@ fn take_step(edit tabs: List<BrowserTab>, edit model: Model, step: Step) {
     }
     :reload => {
       tab.reload()
+      model.seats[0] = Seat { number }
+    }
+    :close_and_open => {
+      tab.close()
+      tabs[0] = open_tab("/")
       model.seats[0] = Seat { number: model.last_played }
     }
     :change_tab => {
@@ -207,9 +213,11 @@ fn play_session(steps: [Step]) {
       expect tab.is_disabled("Undo") == seat.past.is_empty()
       expect tab.is_disabled("Redo") == seat.future.is_empty()
 
-      // Only what's saved in :unsent outlasts a browser that's killed.
-      for area in [TabStorageArea.local, :device, :session, :tab] {
-        expect tab.stored_keys(area) == []
+      // Only what's saved in :unsent outlasts a browser that's killed. A tab may keep its valley's
+      // number to itself, and nothing more.
+      expect tab.stored_keys(:local) == [] and tab.stored_keys(:device) == []
+      for area in [TabStorageArea.session, :tab] {
+        expect tab.stored_keys(area).all(key => tab.stored(area, key) == "{seat.number}")
       }
     }
   }
@@ -222,6 +230,7 @@ fn draw_step(edit rng: Rng) -> Step {
   steps: List<Step> = [
     :join(a, b), :join(a, b), :hang(a), :hang(a), :hang_the_rest, :hang_the_rest, :take_down(a),
     :start_over, :undo, :undo, :redo, :play, :play, :go_to(a), :reload, :change_tab,
+    :close_and_open,
   ]
   steps[rng.below(steps.size)]
 }
@@ -243,6 +252,18 @@ test "two tabs earn pegs in different valleys, and neither loses the other's" {
     :hang_the_rest, :change_tab, :go_to(2), :hang_the_rest, :change_tab, :play, :change_tab, :play,
     :take_down(0), :undo, :redo, :change_tab, :start_over, :reload, :go_to(0),
   ])
+}
+
+test "a tab keeps to its valley, however it came there and whatever the other does" {
+  set_time_limit(3m)
+  var steps = List<Step>()
+  for mine in [Step.go_to(0), :reload, :close_and_open] {
+    for theirs in [Step.go_to(2), :reload, :close_and_open] {
+      steps.extend([:go_to(1), :change_tab, mine, :change_tab, theirs, :change_tab, :reload])
+    }
+  }
+
+  play_session(steps)
 }
 
 // What a tab can be in the middle of.
