@@ -34,6 +34,8 @@ It's written in Stet, whose pages are experimental. It has only been tried in Ch
 - A number is always the same valley, since saved lines and pegs rely on that.
 - Lines and pegs outlast a crash of the browser. Another tab only interrupts this one, and clears
   its Undo, if it changes the lines in the same valley.
+- Nothing that's done in another tab changes which valley this one shows, even after a reload. A
+  newly opened tab starts in the valley that was last chosen in any tab.
 
 The brief leaves some of this open. The 2 m, the line from one's own home, the limits on waiting and
 the pegs are this page's choices.

@@ -10,7 +10,7 @@ import ./score
 import ./valley { Knots, Neighbor }
 import ./valleys { ValleyNumber }
 
-pub var number = saved.last_played
+pub var number = saved.valley_to_open
 pub var history = History<List<Knots>>.new()
 pub var hint: Hint? = none
 

@@ -1,6 +1,6 @@
 // What a player does and sees, for the page's tests.
 import json
-import test_tabs { BrowserTab, css, open_tab }
+import test_tabs { BrowserTab, TabStorageArea, css, open_tab }
 
 // No two hooks in a valley have the same height.
 pub fn hook(height: Int) -> Text { css(".hook", text: "{height}") }
@@ -26,13 +26,15 @@ pub fn stacked_valley() -> BrowserTab { open_valley(1, [(12, 60), (37, 49), (32,
 // Opens the page as though these lines had been left up. Each is the heights of its two hooks.
 pub fn open_valley(number: Int, lines: [(Int, Int)]) -> BrowserTab {
   knots = lines.map(((from, to)) => json.fill(`{"from": ?, "to": ?}`, from, to)).join(",")
+  open_save("\{\"last_played\": {number}, \"valleys\": [[{number}, \{\"lines\": [{knots}]}]]}")
+}
+
+// Opens a new tab on this save. It takes another to store it, since a blank tab can't.
+pub fn open_save(text: Str, area: TabStorageArea = :unsent) -> BrowserTab {
+  earlier = open_tab("/")
+  earlier.store(area, "laundry", text)
+  earlier.close()
   tab = open_tab("/")
-  tab.store(
-    :unsent,
-    "laundry",
-    "\{\"last_played\": {number}, \"valleys\": [[{number}, \{\"lines\": [{knots}]}]]}",
-  )
-  tab.reload()
   tab.set_frame_rate(4)
   tab
 }

@@ -24,6 +24,17 @@ live slot = storage.slot(
 pub live last_played = @slot.value.last_played
 pub live played = @slot.value.valleys.keys().sorted()
 
+// The valley that this tab is showing, for a reload to come back to. No other tab can write here.
+live tab_slot = storage.slot("laundry.shown", @last_played, area: :tab, shows_notice: false)
+pub live valley_to_open = @tab_slot.value
+
+// This runs as the page opens too, since a tab has a valley before the player chooses one.
+task remember_valley_shown {
+  restart on game.number
+
+  @tab_slot.set(game.number)
+}
+
 // It's none if the player has yet to change anything in this valley.
 pub fn lines_in(number: ValleyNumber) -> List<Knots>? { @slot.value.valleys.get(number)?.lines }
 
