@@ -9,7 +9,7 @@ import ./valleys { ValleyNumber }
 
 pub view Atlas(on.close) {
   fn choose(number: ValleyNumber) {
-    if number != game.number { game.go_to(number) }
+    if number != game.number { game.go_to(number) } else { saved.visit(number) }
     on.close()
   }
 

@@ -35,6 +35,16 @@ test "a reload stays in its own tab's valley, and a new tab starts in the one la
   expect open_tab("/").texts(css("h2")) == ["2. Over and Under"]
 }
 
+test "choosing the valley that's showing counts as the last choice, and disturbs nothing" {
+  (tab, other) = (open_tab("/"), open_tab("/"))
+  join(tab, 37, 49)
+  other.click("Valleys")
+  other.click("Over and Under")
+  tab.click("Valleys")
+  tab.click("First Wash")
+  expect tab.is_enabled("Undo") and open_tab("/").texts(css("h2")) == ["1. First Wash"]
+}
+
 test "pegs are earned at sunset, and a worse afternoon doesn't lose them" {
   tab = stacked_valley()
   expect pegs_in_atlas(tab) == 0

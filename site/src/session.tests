@@ -148,9 +148,8 @@ fn take_step(edit tabs: List<BrowserTab>, edit model: Model, step: Step) {
     }
     :go_to(n) => if pick(numbers, n) is some(next) {
       go_to(tab, next)
-      if next != number {
-        (model.seats[0], model.last_played) = (Seat { number: next }, next)
-      }
+      model.last_played = next
+      if next != number { model.seats[0] = Seat { number: next } }
     }
     :reload => {
       tab.reload()
