@@ -55,3 +55,83 @@ test "nothing is said if there's no save, or if a saved line only breaks the rul
   tab = open_valley(1, [(37, 32), (12, 60), (7, 8)])
   expect tied(tab) == "12 60" and not is_told(tab)
 }
+
+// Each of the first three valleys has a line up, and its own number of pegs.
+const good_entries: List<Text> = [
+  `[1,{"lines":[{"from":37,"to":49}],"pegs":3}]`,
+  second,
+  `[3,{"lines":[{"from":33,"to":43}],"pegs":1}]`,
+]
+
+// Each is what's in an entry, and what takes its place. The later ones aren't even JSON.
+const kinds_of_damage: List<(Text, Text)> = [
+  (`"pegs":`, `"pegs":1`),
+  (`"pegs":`, `"pegs":-`),
+  (`"pegs":`, `"pegs":0,"pegs":`),
+  (`"from":`, `"from":1`),
+  (`"to"`, `"ot"`),
+  (`"lines"`, `"lanes"`),
+  (`,{`, `000,{`),
+  (`,{`, `,null,{`),
+  (`"pegs"`, `"pegs`),
+  (`:[`, `:`),
+  (`],`, `,`),
+  (`],`, `]]]},`),
+]
+
+test "whichever entry is damaged, and however, its valley starts afresh and the rest are kept" {
+  set_time_limit(3m)
+  at = each(0..good_entries.size)
+  (right, wrong) = kinds_of_damage[each(0..kinds_of_damage.size)]
+  var damaged = copy good_entries, kept = copy good_entries, kept_pegs: List<Int> = [3, 2, 1]
+  damaged[at] = good_entries[at].replace(right, wrong)
+  _ = kept.remove(at)
+  kept_pegs[at] = 0
+
+  tab = open_save(save_of("2", damaged), area: each(TabStorageArea.unsent, :local))
+  expect pegs(tab) == kept_pegs and is_told(tab)
+  expect tied(tab) == if at == 1 { "" } else { "34 63" }
+  tab.press_in("Valleys", "enter")
+  tab.press_in("The Knot", "enter")
+  expect tab.stored(:unsent, "laundry") == save_of("4", kept) and not is_told(tab)
+}
+
+test "a save that's damaged while a tab is open loses no more, even if the tab didn't hear of it" {
+  tab = open_valley(4, [(41, 32)])
+  is_heard = each(true, false)
+  tab.store(:unsent, "laundry", with_four_pegs, is_heard: is_heard)
+  expect is_told(tab) == is_heard
+  tab.press_in("Take down Ada's towels", "enter")
+  tab.reload()
+  expect pegs(tab) == [3, 2, 0] and not is_told(tab)
+  expect tab.stored(:unsent, "laundry.unread") == with_four_pegs
+}
+
+test "damage to another valley's entry doesn't disturb the one that's being played" {
+  tab = open_save(save_of("2", good_entries))
+  join(tab, 29, 47)
+  text = tab.stored(:unsent, "laundry") else ""
+  tab.store(:unsent, "laundry", text.replace(`"pegs":1`, `"pegs":4`))
+  expect tied(tab) == "29 34 47 63" and tab.is_enabled("Undo") and is_told(tab)
+}
+
+test "two tabs that open on a damaged save keep each other's work, and both stop saying so" {
+  (tab, other) = (open_save(with_four_pegs), open_tab("/"))
+  expect is_told(tab) and is_told(other)
+  join(tab, 29, 47)
+  expect not is_told(other)
+  join(other, 24, 51)
+  expect tied(tab) == "24 29 34 47 51 63" and pegs(tab) == [3, 2, 0]
+}
+
+test "the player is still told after a reload, and while the game can't save" {
+  tab = open_save(with_four_pegs)
+  tab.reload()
+  tab.set_storage_full(true)
+  join(tab, 29, 47)
+  expect tied(tab) == "29 34 47 63" and is_told(tab)
+  tab.set_storage_full(false)
+  join(tab, 24, 51)
+  expect tab.stored(:unsent, "laundry.unread") == with_four_pegs
+  expect tied(tab) == "24 29 34 47 51 63" and pegs(tab) == [3, 2, 0] and not is_told(tab)
+}
