@@ -36,6 +36,12 @@ It's written in Stet, whose pages are experimental. It has only been tried in Ch
   its Undo, if it changes the lines in the same valley.
 - Nothing that's done in another tab changes which valley this one shows, even after a reload. A
   newly opened tab starts in the valley that was last chosen in any tab.
+- An entry in a save that can't be read costs only its own valley, which starts afresh. If the last
+  played valley can't be read, a new tab starts in First Wash. If nothing can be, the game starts
+  afresh. A tab that was already open keeps what it had read.
+- The page then says that some progress couldn't be read, until the next change is saved. That sets
+  the damaged text aside in the browser, as "laundry.unread". A field with an unknown name counts as
+  damage. A saved line that only breaks the rules doesn't, and just stays down.
 
 The brief leaves some of this open. The 2 m, the line from one's own home, the limits on waiting and
 the pegs are this page's choices.
@@ -109,8 +115,8 @@ The scenery and the animations have only been looked at.
   may be lost.
 - Undo is forgotten on a reload or a change of valley, and with it any lines that Start over took
   down.
-- If a save can't be read, the game starts without it and doesn't say so. Its text is set aside in
-  the browser, as "laundry.unread".
+- If damage gives two entries the same number, that valley keeps the more pegs, and the lines that
+  fit it better. If both sets of lines fit, it may get the wrong one.
 - After a crash, the page may open on a valley that was played a little earlier.
 - Versions that saved in the browser's :local area don't see what's been played since, and once this
   one has saved, it doesn't see what's played in them.

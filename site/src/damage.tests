@@ -115,6 +115,14 @@ test "damage to another valley's entry doesn't disturb the one that's being play
   expect tied(tab) == "29 34 47 63" and tab.is_enabled("Undo") and is_told(tab)
 }
 
+test "a tab that had already read what's been damaged saves it again" {
+  tab = open_save(save_of("2", good_entries))
+  tab.store(:unsent, "laundry", "nonsense")
+  join(tab, 29, 47)
+  tab.reload()
+  expect tied(tab) == "29 34 47 63" and pegs(tab) == [3, 2, 1]
+}
+
 test "two tabs that open on a damaged save keep each other's work, and both stop saying so" {
   (tab, other) = (open_save(with_four_pegs), open_tab("/"))
   expect is_told(tab) and is_told(other)
@@ -134,4 +142,16 @@ test "the player is still told after a reload, and while the game can't save" {
   join(tab, 24, 51)
   expect tab.stored(:unsent, "laundry.unread") == with_four_pegs
   expect tied(tab) == "24 29 34 47 51 63" and pegs(tab) == [3, 2, 0] and not is_told(tab)
+}
+
+test "a misspelled name or a repeated number is noticed, and costs no other valley anything" {
+  (right, wrong, kept_pegs) = each(
+    (`"valleys"`, `"volleys"`, [3, 2, 1]),
+    (`"pegs":1`, `"pigs":1`, [3, 2, 0]),
+    ("[1,", "[2,", [0, 3, 1]),
+    ("[3,", "[2,", [3, 2, 0]),
+  )
+
+  tab = open_save(save_of("2", good_entries).replace(right, wrong))
+  expect tied(tab) == "34 63" and pegs(tab) == kept_pegs and is_told(tab)
 }

@@ -2,6 +2,11 @@ header { order: -2; grid-column: 1 / -1; display: flex; flex-wrap: wrap; align-i
 img { width: 2rem }
 h1 { margin: 0 auto 0 0; font-size: 1.55rem }
 nav { display: flex; gap: 0.25rem }
+.alert { margin: 0; padding: 0.25rem 0.75rem }
+
+@media (width < 66rem) {
+  .alert { order: 1; flex: 1 0 100% }
+}
 
 @media (width < 40rem) {
   h1 { font-size: 1.25rem }

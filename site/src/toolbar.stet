@@ -1,8 +1,9 @@
-// The top of the page: its title, and its buttons.
+// The top of the page: its title, its buttons, and word of a damaged save.
 import icons { Icon }
 import ./atlas
 import ./game
 import ./help
+import ./saved
 
 pub view Toolbar() {
   var shows_atlas = false
@@ -11,6 +12,9 @@ pub view Toolbar() {
   <header>
     <img src="/icon.svg" alt=""/>
     <h1>"Laundry Over the Valley"</h1>
+    if saved.is_damaged {
+      <p class="alert warning" role="alert">"Some of your saved progress couldn't be read."</p>
+    }
     <nav aria-label="Game">
       <button
         class="ghost icon"
