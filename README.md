@@ -25,11 +25,14 @@ It's written in Stet, whose pages are experimental. It has only been tried in Ch
 - A load drips until it's dry. It finishes exactly its drying time after the last load above it, or
   after noon if there's none.
 - Loads that drip on each other in a circle are highlighted, and never dry. Nor does anything below
-  them.
+  them. "Waiting forever" names, for each such load, all those right above it that never dry either.
 - Red washing turns whites pink if it drips right on them. The pink goes no further.
 - An afternoon earns one peg if every load is dry by sunset, and nobody has waited longer than they
   will stand. It earns a second if nothing is pink as well, and a third if it's also as quick as
   that can be done. A worse afternoon never takes a peg away.
+- A hook has its own home's color, whoever's line it holds. It's a ring while it's free, and is
+  filled in once it's tied.
+- On a phone of 390 by 844 pixels, the whole map and each load's time are on the screen at once.
 - Starting the afternoon ends a hint, which only comes back when Hint is pressed again.
 - A number is always the same valley, since saved lines and pegs rely on that.
 - Lines and pegs outlast a crash of the browser. Another tab only interrupts this one, and clears
