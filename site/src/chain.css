@@ -39,6 +39,7 @@ li { position: relative; display: flex; flex-wrap: wrap; align-items: flex-start
 
 .chain-link strong { color: var(--color) }
 .state { font-weight: 400 }
+.stuck .chain-link { height: auto; min-height: 1.55rem; white-space: normal }
 
 /* The width holds still as "waiting" turns into a time. */
 [data-owner] .state { min-width: 3.3rem }

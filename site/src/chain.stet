@@ -2,7 +2,7 @@
 // waited for the same one.
 import ./clothes
 import ./diary
-import ./forecast { Fate, waiting_for }
+import ./forecast { Fate, stuck_under, waiting_for }
 import ./words
 
 pub view Chains(fates: List<Fate>, minute: Int) {
@@ -17,7 +17,9 @@ pub view Chains(fates: List<Fate>, minute: Int) {
       if not @never_dry.is_empty() {
         <li class="stuck">
           "Waiting forever:"
-          for fate in @never_dry key fate.owner() { <Link fate={fate} minute={minute}/> }
+          for fate in @never_dry key fate.owner() {
+            <Link fate={fate} fates={fates} minute={minute}/>
+          }
         </li>
       }
     </ul>
@@ -28,7 +30,7 @@ view Chain(first: Fate, fates: List<Fate>, minute: Int) {
   live waiters = waiting_for(first, fates)
 
   <li data-owner={first.owner().name}>
-    <Link fate={first} minute={minute}/>
+    <Link fate={first} fates={fates} minute={minute}/>
     if not @waiters.is_empty() {
       <ul
         class="waiters"
@@ -43,16 +45,18 @@ view Chain(first: Fate, fates: List<Fate>, minute: Int) {
   </li>
 }
 
-view Link(fate: Fate, minute: Int) {
+view Link(fate: Fate, fates: List<Fate>, minute: Int) {
   <span class="chain-link" class.done={fate.is_dry_by(minute)} style.--color={fate.owner().color}>
     <clothes.Badge washing={fate.line.load.washing} is_pink={diary.looks_pink(fate, minute)}/>
     <strong>"{fate.owner().label} "</strong>
-    <span class="state">{state(fate, minute)}</span>
+    <span class="state">{state(fate, fates, minute)}</span>
   </span>
 }
 
-fn state(fate: Fate, minute: Int) -> Text {
-  spell = fate.spell else return "wet"
+fn state(fate: Fate, fates: [Fate], minute: Int) -> Text {
+  spell = fate.spell
+    else return "waits for {words.names(stuck_under(fate, fates).map(upper => upper.owner()))}"
+
   if minute < spell.start {
     "waiting"
   } else if minute < spell.finish {

@@ -229,3 +229,22 @@ pub fn waiting_for(upper: Fate, fates: [Fate]) -> List<Fate> {
     fate => fate.spell?.waited_for is some(last) and fates[last].owner() == upper.owner()
   )
 }
+
+// The loads that this one waits forever for: those that drip right on it, and never dry.
+pub fn stuck_under(lower: Fate, fates: [Fate]) -> List<Fate> {
+  claim every upper: Fate {
+    result.has(upper)
+      == (fates.has(upper) and upper.spell is none and drips_on(upper.line, lower.line))
+  }
+
+  fates.filter(upper => upper.spell is none and drips_on(upper.line, lower.line))
+}
+
+// A load that never dries always has someone to name, and one that dries never has.
+pub proof fn only_wet_loads_are_stuck(lines: [Line], at: Size) {
+  require at < lines.size
+
+  spec fates = forecast(lines)
+
+  claim stuck_under(fates[at], fates).is_empty() == (fates[at].spell is not none)
+}

@@ -111,8 +111,13 @@ pub fn expect_stringing(tab: BrowserTab, valley: Valley, rigging: Rigging) {
 // Each load is shown once, right inside the one that it waited for.
 fn expect_chains(tab: BrowserTab, fates: [Fate], minute: Int) {
   expect tab.count(css(".chain-link")) == fates.size
-  expect tab.texts(css(".stuck strong"))
-    == fates.filter(fate => fate.spell is none).map(fate => "{fate.owner().label}")
+  wet = fates.filter(fate => fate.spell is none).map(fate => fate.line)
+  expect tab.texts(css(".stuck strong")) == wet.map(line => "{line.owner().label}")
+  expect tab.texts(css(".stuck .state")) == wet.map(lower => {
+    above = wet.filter(upper => drips_on(upper, lower))
+    "waits for {words.names(above.map(upper => upper.owner()))}"
+  })
+
   for fate in fates {
     spell = fate.spell else continue
     parent = if spell.waited_for is some(i) {
