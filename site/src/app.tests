@@ -1,5 +1,6 @@
 import test_tabs { css, open_tab }
-import ./player { open_valley, play_out }
+import ./player { hook, open_valley, play_out }
+import ./valley { Neighbor }
 
 with test_tabs
 
@@ -15,6 +16,13 @@ test "the first valley opens with Cleo's sheets out, between the right hooks" {
   expect tab.texts(css(".hook.tied")) == ["12", "60"]
   expect tab.attribute(css(".rope"), "d") == "M 770 210 L 210 210"
   expect tab.count(css(".washing .sheets")) > 0
+}
+
+test "Dov's hooks both have his color, though one is tied to Cleo's line" {
+  tab = open_tab("/")
+  his = ".hook[style*='--color: {Neighbor.dov.color}']"
+  expect tab.texts(css("{his}.tied")) == ["60"] and tab.texts(css("{his}:not(.tied)")) == ["49"]
+  expect tab.attribute(hook(60), "aria-description") == "Holds Cleo's line"
 }
 
 test "the busiest valley fits a phone, and a laptop without scrolling" {

@@ -77,7 +77,7 @@ view HookButton(hook: Hook) {
     class.shut={@attempt is some(:refused(_, _))}
     style.left="{@at.x * 100.0 / picture_width}%"
     style.top="{@at.y * 100.0 / picture_height}%"
-    style.--color={(@holder else hook.owner).color}
+    style.--color={hook.owner.color}
     aria-label={words.hook(hook)}
     aria-description={@holder.map(owner => "Holds {owner.label}'s line")}
     aria-pressed={hand.anchor == hook}

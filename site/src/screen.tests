@@ -108,6 +108,17 @@ pub fn expect_stringing(tab: BrowserTab, valley: Valley, rigging: Rigging) {
   expect_list(tab, valley, fates)
 }
 
+// Each hook has its own home's color, and is marked if it holds a line.
+fn expect_hooks(tab: BrowserTab, valley: Valley, rigging: Rigging) {
+  for home in valley.homes {
+    expect tab.texts(css(".hook[style*='--color: {home.owner.color}']"))
+      == home.hooks.map(at => "{at.height}")
+  }
+
+  tied = valley.hooks().filter(hook => rigging.line_on(hook) is not none)
+  expect tab.texts(css(".hook.tied")) == tied.map(hook => "{hook.at.height}")
+}
+
 // Each load is shown once, right inside the one that it waited for.
 fn expect_chains(tab: BrowserTab, fates: [Fate], minute: Int) {
   expect tab.count(css(".chain-link")) == fates.size
@@ -234,6 +245,7 @@ test "the page shows what the rules say of each kind of rigging, all afternoon" 
   valley = valleys.numbered(number)
   tab = open_valley(number, rigging.knots().map(it => (Int(it.from), Int(it.to))))
   expect_stringing(tab, valley, rigging)
+  expect_hooks(tab, valley, rigging)
   if forecast(rigging.lines).first_where(fate => not fate.circle.is_empty()) is some(fate) {
     expect advice(tab).starts_with("{words.names(fate.circle)} drip on each other in a circle")
   }
