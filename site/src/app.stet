@@ -11,6 +11,7 @@ import ./legend
 import ./pegs
 import ./profile
 import ./timeline
+import ./times
 import ./toolbar
 
 view Page() {
@@ -18,6 +19,7 @@ view Page() {
     <toolbar.Toolbar/>
     <div class="column">
       <board.Board/>
+      <times.Times/>
       <Strip/>
     </div>
     <div class="column">

@@ -119,6 +119,20 @@ fn expect_hooks(tab: BrowserTab, valley: Valley, rigging: Rigging) {
   expect tab.texts(css(".hook.tied")) == tied.map(hook => "{hook.at.height}")
 }
 
+// The row of times that a phone shows, once everything is out.
+fn expect_times(tab: BrowserTab, valley: Valley, fates: [Fate]) {
+  in_order = fates.sorted_by(fate => Int(fate.owner()))
+  expect tab.texts(css(".times dt")) == in_order.map(fate => "{fate.owner().label}")
+  expect tab.texts(css(".times dd")) == in_order.map(fate => match fate.spell {
+    some(spell) if spell.finish <= valley.sunset => clock(spell.finish)
+    some(_) => "too late"
+    none => "never"
+  })
+
+  wet = in_order.filter(fate => not fate.is_dry_by(valley.sunset))
+  expect tab.texts(css(".times .bad dt")) == wet.map(fate => "{fate.owner().label}")
+}
+
 // Each load is shown once, right inside the one that it waited for.
 fn expect_chains(tab: BrowserTab, fates: [Fate], minute: Int) {
   expect tab.count(css(".chain-link")) == fates.size
@@ -251,4 +265,6 @@ test "the page shows what the rules say of each kind of rigging, all afternoon" 
   }
 
   expect_afternoon(tab, valley, rigging)
+  tab.resize(390, 844)
+  expect_times(tab, valley, forecast(rigging.lines))
 }
