@@ -259,12 +259,20 @@ test "the page shows what the rules say of each kind of rigging, all afternoon" 
   valley = valleys.numbered(number)
   tab = open_valley(number, rigging.knots().map(it => (Int(it.from), Int(it.to))))
   expect_stringing(tab, valley, rigging)
-  expect_hooks(tab, valley, rigging)
   if forecast(rigging.lines).first_where(fate => not fate.circle.is_empty()) is some(fate) {
     expect advice(tab).starts_with("{words.names(fate.circle)} drip on each other in a circle")
   }
 
   expect_afternoon(tab, valley, rigging)
+}
+
+// This needs Chromium, which would make the test above several times as slow.
+test "each hook and each of a phone's times is as the rules say, for each kind of rigging" {
+  set_time_limit(3m)
+  (number, rigging) = first_of_kind(Kind.all[each(0..Kind.all.size)], each(1, 500))
+  valley = valleys.numbered(number)
+  tab = open_valley(number, rigging.knots().map(it => (Int(it.from), Int(it.to))))
   tab.resize(390, 844)
+  expect_hooks(tab, valley, rigging)
   expect_times(tab, valley, forecast(rigging.lines))
 }
