@@ -155,3 +155,8 @@ test "a misspelled name or a repeated number is noticed, and costs no other vall
   tab = open_save(save_of("2", good_entries).replace(right, wrong))
   expect tied(tab) == "34 63" and pegs(tab) == kept_pegs and is_told(tab)
 }
+
+test "an entry that's a deep nest of brackets doesn't hold the page up" {
+  tab = open_save(save_of("2", [first, "[".repeat(50_000) + "]".repeat(50_000), second]))
+  expect pegs(tab) == [3, 2, 0] and is_told(tab)
+}

@@ -8,6 +8,9 @@ import ./valleys { ValleyNumber }
 
 type Entry = (ValleyNumber, Progress)
 
+// An entry's lists are only two deep. Trying every level of a far deeper nest would take minutes.
+const deepest_entry = 8
+
 pub fn remains_of(text: Str) -> Saved {
   Saved { last_played: last_played_in(text) else 1, valleys: gathered(entries_in(text)) }
 }
@@ -22,6 +25,7 @@ fn entries_in(text: Str) -> List<Entry> {
   var entries = List<Entry>(), opened = List<Size>()
   for at, byte in text.bytes {
     if byte == '[' { opened.push(at) }
+    if opened.size > deepest_entry { _ = opened.remove(0) }
     if byte == ']' and opened.pop() is some(start) {
       if json.try_decode<Entry>(text[start..at + 1]) is some(entry) { entries.push(entry) }
     }
