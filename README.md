@@ -32,7 +32,8 @@ It's written in Stet, whose pages are experimental. It has only been tried in Ch
   that can be done. A worse afternoon never takes a peg away.
 - A hook has its own home's color, whoever's line it holds. It's a ring while it's free, and is
   filled in once it's tied.
-- On a phone of 390 by 844 pixels, the whole map and each load's time are on the screen at once.
+- On a phone of 390 by 844 pixels, the whole map and each load's time are on the screen at once. The
+  times are in a row below the map, where one that's after sunset is "too late".
 - Starting the afternoon ends a hint, which only comes back when Hint is pressed again.
 - A number is always the same valley, since saved lines and pegs rely on that.
 - Lines and pegs outlast a crash of the browser. Another tab only interrupts this one, and clears
@@ -43,8 +44,9 @@ It's written in Stet, whose pages are experimental. It has only been tried in Ch
   played valley can't be read, a new tab starts in First Wash. If nothing can be, the game starts
   afresh. A tab that was already open keeps what it had read.
 - The page then says that some progress couldn't be read, until the next change is saved. That sets
-  the damaged text aside in the browser, as "laundry.unread". A field with an unknown name counts as
-  damage. A saved line that only breaks the rules doesn't, and just stays down.
+  the damaged text aside in the browser, as "laundry.unread", though an earlier version's save stays
+  where it is. A field with an unknown name counts as damage. A saved line that only breaks the
+  rules doesn't, and just stays down.
 
 The brief leaves some of this open. The 2 m, the line from one's own home, the limits on waiting and
 the pegs are this page's choices.
@@ -70,16 +72,21 @@ the pegs are this page's choices.
 - A load is marked as in a circle exactly when a chain of drips leads from it back to itself, and
   its circle names just the neighbors on such chains. A load never dries exactly when it's in a
   circle, or a circle's drips reach it (forecast.stet).
+- A load waits forever for exactly those that drip right on it and never dry. There's at least one
+  if it never dries itself, and none if it does (forecast.stet).
 - A load is stained exactly when it's white and red washing drips on it. The neighbor who's blamed
   has red washing that drips right on it (forecast.stet).
 - Working out those times, circles and stains always ends, and never panics (forecast.stet).
 - Given those times and a valley's sunset and best time, the pegs are awarded as above (score.stet).
 - Recording a valley's lines keeps the most pegs that it has earned, and changes no other valley
   (saved.stet).
+- Given the entries that were found in a damaged save, no valley has fewer pegs than its entry. It
+  has just that entry's lines and pegs unless another has its number, and starts afresh if it has
+  none (salvage.stet). Finding the entries is only tested.
 
 The proofs stop at those functions' answers. No claim says what the page passes to them, what it
-draws or says of their answers, or what the browser keeps. Nor does any say that the good lines of a
-damaged save come back.
+draws or says of their answers, or what the browser keeps. Nor does any say that a valley's good
+lines come back if they were saved with one that breaks the rules.
 
 ## What's checked at run time
 
@@ -99,6 +106,10 @@ one is made. The proofs about a valley's lines rely on that.
   from …". The map, list and chains are read back through whole afternoons, for riggings with
   circles, stains, tempers and late loads (screen.tests). Other tests have answers that were worked
   out separately, and cover the side view and the wording.
+- That each hook has its home's color (screen.tests), and that the map and the times fit a phone in
+  the first eight valleys and the made-up one with the longest name (times.tests).
+- That a damaged save's good entries are found, even if it's no longer JSON (salvage.tests), and
+  that the page keeps them, tells the player and sets the text aside (damage.tests).
 - Which hooks a gesture means, and undo, reloading and saving. Page tests string lines by mouse,
   touch and keyboard, and try interruptions, clumsy taps and a second finger. Sessions in two tabs
   are compared with a plain model after each step (session.tests).
@@ -132,10 +143,10 @@ It's all in site/src, with the longer proofs in site/src/proofs.
 |-|-|
 | The rules | geometry, valley, rigging, drying, forecast, score |
 | The puzzles | valleys, wilds, solver, hints |
-| The state | game, saved, hand, afternoon, keys |
+| The state | game, saved, salvage, hand, afternoon, keys |
 | Words | tying, diary, words, advice |
 | The map | board, scenery, landscape, lines, pegging, passes, clothes, baskets, sunlight, place |
-| The panels | app, toolbar, timeline, profile, chain, pegs, controls, legend, atlas, help |
+| The panels | app, toolbar, timeline, times, profile, chain, pegs, controls, legend, atlas, help |
 
 It uses Stet's look, icons, dialog, tooltips, shortcuts and extra/undo. It leaves out three parts
 that might have fit:
@@ -144,4 +155,4 @@ that might have fit:
 - extra/data_table, because the washing list is a chart of at most six bars on one time scale, with
   no columns to sort or filter.
 - Toasts, because a refusal is shown while the line is still being aimed, and has to change as the
-  pointer moves.
+  pointer moves. Word of a damaged save has to stay until the next save, in any tab.

@@ -260,3 +260,35 @@ hand | hand | A short drag is taken for a tap
 saved | saved | An earlier version's pegs are left behind
 -   @old_slot.value,
 +   Saved { last_played: @old_slot.value.last_played },
+
+afternoon | afternoon | A hint stays on the map all afternoon
+-   game.end_hint()
++   if @is_over { game.end_hint() }
+
+saved | saved | A tab that never chose a valley doesn't remember it
+-   @tab_slot.set(game.number)
++   if game.number > 1 { @tab_slot.set(game.number) }
+
+saved | damage | A tab that missed the damage saves over what's left
+-     @remains.read_again()
++     if @is_empty { @remains.read_again() }
+
+saved | damage | An earlier version's damaged save is announced for ever
+- (@slot.is_empty and @old_slot.is_damaged)
++ (@slot.is_empty and @old_slot.is_damaged) or @old_slot.is_damaged
+
+salvage | prove | An entry with another valley's number takes its pegs away
+- pegs: max(a.pegs, b.pegs)
++ pegs: b.pegs
+
+forecast | prove | A load waits forever for one that dries
+- fates.filter(upper => upper.spell is none and
++ fates.filter(upper => lower.spell is none and
+
+board | screen | A tied hook has the color of the line's owner
+- {hook.owner.color}
++ {(@holder else hook.owner).color}
+
+times | times | A phone's times ignore the line that's being tried
+- hand.fates.first_where(it => it.owner() == owner)
++ hand.fates.first_where(it => it.owner() == owner and game.fates.has(it))
