@@ -24,7 +24,8 @@ test "a circle is highlighted and never dries, until a line is moved" {
     == "Ada, Elke, Cleo and Fritz drip on each other in a circle, so their washing will never dry."
   play_out(tab)
   expect tab.count(css(".drip")) == 4 and tab.count(css(".washing .dry")) == 0
-  expect tab.texts(css(".stuck .chain-link")) == ["Ada wet", "Elke wet", "Cleo wet", "Fritz wet"]
+  expect tab.texts(css(".stuck .chain-link"))
+    == ["Ada waits for Elke", "Elke waits for Fritz", "Cleo waits for Ada", "Fritz waits for Cleo"]
   expect tab.is_visible("An unhappy valley") and not tab.is_visible("Next valley")
 
   join(tab, 42, 43)
