@@ -258,8 +258,8 @@ hand | hand | A short drag is taken for a tap
 + const tap_wobble = 30.0
 
 saved | saved | An earlier version's pegs are left behind
--   @old_slot.value,
-+   Saved { last_played: @old_slot.value.last_played },
+- (:unsent, @old_slot.value)
++ (:unsent, Saved { last_played: @old_slot.value.last_played })
 
 afternoon | afternoon | A hint stays on the map all afternoon
 -   game.end_hint()

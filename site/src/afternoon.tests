@@ -73,7 +73,7 @@ test "Undo in the middle of the afternoon goes back to stringing" {
   tab.click("Start the afternoon")
   expect time_of_day(tab) == "noon"
   tab.click("Undo")
-  expect time_of_day(tab) == ""
+  expect time_of_day(tab) == "" and tab.is_enabled("Redo")
 }
 
 test "the clock goes on from where it was wound to" {
