@@ -16,9 +16,9 @@ It's written in Stet, whose pages are experimental. It has only been tried in Ch
 
 ## The rules
 
-- A line is straight, and runs from a hook at its load's own home to one at another home. No two
-  hooks in a valley have the same height.
-- It has to be as long as its load needs, measured along its slope.
+- A line is straight on the map, and runs from a hook at its load's own home to one at another home.
+  No two hooks in a valley have the same height.
+- It has to be as long as its load needs, measured straight from hook to hook, along its slope.
 - Which of two lines is higher is decided at the place where they cross. They need 2 m between them
   there, or they would touch, and the new one is refused. So is a line that shares a hook with
   another, or runs along it.
@@ -30,6 +30,7 @@ It's written in Stet, whose pages are experimental. It has only been tried in Ch
 - An afternoon earns one peg if every load is dry by sunset, and nobody has waited longer than they
   will stand. It earns a second if nothing is pink as well, and a third if it's also as quick as
   that can be done. A worse afternoon never takes a peg away.
+- A circle's "Never dries" sign covers no hook, and no hook covers it.
 - A hook has its own home's color, whoever's line it holds. It's a ring while it's free, and is
   filled in once it's tied.
 - On a phone of 390 by 844 pixels, the whole map and each load's time are on the screen at once. The
@@ -50,6 +51,28 @@ It's written in Stet, whose pages are experimental. It has only been tried in Ch
 
 The brief leaves some of this open. The 2 m, the line from one's own home, the limits on waiting and
 the pegs are this page's choices.
+
+### At the fair
+
+- A balloon lifts the middle of a line by 10 m, and a stone pulls it down by 10 m. The line runs
+  straight from each hook to that middle, and the heights at its crossings are those of the bent
+  line. The code calls either one a trinket.
+- A fair valley offers two at most, and no more are ever out. Valleys 1 to 999 offer none. A line
+  holds only one.
+- Tying one on, moving it to another line and taking it off are each one step, which is judged only
+  by how it ends. If two lines would touch, it's refused, names both owners and changes nothing.
+- A household's line keeps its balloon or stone however it's restrung, even if both ends move at
+  once, and is judged with it on. Taking the line down frees it.
+- Each step is a change to the lines, for Undo, Start over, hints, the afternoon, saving and other
+  tabs. A saved line with something that its valley can't spare stays down, with no message. The
+  lines that are earlier in the save get first choice.
+- The map shows each at its line's middle, hiding no hook. Those that are free are in a row below
+  the map, which fits a phone along with the map and the times.
+- Fair 1 to Fair 8 come between The Great Wash and valley 9, and are saved as 1001 to 1008. The
+  first three are The Knot, Short Tempers and Market Day again, with their own lines and pegs.
+- Each of the other five has more legal ways than the one before, at most four that earn three pegs,
+  and room for a circle. No fair valley gives three pegs unless all that it offers is used.
+- From any legal start, following the hints earns three pegs, and no hinted step is refused.
 
 ## What's proved
 
