@@ -9,7 +9,11 @@ pub type Meters = Int where 0 <= it <= 100
 
 // x and y are a place on the map, and the height is measured from the river.
 pub data Point { x: Meters, y: Meters, height: Meters }
-pub data Span { from: Point, to: Point }
+
+// `lift` is how many meters the middle is raised, or lowered if it's negative. The span runs
+// straight from each end to that middle.
+pub data Span { from: Point, to: Point, lift: Lift = 0 }
+pub type Lift = Int where -100 <= it <= 100
 
 // A place on each of two spans. It's `first / parts` of the way along one, and `second / parts` of
 // the way along the other.
@@ -21,6 +25,17 @@ pub type Meeting = apart | over | under | touching
 // A coordinate that's `steps / parts` of the way from one value to another, multiplied by `parts`.
 spec fn between(from: Int, to: Int, steps: Int, parts: Int) -> Int {
   from * (parts - steps) + to * steps
+}
+
+// A span's height at `steps / parts` of the way along it, multiplied by `parts`. It's on the
+// straight stretch between the middle and the nearer end.
+spec fn height_along(span: Span, steps: Int, parts: Int) -> Int {
+  twice_middle = span.from.height + span.to.height + 2 * span.lift
+  if 2 * steps <= parts {
+    span.from.height * (parts - 2 * steps) + twice_middle * steps
+  } else {
+    twice_middle * (parts - steps) + span.to.height * (2 * steps - parts)
+  }
 }
 
 // Whether the spot is on both spans, and is the same place on the map for both.
@@ -35,14 +50,13 @@ pub spec fn is_shared(a: Span, b: Span, spot: Spot) -> Bool {
 
 // Whether the first span is at least 2 m above the second at this spot.
 pub spec fn clears(a: Span, b: Span, spot: Spot) -> Bool {
-  between(a.from.height, a.to.height, spot.first, spot.parts)
-    >= between(b.from.height, b.to.height, spot.second, spot.parts) + 2 * spot.parts
+  height_along(a, spot.first, spot.parts)
+    >= height_along(b, spot.second, spot.parts) + 2 * spot.parts
 }
 
 // Whether the spans are less than 2 m apart in height at this spot.
 pub spec fn is_too_close(a: Span, b: Span, spot: Spot) -> Bool {
-  gap = between(a.from.height, a.to.height, spot.first, spot.parts)
-    - between(b.from.height, b.to.height, spot.second, spot.parts)
+  gap = height_along(a, spot.first, spot.parts) - height_along(b, spot.second, spot.parts)
   gap.abs() < 2 * spot.parts
 }
 
@@ -70,6 +84,7 @@ pub spec fn would_touch(a: Span, b: Span) -> Bool {
   }
 }
 
+// This is straight from end to end, whatever the lift.
 pub fn Span.squared_length(self) -> Int {
   (east, south, rise) = (@to.x - @from.x, @to.y - @from.y, @to.height - @from.height)
   east * east + south * south + rise * rise
@@ -115,8 +130,11 @@ fn runs_along(a: Span, b: Span) -> Bool {
 }
 
 // The span's height at `steps / parts` of the way along it, multiplied by `parts`.
-fn Span.scaled_height(self, steps: Int, parts: Int) -> Int {
-  @from.height * parts + (@to.height - @from.height) * steps
+pub fn Span.scaled_height(self, steps: Int, parts: Int) -> Int {
+  claim result == height_along(self, steps, parts)
+
+  straight = @from.height * parts + (@to.height - @from.height) * steps
+  straight + 2 * @lift * min(steps, parts - steps)
 }
 
 // Two spans that run along each other have no one crossing to decide between them, so they count as

@@ -23,6 +23,17 @@ test "lines need two meters between them, and exactly two is enough" {
   expect meeting(slope, level_across(36, 30)) == :under
 }
 
+test "a lift moves the middle by all of it, a quarter of the way by half, and the ends not at all" {
+  lift = each(10, -10)
+  bent = Span { ..span((0, 50, 20), (100, 50, 60)), lift }
+  (x, height) = each((0, 20), (25, 30 + lift / 2), (50, 40 + lift), (75, 50 + lift / 2), (100, 60))
+  expect meeting(bent, level_across(x, height - 2)) == :over
+  expect meeting(bent, level_across(x, height - 1)) == :touching
+  expect meeting(bent, level_across(x, height + 1)) == :touching
+  expect meeting(bent, level_across(x, height + 2)) == :under
+  expect bent.squared_length() == 100 * 100 + 40 * 40
+}
+
 test "a line that stops short doesn't cross, but one that ends right below does" {
   expect meeting(slope, span((80, 0, 5), (80, 49, 5))) == :apart
   expect meeting(slope, span((80, 0, 5), (80, 50, 5))) == :over
@@ -39,7 +50,7 @@ test "parallel lines are apart, unless one runs along the other" {
 }
 
 test "it makes no difference which end of a line was tied first" (a: Span, b: Span) {
-  expect meeting(Span { from: a.to, to: a.from }, b) == meeting(a, b)
+  expect meeting(Span { ..a, from: a.to, to: a.from }, b) == meeting(a, b)
 }
 
 expect span((0, 0, 0), (20, 30, 60)).squared_length() == 70 * 70
