@@ -31,13 +31,14 @@ fn pass(line: Line, other: Line) -> Pass? {
     meeting: geometry.meeting(line.span(), other.span()),
     along,
     at: start_of(line).toward(end_of(line), along),
-    height: height_at(line, along),
-    other_height: height_at(other, F64(spot.second) / F64(spot.parts)),
+    height: height_at(line, spot.first, spot.parts),
+    other_height: height_at(other, spot.second, spot.parts),
   }
 }
 
-fn height_at(line: Line, along: F64) -> F64 {
-  F64(line.from.at.height) + F64(line.to.at.height - line.from.at.height) * along
+// The line's height at `steps / parts` of the way along it.
+pub fn height_at(line: Line, steps: Int, parts: Int) -> F64 {
+  F64(line.span().scaled_height(steps, parts)) / F64(parts)
 }
 
 pub fn start_of(line: Line) -> Place { place.of_point(line.from.at) }

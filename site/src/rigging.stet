@@ -1,11 +1,11 @@
 // The lines that are up, and the rules for putting up another.
 import ./geometry { meet, meeting, would_touch }
-import ./valley { Hook, Knots, Line, Neighbor, Valley }
+import ./valley { Hook, Knots, Line, Neighbor, Trinket, Valley }
 
-pub type Refusal = same_home | too_short | touches(Line)
+pub type Refusal = same_home | too_short | none_to_spare | touches(Line)
 
 // Other files can't write `lines`, so every rigging on the page keeps these rules.
-pub type Rigging { pub readonly lines: List<Line> }
+pub type Rigging { pub readonly lines: List<Line>, pub readonly offers: List<Trinket> }
   // Each line goes to another home, and is long enough for its load.
   claim every line in @lines { line.from.owner != line.to.owner and is_long_enough(line) }
   // No household has two lines, and no two lines touch.
@@ -13,6 +13,10 @@ pub type Rigging { pub readonly lines: List<Line> }
     every j, b in @lines {
       i == j or (a.from.owner != b.from.owner and not would_touch(a.span(), b.span()))
     }
+  }
+  // No more balloons or stones are out than are offered.
+  claim every kind: Trinket {
+    @lines.count(line => line.trinket == kind) <= @offers.count(it => it == kind)
   }
 
 // A line's length is measured along its slope.
@@ -28,7 +32,7 @@ spec fn squared_distance(a: Hook, b: Hook) -> Int {
     + (a.at.height - b.at.height) * (a.at.height - b.at.height)
 }
 
-fn touch(a: Line, b: Line) -> Bool {
+pub fn touch(a: Line, b: Line) -> Bool {
   claim result == would_touch(a.span(), b.span())
   claim result == would_touch(b.span(), a.span())
 
@@ -37,11 +41,12 @@ fn touch(a: Line, b: Line) -> Bool {
   meeting(a.span(), b.span()) == :touching
 }
 
-pub fn Rigging.new() -> Rigging { Rigging { lines: [] } }
+pub fn Rigging.new(offers: [Trinket] = []) -> Rigging { Rigging { lines: [], offers } }
 
-// Whether each line joins two of the valley's hooks, and carries its own home's load.
+// Whether each line joins two of the valley's hooks, and carries its own home's load, and
+// what there is to tie on is just what the valley offers.
 pub spec fn Rigging.belongs_in(self, valley: Valley) -> Bool {
-  every line in @lines { valley.has_line(line) }
+  @offers == valley.offers and every line in @lines { valley.has_line(line) }
 }
 
 // Puts up each of these lines that the valley and the rules allow.
@@ -55,7 +60,7 @@ pub fn Rigging.of(valley: Valley, saved: [Knots]) -> Rigging {
     if before.belongs_in(valley) and before.is_saved_as(saved) { result.lines == before.lines }
   }
 
-  var rigging = Rigging()
+  var rigging = Rigging(offers: valley.offers)
   for at, knots in saved {
     invariant every before: Rigging {
       if before.belongs_in(valley) and before.is_saved_as(saved) {
@@ -72,7 +77,9 @@ pub fn Rigging.of(valley: Valley, saved: [Knots]) -> Rigging {
 
 spec fn Rigging.is_saved_as(self, saved: [Knots]) -> Bool {
   saved.size == @lines.size and every i, line in @lines {
-    saved[i].from == line.from.at.height and saved[i].to == line.to.at.height
+    saved[i].from == line.from.at.height
+      and saved[i].to == line.to.at.height
+      and saved[i].trinket == line.trinket
   }
 }
 
@@ -99,17 +106,37 @@ pub fn Rigging.line_on(self, hook: Hook) -> Line? {
   @lines.first_where(line => line.uses(hook))
 }
 
-// Whether the line goes to another home, is long enough, and would touch nobody else's.
+// How many of this kind are on no line.
+pub fn Rigging.free(self, kind: Trinket) -> Int {
+  claim result >= 0
+    and result + @lines.count(line => line.trinket == kind) == @offers.count(it => it == kind)
+
+  @offers.count(it => it == kind) - @lines.count(line => line.trinket == kind)
+}
+
+// Whether the neighbors' lines leave enough for whatever this one holds.
+fn Rigging.can_spare(self, line: Line) -> Bool {
+  kind = line.trinket else return true
+  @lines.count(other => other.from.owner != line.from.owner and other.trinket == kind)
+    < @offers.count(it => it == kind)
+}
+
+// Whether the line goes to another home, is long enough, holds nothing that can't be spared, and
+// would touch nobody else's.
 pub spec fn Rigging.allows(self, line: Line) -> Bool {
-  line.from.owner != line.to.owner and is_long_enough(line) and every other in @lines {
-    other.from.owner == line.from.owner or not would_touch(line.span(), other.span())
-  }
+  line.from.owner != line.to.owner
+    and is_long_enough(line)
+    and @can_spare(line)
+    and every other in @lines {
+      other.from.owner == line.from.owner or not would_touch(line.span(), other.span())
+    }
 }
 
 // Puts up a line, in place of any that its household already has.
 pub fn Rigging.hang(edit self, line: Line) fails Refusal {
   claim succeeds == (old self).allows(line)
   claim if fails { identical(self, old self) }
+  claim @offers == old @offers
   claim if succeeds {
     @lines == (old @lines).filter(other => other.from.owner != line.from.owner) + [line]
   }
@@ -117,6 +144,7 @@ pub fn Rigging.hang(edit self, line: Line) fails Refusal {
   // The reason that's given is true. So a line is never refused for one that it doesn't even meet.
   claim if fails :same_home { line.from.owner == line.to.owner }
   claim if fails :too_short { not is_long_enough(line) }
+  claim if fails :none_to_spare { not @can_spare(line) }
   claim if fails :touches(other) {
     @lines.has(other)
       and other.from.owner != line.from.owner
@@ -126,6 +154,7 @@ pub fn Rigging.hang(edit self, line: Line) fails Refusal {
 
   if line.from.owner == line.to.owner { fail Refusal.same_home }
   if not is_long_enough(line) { fail Refusal.too_short }
+  if not @can_spare(line) { fail Refusal.none_to_spare }
   for other in @lines {
     if other.owner() != line.owner() and touch(line, other) { fail Refusal.touches(other) }
   }
@@ -138,7 +167,8 @@ pub fn Rigging.hang(edit self, line: Line) fails Refusal {
 pub fn Rigging.having(self, line: Line) -> Rigging? {
   claim (result is not none) == @allows(line)
   claim if result is some(next) {
-    next.lines == @lines.filter(other => other.from.owner != line.from.owner) + [line]
+    next.offers == @offers
+      and next.lines == @lines.filter(other => other.from.owner != line.from.owner) + [line]
   }
 
   var next = self
@@ -148,6 +178,7 @@ pub fn Rigging.having(self, line: Line) -> Rigging? {
 
 pub fn Rigging.take_down(edit self, owner: Neighbor) {
   claim @lines == (old @lines).filter(line => line.from.owner != owner)
+  claim @offers == old @offers
 
   @lines.retain(line => line.from.owner != owner)
 }

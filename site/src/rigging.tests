@@ -33,15 +33,50 @@ test "a household's new line replaces its old one, which isn't in its way" {
   expect rigging.lines == [moved]
 }
 
-test "saved lines that don't fit the valley are left down" {
+test "a line is judged with its balloon or stone on, but measured without" {
+  var rigging = Rigging(offers: [:balloon, :stone])
+  adas = line(:ada, (0, 20, 30), (40, 20, 30))
+  rigging.hang(adas)
+  expect rigging.hang(
+    line(:bruno, (20, 0, 20), (20, 40, 20)).holding(:balloon)
+  ) fails Refusal.touches(adas)
+  expect rigging.hang(
+    line(:bruno, (20, 0, 30), (20, 40, 30), length: 41).holding(:stone)
+  ) fails Refusal.too_short
+  rigging.hang(line(:bruno, (20, 0, 30), (20, 40, 30)).holding(:stone))
+  expect rigging.free(:stone) == 0 and rigging.free(:balloon) == 1
+  rigging.take_down(:bruno)
+  expect rigging.free(:stone) == 1
+}
+
+fn small_valley(offers: List<Trinket>) -> Valley {
   load = Load { washing: :towels, length: 10, minutes: 60 }
   homes: List<Home> = [
     Home { owner: :ada, x: 0, y: 0, hooks: [Point { x: 5, y: 5, height: 20 }], load },
     Home { owner: :bruno, x: 90, y: 0, hooks: [Point { x: 85, y: 5, height: 30 }], load },
-    Home { owner: :cleo, x: 50, y: 60, hooks: [Point { x: 50, y: 55, height: 40 }] },
+    Home {
+      owner: :cleo,
+      x: 50,
+      y: 60,
+      hooks: [Point { x: 50, y: 55, height: 40 }, Point { x: 60, y: 55, height: 50 }],
+    },
   ]
 
-  valley = Valley { name: "Test", story: "", sunset: 300, best: 60, homes }
+  Valley { name: "Test", story: "", sunset: 300, best: 60, homes, offers }
+}
+
+test "a saved line with something that its valley can't spare is left down" {
+  saved = [
+    Knots { from: 20, to: 40, trinket: :balloon },
+    Knots { from: 30, to: 50, trinket: :balloon },
+  ]
+  expect Rigging.of(small_valley([:balloon, :balloon]), saved).knots() == saved
+  expect Rigging.of(small_valley([:balloon, :stone]), saved).knots() == [saved[0]]
+  expect Rigging.of(small_valley([]), saved).knots() == []
+}
+
+test "saved lines that don't fit the valley are left down" {
+  valley = small_valley([])
   (no_hook, no_washing) = (Knots { from: 20, to: 99 }, Knots { from: 40, to: 20 })
   (good, same_hook) = (Knots { from: 20, to: 40 }, Knots { from: 30, to: 40 })
   expect Rigging.of(valley, [no_hook, no_washing, good, same_hook]).knots() == [good]

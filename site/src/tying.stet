@@ -35,6 +35,11 @@ pub fn attempt(valley: Valley, rigging: Rigging, anchor: Hook, target: Hook) -> 
     if result is :allowed(line, next) { valley.has_line(line) and next.belongs_in(valley) }
   }
 
+  // However a household's line is restrung, it keeps what it holds, and gains nothing.
+  claim if result is :allowed(line, _) | :refused(some(line), _) {
+    line.trinket == rigging.line_of(line.from.owner)?.trinket
+  }
+
   // It hangs the line that was meant whenever the rules allow, and leaves the neighbors' alone.
   claim match result {
     :allowed(line, next) => is_meant(valley, rigging, anchor, target, line)
@@ -46,9 +51,10 @@ pub fn attempt(valley: Valley, rigging: Rigging, anchor: Hook, target: Hook) -> 
       not valley.has_washing(anchor.owner) and not valley.has_washing(target.owner)
   }
 
-  line = line_between(valley, rigging, anchor, target)
+  joined = line_between(valley, rigging, anchor, target)
     else return :refused(none, "Neither end has any washing. Start from a home that has.")
 
+  line = joined.holding(rigging.line_of(joined.owner())?.trinket)
   var next = rigging
   next.hang(line) catch refusal { return :refused(line, explain(refusal, line)) }
   :allowed(line, next)
@@ -67,6 +73,7 @@ fn explain(refusal: Refusal, line: Line) -> Text {
   match refusal {
     :same_home => "A line has to cross to another home."
     :too_short => "Too short: {words.laundry_on(line)} need {line.load.length} m, and this is {words.length(line)}."
+    :none_to_spare => panic("a line only holds what its household had already")
     :touches(other) if other.uses(line.from) or other.uses(line.to) =>
       "That hook is taken by {other.owner().label}'s line."
     :touches(other) => "That would touch {other.owner().label}'s line. Lines need {clearance} m between them where they cross."

@@ -1,7 +1,7 @@
 // A valley is one puzzle: its homes, their hooks, and the washing that has to dry.
 import json { Json }
 import ./drying { Minutes }
-import ./geometry { Meters, Point, Span }
+import ./geometry { Lift, Meters, Point, Span }
 
 // The map's size in meters.
 pub const map_width = 100
@@ -32,6 +32,14 @@ pub table Washing | label: Str       | dye: Dye {
   quilts          | "quilts"         | :fast
 }
 
+// What can be tied to the middle of a line, and how many meters it moves it up.
+pub table Trinket | lift: Lift {
+  balloon | 10
+  stone | -10
+}
+
+pub Trinket is Json
+
 // `length` is how much line it needs, and `patience` is how many minutes of drips its owner will
 // stand, if there's a limit.
 pub data Load { washing: Washing, length: Meters, minutes: Minutes, patience: Int? = none }
@@ -40,13 +48,14 @@ pub data Home { key owner: Neighbor, x: Meters, y: Meters, hooks: List<Point>, l
 pub data Hook { owner: Neighbor, at: Point }
 
 // A line carries the washing of the home that it runs from.
-pub data Line { load: Load, from: Hook, to: Hook }
+pub data Line { load: Load, from: Hook, to: Hook, trinket: Trinket? = none }
 
 // A line as it's saved, by the heights of its hooks. No two hooks in a valley have the same height.
-pub data Knots is Json { from: Meters, to: Meters }
+pub data Knots is Json { from: Meters, to: Meters, trinket: Trinket? = none }
 
 // `sunset` and `best` are in minutes after noon. `best` is the earliest that everything can be dry
-// with nobody cross and nothing pink. `opening` has the lines that are up when the player arrives.
+// with nobody cross and nothing pink. `opening` has the lines that are up when the player arrives,
+// and `offers` has the balloons and stones that can be tied on.
 pub data Valley {
   name: Text,
   story: Text,
@@ -54,6 +63,7 @@ pub data Valley {
   best: Minutes,
   homes: List<Home>,
   opening: List<Knots> = [],
+  offers: List<Trinket> = [],
 } where has_no_repeats(homes), "each neighbor has one home, and each hook its own height"
 
 fn has_no_repeats(homes: [Home]) -> Bool {
@@ -76,12 +86,19 @@ pub fn Line.owner(self) -> Neighbor { @from.owner }
 
 pub fn Line.span(self) -> Span {
   claim result.from == @from.at and result.to == @to.at
+  claim result.lift == match @trinket {
+    some(:balloon) => 10
+    some(:stone) => -10
+    none => 0
+  }
 
-  Span { from: @from.at, to: @to.at }
+  Span { from: @from.at, to: @to.at, lift: @trinket?.lift else 0 }
 }
 
+pub fn Line.holding(self, trinket: Trinket?) -> Line { Line { ..self, trinket } }
+
 pub fn Line.uses(self, hook: Hook) -> Bool { @from == hook or @to == hook }
-pub fn Line.knots(self) -> Knots { Knots { from: @from.at.height, to: @to.at.height } }
+pub fn Line.knots(self) -> Knots { Knots { from: @from.at.height, to: @to.at.height, trinket: @trinket } }
 
 pub spec fn Valley.has_hook(self, hook: Hook) -> Bool {
   any home in @homes { home.owner == hook.owner and home.hooks.has(hook.at) }
@@ -125,7 +142,7 @@ pub fn Valley.washers(self) -> List<Neighbor> {
 pub fn Valley.line(self, from: Hook, to: Hook) -> Line? {
   claim (result is not none) == @has_washing(from.owner)
   claim if result is some(line) {
-    line.from == from and line.to == to and @has_load(from.owner, line.load)
+    line.from == from and line.to == to and @has_load(from.owner, line.load) and line.trinket is none
   }
 
   Line { load: try @load_of(from.owner), from, to }
@@ -135,10 +152,11 @@ pub fn Valley.line(self, from: Hook, to: Hook) -> Line? {
 pub fn Valley.line_at(self, knots: Knots) -> Line? {
   claim every line: Line {
     (result == line)
-      == (@has_line(line) and line.from.at.height == knots.from and line.to.at.height == knots.to)
+      == (@has_line(line) and line.from.at.height == knots.from and line.to.at.height == knots.to and line.trinket == knots.trinket)
   }
 
   hooks = @hooks()
   from = try hooks.first_where(hook => hook.at.height == knots.from)
-  @line(from, try hooks.first_where(hook => hook.at.height == knots.to))
+  to = try hooks.first_where(hook => hook.at.height == knots.to)
+  @line(from, to)?.holding(knots.trinket)
 }
