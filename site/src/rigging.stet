@@ -1,8 +1,15 @@
-// The lines that are up, and the rules for putting up another.
+// The lines that are up, and the rules for putting up another and for bending them.
 import ./geometry { meet, meeting, would_touch }
 import ./valley { Hook, Knots, Line, Neighbor, Trinket, Valley }
 
 pub type Refusal = same_home | too_short | none_to_spare | touches(Line)
+
+// One step with a balloon or a stone. It leaves one household's line for another's, and either is
+// none for the stall, where those that are free wait.
+pub data Shift { trinket: Trinket, from: Neighbor? = none, to: Neighbor? = none }
+
+// Why a shift is refused. Lines that would touch are given as they would be.
+pub type Snag = not_there | no_line | holds_one(Line) | would_touch(Line, Line)
 
 // Other files can't write `lines`, so every rigging on the page keeps these rules.
 pub type Rigging { pub readonly lines: List<Line>, pub readonly offers: List<Trinket> }
@@ -181,6 +188,96 @@ pub fn Rigging.take_down(edit self, owner: Neighbor) {
   claim @offers == old @offers
 
   @lines.retain(line => line.from.owner != owner)
+}
+
+// The lines as the shift would leave them, whether or not it's allowed.
+pub fn Shift.outcome(self, lines: [Line]) -> List<Line> {
+  claim result.size == lines.size and every i, line in lines {
+    result[i]
+      == if @to == line.from.owner {
+        Line { ..line, trinket: @trinket }
+      } else if @from == line.from.owner {
+        Line { ..line, trinket: none }
+      } else {
+        line
+      }
+  }
+
+  lines.map(line => if @to == line.owner() {
+    line.holding(@trinket)
+  } else if @from == line.owner() {
+    line.holding(none)
+  } else {
+    line
+  })
+}
+
+// Whether the trinket is where the shift would take it from.
+fn Rigging.can_supply(self, shift: Shift) -> Bool {
+  owner = shift.from else return @free(shift.trinket) > 0
+  @line_of(owner)?.trinket == shift.trinket
+}
+
+// Whether the trinket is there to be taken, any line that it goes to is up and holds nothing, and
+// no two lines would touch once it's there. How it gets there doesn't count.
+pub spec fn Rigging.permits(self, shift: Shift) -> Bool {
+  after = shift.outcome(@lines)
+  @can_supply(shift)
+    and (shift.to is none
+      or any line in @lines { shift.to == line.from.owner and line.trinket is none })
+    and every a in after {
+      every b in after {
+        a.from.owner == b.from.owner or not would_touch(a.span(), b.span())
+      }
+    }
+}
+
+pub fn Rigging.shift(edit self, shift: Shift) fails Snag {
+  claim succeeds == (old self).permits(shift)
+  claim if fails { identical(self, old self) }
+  claim if succeeds {
+    @lines == shift.outcome(old @lines) and @offers == old @offers
+  }
+
+  // The reason that's given is true.
+  claim if fails :holds_one(line) {
+    @lines.has(line) and shift.to == line.from.owner and line.trinket is not none
+  }
+
+  claim if fails :would_touch(a, b) {
+    shift.outcome(@lines).has(a)
+      and shift.outcome(@lines).has(b)
+      and a.from.owner != b.from.owner
+      and would_touch(a.span(), b.span())
+  }
+
+  if not @can_supply(shift) { fail Snag.not_there }
+  if shift.to is some(owner) {
+    target = @line_of(owner) else fail Snag.no_line
+    if target.trinket is not none { fail Snag.holds_one(target) }
+  }
+
+  after = shift.outcome(@lines)
+  for a in after {
+    if shift.from != a.owner() and shift.to != a.owner() { continue }
+    for b in after {
+      if a.owner() != b.owner() and touch(a, b) { fail Snag.would_touch(a, b) }
+    }
+  }
+
+  @lines = after
+}
+
+// The rigging as it would be after this shift, or none if the shift would be refused.
+pub fn Rigging.shifted(self, shift: Shift) -> Rigging? {
+  claim (result is not none) == @permits(shift)
+  claim if result is some(next) {
+    next.lines == shift.outcome(@lines) and next.offers == @offers
+  }
+
+  var next = self
+  next.shift(shift) catch _ { return none }
+  next
 }
 
 // Whatever else is up, two lines never share a hook.

@@ -1,4 +1,4 @@
-import ./geometry { Point }
+import ./geometry { Meters, Point }
 import ./samples { line }
 import ./valley { Home, Load }
 
@@ -80,4 +80,41 @@ test "saved lines that don't fit the valley are left down" {
   (no_hook, no_washing) = (Knots { from: 20, to: 99 }, Knots { from: 40, to: 20 })
   (good, same_hook) = (Knots { from: 20, to: 40 }, Knots { from: 30, to: 40 })
   expect Rigging.of(valley, [no_hook, no_washing, good, same_hook]).knots() == [good]
+}
+
+// Bruno's and Cleo's lines both cross the middle of Ada's, which is level at 30 m.
+fn three_lines(brunos: Meters, cleos: Meters) -> Rigging {
+  var rigging = Rigging(offers: [:balloon, :stone])
+  rigging.hang(line(:ada, (0, 20, 30), (40, 20, 30)))
+  rigging.hang(line(:bruno, (20, 0, brunos), (20, 40, brunos)))
+  rigging.hang(line(:cleo, (0, 0, cleos), (40, 40, cleos)))
+  rigging
+}
+
+test "a shift that would leave two lines touching names both, and changes nothing" {
+  var rigging = three_lines(40, 60)
+  before = copy rigging
+  (adas, brunos) = (before.lines[0].holding(:balloon), before.lines[1])
+  expect rigging.shift(Shift { trinket: :balloon, to: :ada }) fails Snag.would_touch(adas, brunos)
+  expect rigging == before
+}
+
+test "a move is judged only by how it ends" {
+  var rigging = three_lines(45, 60)
+  rigging.shift(Shift { trinket: :balloon, to: :ada })
+  rigging.hang(line(:bruno, (20, 0, 30), (20, 40, 30)))
+
+  // The two lines can change places, though the balloon can't just come off.
+  expect rigging.shift(Shift { trinket: :balloon, from: :ada }) fails Snag.would_touch(_, _)
+  rigging.shift(Shift { trinket: :balloon, from: :ada, to: :bruno })
+  expect rigging.lines.map(it => it.trinket) == [none, none, some(Trinket.balloon)]
+}
+
+test "a line holds only one, and nothing can be taken from where it isn't" {
+  var rigging = three_lines(45, 60)
+  rigging.shift(Shift { trinket: :stone, to: :ada })
+  expect rigging.shift(Shift { trinket: :balloon, to: :ada }) fails Snag.holds_one(_)
+  expect rigging.shift(Shift { trinket: :stone, to: :cleo }) fails Snag.not_there
+  expect rigging.shift(Shift { trinket: :balloon, from: :ada }) fails Snag.not_there
+  expect rigging.shift(Shift { trinket: :balloon, to: :dov }) fails Snag.no_line
 }
