@@ -1,8 +1,8 @@
-// Searches for the best ways to string a valley. It hangs lines by the same rules as the player, so
-// whatever it finds can be played.
+// Searches for the best ways to string a valley. It hangs lines by the same rules as the player,
+// though with any balloon or stone already on.
 import ./forecast { forecast, last_finish }
 import ./rigging { Rigging }
-import ./valley { Line, Neighbor, Valley }
+import ./valley { Line, Neighbor, Trinket, Valley }
 
 // Every rigging that has all the washing dry at `finish`.
 pub data Solutions { finish: Int, riggings: List<Rigging> = [] }
@@ -11,13 +11,20 @@ pub data Solutions { finish: Int, riggings: List<Rigging> = [] }
 // until after the deadline.
 pub fn quickest(valley: Valley, deadline: Int) -> Solutions {
   // The search is smallest if it starts with the households that have the least choice.
-  choices = valley.washers().map(owner => lines_for(valley, owner)).sorted_by(lines => lines.size)
+  choices = valley.washers().map(owner => choices_for(valley, owner)).sorted_by(lines => lines.size)
   var best = Solutions { finish: deadline }
-  search(Rigging(), choices, edit best)
+  search(Rigging(offers: valley.offers), choices, edit best)
   best
 }
 
-// The lines that a household could put up if the valley were empty.
+// Each of a household's lines, bare and with each kind of thing that the valley offers.
+fn choices_for(valley: Valley, owner: Neighbor) -> List<Line> {
+  bare = lines_for(valley, owner)
+  kinds = Trinket.all.filter(kind => valley.offers.has(kind))
+  bare + kinds.flat_map(kind => bare.map(line => line.holding(kind)))
+}
+
+// The bare lines that a household could put up if the valley were empty.
 pub fn lines_for(valley: Valley, owner: Neighbor) -> List<Line> {
   hooks = valley.hooks()
   hooks

@@ -1,17 +1,21 @@
+import ./fair
 import ./score { pegs_for }
 import ./valleys
 
 // Every way to hang all the washing, with no shortcuts. This uses only rules that are proved, and
 // nothing of the solver's.
 pub fn all_riggings(valley: Valley) -> List<Rigging> {
-  var riggings: List<Rigging> = [Rigging()]
+  var riggings: List<Rigging> = [Rigging(offers: valley.offers)]
   for owner in valley.washers() {
     var next = List<Rigging>()
     for from in valley.hooks() {
       if from.owner != owner { continue }
       for to in valley.hooks() {
         line = valley.line(from, to) else continue
-        next.append(riggings.filter_map(rigging => rigging.having(line)))
+        for trinket in [none, some(Trinket.balloon), some(Trinket.stone)] {
+          if trinket is some(kind) and not valley.offers.has(kind) { continue }
+          next.append(riggings.filter_map(rigging => rigging.having(line.holding(trinket))))
+        }
       }
     }
 
@@ -21,18 +25,24 @@ pub fn all_riggings(valley: Valley) -> List<Rigging> {
   riggings
 }
 
+fn expect_best_is_found(valley: Valley) {
+  perfect = all_riggings(valley).filter(it => pegs_for(valley, forecast(it.lines)) == 3)
+  expect not perfect.is_empty()
+  expect perfect.all(it => last_finish(forecast(it.lines)) == valley.best)
+
+  found = quickest(valley, valley.sunset).riggings
+  expect found.size == perfect.size
+  expect perfect.all(a => found.any(b => a.lines.all(line => b.lines.has(line))))
+}
+
 test "in all 999 valleys, nothing beats the best time, and the search finds all that equal it" {
   set_time_limit(5m)
-  for number in 1..=valleys.last_number {
-    valley = valleys.numbered(number)
-    perfect = all_riggings(valley).filter(it => pegs_for(valley, forecast(it.lines)) == 3)
-    expect not perfect.is_empty()
-    expect perfect.all(it => last_finish(forecast(it.lines)) == valley.best)
+  for number in 1..=valleys.last_number { expect_best_is_found(valleys.numbered(number)) }
+}
 
-    found = quickest(valley, valley.sunset).riggings
-    expect found.size == perfect.size
-    expect perfect.all(a => found.any(b => a.lines.all(line => b.lines.has(line))))
-  }
+test "at the fair, nothing beats the best time, and the search finds all that equal it" {
+  set_time_limit(2m)
+  for valley in fair.all { expect_best_is_found(valley) }
 }
 
 // These were counted by a separate program, which used exact fractions.

@@ -5,7 +5,7 @@ import ./valley { Home, Knots, Load, Neighbor, Valley, Washing }
 import ./wilds
 
 // `at` is an x and a y, and each hook is an x, a y and a height.
-fn home(
+pub fn home(
   owner: Neighbor,
   at: (Meters, Meters),
   hooks: [(Meters, Meters, Meters)],
@@ -15,7 +15,7 @@ fn home(
   Home { owner, x: at.0, y: at.1, hooks: points, load }
 }
 
-fn load(washing: Washing, length: Meters, minutes: Minutes, patience: Int? = none) -> Load {
+pub fn load(washing: Washing, length: Meters, minutes: Minutes, patience: Int? = none) -> Load {
   Load { washing, length, minutes, patience }
 }
 
@@ -80,7 +80,7 @@ const the_red_socks = Valley {
   ],
 }
 
-const the_knot = Valley {
+pub const the_knot = Valley {
   name: "The Knot",
   story: "The neighbors strung these lines themselves, and now each is waiting for the next. Move a line to break the circle.",
   sunset: 300,
@@ -101,7 +101,7 @@ const the_knot = Valley {
   ],
 }
 
-const short_tempers = Valley {
+pub const short_tempers = Valley {
   name: "Short Tempers",
   story: "Two households will only be dripped on for so long. Keep them near the top of the pile.",
   sunset: 330,
@@ -116,7 +116,7 @@ const short_tempers = Valley {
   ],
 }
 
-const market_day = Valley {
+pub const market_day = Valley {
   name: "Market Day",
   story: "Everyone wants something clean to wear tomorrow, and there are hardly enough hooks.",
   sunset: 390,

@@ -46,7 +46,7 @@ pub fn invent(number: Int) -> Valley {
 }
 
 // Hooks mustn't overlap in the picture, and no line may seem to end at a hook that it only passes.
-fn is_easy_to_read(valley: Valley) -> Bool {
+pub fn is_easy_to_read(valley: Valley) -> Bool {
   hooks = valley.hooks().map(hook => place.of_point(hook.at))
   if hooks.any(a => hooks.count(b => a.distance_to(b) < 70.0) > 1) { return false }
   valley.washers().all(
