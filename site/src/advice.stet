@@ -4,6 +4,7 @@ import ./diary
 import ./game
 import ./hand
 import ./hints { Hint }
+import ./rigging { Shift }
 import ./valley { Hook }
 import ./words
 
@@ -50,6 +51,12 @@ fn hint_text(hint: Hint) -> Text {
   match hint {
     :hang(line) => "Try a line from {words.hook(line.from)} to {words.hook(line.to)}."
     :take_down(line) => "Try taking down {line.owner().label}'s line."
+    :shift(Shift { trinket, from, to }) => match (from, to) {
+      (some(giver), some(taker)) => "Try moving the {trinket.name} from {giver.label}'s line to {taker.label}'s."
+      (some(giver), none) => "Try taking the {trinket.name} off {giver.label}'s line."
+      (none, some(taker)) => "Try tying a {trinket.name} to {taker.label}'s line."
+      (none, none) => panic("a hint always changes something")
+    }
     :perfect => "These lines can't be bettered. Start the afternoon!"
   }
 }
