@@ -13,6 +13,7 @@ import ./profile
 import ./timeline
 import ./times
 import ./toolbar
+import ./valleys
 
 view Page() {
   <main class="page light" on.keydown={keys.press(event)}>
@@ -25,7 +26,7 @@ view Page() {
     <div class="column">
       <section class="list-panel panel">
         <hgroup>
-          <h2>"{game.number}. {game.valley.name}"</h2>
+          <h2>"{valleys.label(game.number)}. {game.valley.name}"</h2>
           <p class="story">{game.valley.story}</p>
         </hgroup>
         <div class="loads">

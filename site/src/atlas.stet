@@ -23,6 +23,12 @@ pub view Atlas(on.close) {
     <div class="cards">
       for number in 1..=valleys.all.size { <Card number={number} on.choose={choose(number)}/> }
     </div>
+    <h3>"The fair"</h3>
+    <div class="cards">
+      for number in valleys.first_fair..=valleys.last_fair {
+        <Card number={number} on.choose={choose(number)}/>
+      }
+    </div>
     <Wilds on.choose={choose(value)}/>
   </dialog.Dialog>
 }
@@ -30,7 +36,8 @@ pub view Atlas(on.close) {
 type WildNumber = Int where valleys.all.size < it <= valleys.last_number
 
 view Wilds(on.choose: ValleyNumber) {
-  var wanted: WildNumber? = WildNumber.of(max(saved.played.max() else 0, valleys.all.size) + 1)
+  live explored = saved.played.filter(number => WildNumber.of(number) is not none)
+  var wanted: WildNumber? = WildNumber.of((@explored.max() else valleys.all.size) + 1)
 
   <form class="wilds" on.submit={if @wanted is some(number) { on.choose(number) }}>
     <div>
@@ -43,7 +50,7 @@ view Wilds(on.choose: ValleyNumber) {
     <button class="primary" disabled={@wanted is none}>"Explore"</button>
   </form>
   <div class="explored">
-    for number in saved.played if number > valleys.all.size {
+    for number in @explored {
       <button class="small" aria-label="Valley {number}" on.click={on.choose(number)}>
         "{number}"
         <pegs.Row pegs={saved.pegs_in(number)}/>
@@ -64,7 +71,7 @@ view Card(number: ValleyNumber, on.choose) {
   >
     <scenery.Land homes={@valley.homes}/>
     <span class="caption">
-      <span>"{number}. {@valley.name}"</span><pegs.Row pegs={saved.pegs_in(number)}/>
+      <span>"{valleys.label(number)}. {@valley.name}"</span><pegs.Row pegs={saved.pegs_in(number)}/>
     </span>
   </button>
 }

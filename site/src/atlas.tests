@@ -1,5 +1,5 @@
 import test_tabs { css, open_tab }
-import ./player { open_valley, play_out, tied }
+import ./player { open_knots, open_save, open_valley, play_out, tied }
 import ./solver
 
 with test_tabs
@@ -8,7 +8,7 @@ test "a valley can be chosen by its number, if there is one" {
   tab = open_tab("/")
   tab.click("Valleys")
   expect tab.value("Valley number") == "9"
-  for wrong in ["", "8", "1000", "ten"] {
+  for wrong in ["", "8", "1000", "1001", "ten"] {
     tab.type("Valley number", wrong)
     expect tab.is_disabled("Explore")
   }
@@ -22,11 +22,57 @@ test "a valley can be chosen by its number, if there is one" {
   expect tab.texts(css(".hook")) == heights
 }
 
-test "the eighth valley leads on to the ninth" {
+test "the eighth valley leads on to the fair" {
   tab = open_valley(8, [(58, 15), (25, 24), (26, 47), (34, 35), (49, 45), (36, 62)])
   play_out(tab)
   tab.click("Next valley")
-  expect tab.texts(css("h2")) == ["9. Lather Hollow"] and tied(tab) == ""
+  expect tab.texts(css("h2")) == ["Fair 1. The Balloon Seller"]
+  expect tied(tab) == "20 22 30 32 41 42 53 56"
+}
+
+test "each fair valley leads on to the next, and the last to the ninth" {
+  set_time_limit(2m)
+  (number, next) = each(
+    (1001, "Fair 2. The Lucky Stone"),
+    (1007, "Fair 8. The Grand Parade"),
+    (1008, "9. Lather Hollow"),
+  )
+  valley = valleys.numbered(number)
+  tab = open_knots(number, solver.quickest(valley, valley.best).riggings[0].knots())
+  play_out(tab)
+  tab.click("Next valley")
+  expect tab.texts(css("h2")) == [next] and tied(tab) == ""
+
+  // The fair's numbers aren't taken for those of valleys that are made up.
+  tab.click("Valleys")
+  expect tab.count(css("[aria-label='{valley.name}'] .earned")) == 3
+    and tab.count(css(".atlas .earned")) == 3
+  expect tab.value("Valley number") == "9" and tab.count(css(".explored button")) == 0
+}
+
+test "with a save from before the fair, its valleys are open and have no pegs, and the rest are as they were" {
+  knot = `[4,{"lines":[{"from":41,"to":30},{"from":20,"to":43}],"pegs":3}]`
+  tab = open_save("\{\"last_played\":4,\"valleys\":[{knot},[999,\{\"lines\":[],\"pegs\":2}]]}")
+  expect tied(tab) == "20 30 41 43" and tab.count(css(".alert")) == 0
+  expect tab.is_visible("And all in by 4:00 pm, the best there is")
+  tab.click("Valleys")
+  expect tab.texts(css(".caption"))[8..] == [
+    "Fair 1. The Balloon Seller",
+    "Fair 2. The Lucky Stone",
+    "Fair 3. Ups and Downs",
+    "Fair 4. Two for a Penny",
+    "Fair 5. The Coconut Shy",
+    "Fair 6. The Seesaw",
+    "Fair 7. Helter-Skelter",
+    "Fair 8. The Grand Parade",
+  ]
+
+  expect tab.count(css("[aria-label='The Knot'] .earned")) == 3
+    and tab.count(css(".atlas .earned")) == 5
+  tab.click("The Balloon Seller")
+  tab.reload()
+  expect tab.is_visible("And all in by 3:00 pm, the best there is")
+  expect tied(tab) == "20 22 30 32 41 42 53 56"
 }
 
 test "a valley that's been begun is listed, and the next is offered" {

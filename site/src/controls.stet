@@ -3,7 +3,7 @@ import icons { Icon }
 import ./afternoon
 import ./game
 import ./hand
-import ./valleys { ValleyNumber }
+import ./valleys
 import ./words
 
 pub fn play_or_pause() {
@@ -29,7 +29,7 @@ pub view Controls() {
       <button class.primary={afternoon.is_over and game.pegs == 0} on.click={afternoon.leave()}>
         "Restring"
       </button>
-      if afternoon.is_over and game.pegs > 0 and ValleyNumber.of(game.number + 1) is some(next) {
+      if afternoon.is_over and game.pegs > 0 and valleys.after(game.number) is some(next) {
         <button class="primary" on.click={game.go_to(next)}>
           "Next valley"<Icon name={icons.arrow_right}/>
         </button>

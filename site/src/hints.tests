@@ -7,7 +7,7 @@ import ./valleys
 
 // Each pick is a line to try for the next household.
 fn muddle(valley: Valley, picks: [u8]) -> Rigging {
-  var rigging = Rigging()
+  var rigging = Rigging(offers: valley.offers)
   owners = valley.washers()
   for i, pick in picks {
     lines = solver.lines_for(valley, owners[i % owners.size])
@@ -24,14 +24,12 @@ test "following the hints earns three pegs, from wherever they start" (
   valley = valleys.numbered(number)
   var rigging = muddle(valley, picks)
 
-  // No line has to come down or go up more than once.
-  for _ in 0..2 * valley.washers().size {
-    match next_step(valley, rigging) {
-      :hang(line) => rigging.hang(line)
-      :take_down(line) => rigging.take_down(line.owner())
-      :shift(_) => panic("there's nothing to tie on here")
-      :perfect => break
-    }
+  // No line has to come down or go up more than once, and no trinket has to come off or go on
+  // twice.
+  for _ in 0..2 * (valley.washers().size + valley.offers.size) {
+    hint = next_step(valley, rigging)
+    if hint == :perfect { break }
+    follow(hint, valley, edit rigging)
   }
 
   expect next_step(valley, rigging) == :perfect

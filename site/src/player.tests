@@ -1,6 +1,7 @@
 // What a player does and sees, for the page's tests.
 import json
 import test_tabs { BrowserTab, TabStorageArea, css, open_tab }
+import ./valley { Knots }
 
 // No two hooks in a valley have the same height.
 pub fn hook(height: Int) -> Text { css(".hook", text: "{height}") }
@@ -27,6 +28,11 @@ pub fn stacked_valley() -> BrowserTab { open_valley(1, [(12, 60), (37, 49), (32,
 pub fn open_valley(number: Int, lines: [(Int, Int)]) -> BrowserTab {
   knots = lines.map(((from, to)) => json.fill(`{"from": ?, "to": ?}`, from, to)).join(",")
   open_save("\{\"last_played\": {number}, \"valleys\": [[{number}, \{\"lines\": [{knots}]}]]}")
+}
+
+// The same, for lines that may hold a balloon or a stone.
+pub fn open_knots(number: Int, lines: List<Knots>) -> BrowserTab {
+  open_save("\{\"last_played\": {number}, \"valleys\": [[{number}, \{\"lines\": {json.encode(lines)}}]]}")
 }
 
 // Opens a new tab on this save. It takes another to store it, since a blank tab can't.

@@ -1,5 +1,6 @@
 // The valleys on the map, in the order that they're meant to be played.
 import ./drying { Minutes }
+import ./fair
 import ./geometry { Meters, Point }
 import ./valley { Home, Knots, Load, Neighbor, Valley, Washing }
 import ./wilds
@@ -21,9 +22,26 @@ pub fn load(washing: Washing, length: Meters, minutes: Minutes, patience: Int? =
 
 pub const last_number = 999
 
-pub type ValleyNumber = Int where 1 <= it <= last_number
+// The fair's valleys go by these numbers in a save, though the player knows them as Fair 1 to
+// Fair 8.
+pub const first_fair = 1001
+pub const last_fair = 1008
+
+pub type ValleyNumber = Int where 1 <= it <= last_number or first_fair <= it <= last_fair
+
+// Such as "4" or "Fair 1".
+pub fn label(number: ValleyNumber) -> Text {
+  if number >= first_fair { "Fair {number - first_fair + 1}" } else { "{number}" }
+}
+
+// The fair comes between the first valleys and those that are made up.
+pub fn after(number: ValleyNumber) -> ValleyNumber? {
+  if number == all.size { return first_fair }
+  ValleyNumber.of(if number == last_fair { all.size + 1 } else { number + 1 })
+}
 
 pub fn numbered(number: ValleyNumber) -> Valley {
+  if number >= first_fair { return fair.all[number - first_fair] }
   if number <= all.size { all[number - 1] } else { wilds.invent(number) }
 }
 

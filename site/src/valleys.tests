@@ -27,10 +27,19 @@ test "The Knot opens with a circle" {
   expect fates.count(fate => not fate.circle.is_empty()) >= 3
 }
 
+pub fn all_numbers() -> List<ValleyNumber> {
+  List.filled_by(last_fair, i => i + 1).filter_map(number => ValleyNumber.of(number))
+}
+
+test "valleys 1 to 999 offer nothing to tie on" {
+  set_time_limit(5m)
+  for number in 1..=last_number { expect numbered(number).offers.is_empty() }
+}
+
 // Two lines that met end to end would count as lying along each other, whatever their heights.
 test "no two hooks of a valley are at the same place on the map" {
   set_time_limit(5m)
-  for number in 1..=last_number {
+  for number in all_numbers() {
     places = numbered(number).hooks().map(hook => (hook.at.x, hook.at.y))
     expect Set.of(places).size == places.size
   }
@@ -39,7 +48,7 @@ test "no two hooks of a valley are at the same place on the map" {
 // The rules would refuse such a line even if it were far above the other.
 test "no line that can be strung lies along a neighbor's, unless they share a hook" {
   set_time_limit(5m)
-  for number in 1..=last_number {
+  for number in all_numbers() {
     valley = numbered(number)
     lines = valley.washers().flat_map(owner => solver.lines_for(valley, owner))
     for a in lines {
@@ -100,4 +109,11 @@ test "all 999 valleys are as they were when they were published" {
   expect fingerprint(250, 499) == "0aee4f1f46e25d76"
   expect fingerprint(500, 749) == "bbba3bd3abe78a0f"
   expect fingerprint(750, 999) == "5b35ccf3149bcc34"
+}
+
+test "the fair's valleys are as they were when they were published" {
+  expect fair.all.size == last_fair - first_fair + 1
+  expect fingerprint(first_fair, last_fair) == "069cf45a9076158a"
+  expect fair.all.map(valley => valley.offers.map(it => it.name[..1]).join(""))
+    == ["b", "s", "bs", "bb", "ss", "bs", "bs", "bs"]
 }
