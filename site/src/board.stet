@@ -37,7 +37,7 @@ pub view Board() {
       if game.hint is some(:hang(line) | :take_down(line)) {
         <path class="hinted" d={pegging.rope(line, [])}/>
       }
-      <lines.Lines fates={hand.fates} minute={afternoon.minute else 0}/>
+      <lines.Lines valley={game.valley} fates={hand.fates} minute={afternoon.minute else 0}/>
       <LooseRope/>
       if afternoon.minute is some(minute) {
         <sunlight.Remarks homes={game.valley.homes} fates={game.fates} minute={minute}/>

@@ -36,18 +36,6 @@ test "following the hints earns three pegs, from wherever they start" (
   expect pegs_for(valley, forecast(rigging.lines)) == 3
 }
 
-// Every legal rigging, with any of the washing still in its basket.
-fn all_starts(valley: Valley) -> List<Rigging> {
-  var riggings: List<Rigging> = [Rigging(offers: valley.offers)]
-  for owner in valley.washers() {
-    lines = solver.lines_for(valley, owner)
-      .flat_map(line => [line, line.holding(:balloon), line.holding(:stone)])
-    riggings += riggings.flat_map(rigging => lines.filter_map(line => rigging.having(line)))
-  }
-
-  riggings
-}
-
 fn all_orders(lines: [Knots]) -> List<List<Knots>> {
   first = lines.first() else return [[]]
   all_orders(lines[1..])
@@ -76,7 +64,7 @@ test "at the fair, following the hints earns three pegs from every legal start" 
 
   // The order in which the lines went up decides which is the first to come down. That could only
   // lead round in a circle if there were two goals to be torn between.
-  starts = all_starts(valley).flat_map(it => if goals.size == 1 {
+  starts = solver.all_starts(valley).flat_map(it => if goals.size == 1 {
     [it]
   } else {
     all_orders(it.knots()).map(knots => Rigging.of(valley, knots))

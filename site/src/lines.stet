@@ -2,14 +2,16 @@
 import ./clothes
 import ./diary
 import ./forecast { Fate }
-import ./passes { Pass, end_of, passes, start_of }
+import ./passes { Pass, crossings_among, passes }
 import ./pegging
-import ./place { Place }
-import ./valley { Line, Neighbor }
+import ./place
+import ./trinkets
+import ./valley { Line, Neighbor, Valley }
 
 // `minute` is the time of day, which is noon until the afternoon starts.
-pub view Lines(fates: List<Fate>, minute: Int) {
+pub view Lines(valley: Valley, fates: List<Fate>, minute: Int) {
   live lines = fates.map(fate => fate.line)
+  live tied = trinkets.placed(@lines, valley.hooks())
 
   for fate in fates key fate.owner() {
     if not fate.circle.is_empty() { <path class="halo" d={pegging.rope(fate.line, [])}/> }
@@ -25,6 +27,7 @@ pub view Lines(fates: List<Fate>, minute: Int) {
     />
   }
   for fate in fates key fate.owner() { <Rope line={fate.line} lines={@lines}/> }
+  for it in @tied key it.line.owner() { <trinkets.OnLine tied={it}/> }
   for fate in fates key fate.owner() {
     if not fate.is_dry_by(minute) { <Drips upper={fate.line} lines={@lines}/> }
   }
@@ -85,10 +88,4 @@ view Circle(members: List<Neighbor>, lines: List<Line>) {
     <path d="M -68 -64 h 136 a 6 6 0 0 1 6 6 v 20 a 6 6 0 0 1 -6 6 h -59 l -9 10 l -9 -10 h -59 a 6 6 0 0 1 -6 -6 v -20 a 6 6 0 0 1 6 -6 Z"/>
     <text y="-47">"Never dries"</text>
   </g>
-}
-
-fn crossings_among(lines: [Line]) -> List<Place> {
-  lines.flat_map(
-    line => passes(line, lines).filter(pass => pass.meeting == :over).map(pass => pass.at)
-  )
 }

@@ -41,5 +41,11 @@ pub fn height_at(line: Line, steps: Int, parts: Int) -> F64 {
   F64(line.span().scaled_height(steps, parts)) / F64(parts)
 }
 
+pub fn crossings_among(lines: [Line]) -> List<Place> {
+  lines.flat_map(
+    line => passes(line, lines).filter(pass => pass.meeting == :over).map(pass => pass.at)
+  )
+}
+
 pub fn start_of(line: Line) -> Place { place.of_point(line.from.at) }
 pub fn end_of(line: Line) -> Place { place.of_point(line.to.at) }

@@ -4,7 +4,7 @@ figcaption { color: var(--faint-ink); font-size: 0.72rem; line-height: 1.3; text
 
 .sky { fill: #e3f1f6 }
 .rock { fill: #d6c9ad }
-.cord { stroke-width: 3.5; stroke-linecap: round }
+.cord { fill: none; stroke-width: 3.5; stroke-linecap: round; stroke-linejoin: round }
 text { font-size: 13px; font-weight: 700; text-anchor: middle; dominant-baseline: central }
 .end { fill: var(--ink) }
 

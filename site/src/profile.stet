@@ -1,6 +1,7 @@
 // One line seen from the side, which shows why it's above or below each line that crosses it.
-import ./passes { Pass, passes }
-import ./valley { Hook, Line }
+import ./passes { Pass, height_at, passes }
+import ./trinkets
+import ./valley { Hook, Line, Trinket }
 import ./words
 
 const width = 480.0
@@ -17,7 +18,7 @@ fn Heights.y(self, meters: F64) -> F64 {
 fn x_at(along: F64) -> F64 { (margin + along * (width - 2.0 * margin)).round_to(1) }
 
 fn heights_for(line: Line, crossings: [Pass]) -> Heights {
-  all = [F64(line.from.at.height), F64(line.to.at.height)]
+  all = [F64(line.from.at.height), height_at(line, 1, 2), F64(line.to.at.height)]
     + crossings.map(pass => pass.other_height)
   Heights { low: (all.min() else 0.0) - 1.0, high: (all.max() else 0.0) + 1.0 }
 }
@@ -31,18 +32,23 @@ pub view Profile(line: Line, lines: List<Line>) {
   live ends = if @is_flipped { (line.to, line.from) } else { (line.from, line.to) }
   live left_y = @heights.y(F64(@ends.0.at.height))
   live right_y = @heights.y(F64(@ends.1.at.height))
+  live middle_y = @heights.y(height_at(line, 1, 2))
+  live bend = if line.trinket is none { "" } else { " L {x_at(0.5)} {@middle_y}" }
 
   <figure class="profile">
-    <figcaption>"{line.owner().label}'s line from the side, {words.length(line)} long"</figcaption>
+    <figcaption>
+      "{line.owner().label}'s line from the side, {words.length(line)} long{describe_bend(line)}"
+    </figcaption>
     <svg viewBox="0 0 {width} {height}" role="img" aria-label={describe(@crossings)}>
       <rect class="sky" width={width} height={height} rx="8"/>
       <Cliff y={@left_y} hook={@ends.0} is_right={false}/>
       <Cliff y={@right_y} hook={@ends.1} is_right/>
       <path
         class="cord"
-        d="M {x_at(0.0)} {@left_y} L {x_at(1.0)} {@right_y}"
+        d="M {x_at(0.0)} {@left_y}{@bend} L {x_at(1.0)} {@right_y}"
         stroke={line.owner().color}
       />
+      if line.trinket is some(trinket) { <Bend trinket={trinket} y={@middle_y}/> }
       for pass in @crossings key pass.other.owner() {
         <Other
           pass={pass}
@@ -65,6 +71,12 @@ view Cliff(y: F64, hook: Hook, is_right: Bool) {
   </text>
 }
 
+view Bend(trinket: Trinket, y: F64) {
+  <g transform="translate({x_at(0.5)} {y - F64(trinket.lift) * 1.4}) scale(0.6)">
+    <trinkets.Body trinket={trinket}/>
+  </g>
+}
+
 // Another line is seen end on, as a dot, with drips between the two.
 view Other(pass: Pass, x: F64, heights: Heights) {
   live y = heights.y(pass.other_height)
@@ -78,6 +90,11 @@ view Other(pass: Pass, x: F64, heights: Heights) {
       {pass.other.owner().label}
     </text>
   </g>
+}
+
+fn describe_bend(line: Line) -> Text {
+  trinket = line.trinket else return ""
+  ", with a {trinket.name} at {height_at(line, 1, 2)} m"
 }
 
 fn describe(crossings: [Pass]) -> Text {

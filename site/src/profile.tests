@@ -1,5 +1,6 @@
 import test_tabs { css, open_tab }
-import ./player { hook, join }
+import ./player { hook, join, open_knots }
+import ./valley { Knots }
 
 with test_tabs
 
@@ -35,4 +36,17 @@ test "there's no side view while no line is up" {
   expect tab.count(css(".profile")) == 1
   tab.click("Take down Cleo's white sheets")
   expect tab.count(css(".profile")) == 0
+}
+
+// Ada's line is at 23.46 m where Elke's is at 27.97 m, and its middle is at 16.5 m.
+test "the side view shows a line's bend, and the true heights of bent lines" {
+  tab = open_knots(1002, [Knots { from: 35, to: 27 }, Knots { from: 14, to: 39, trinket: :stone }])
+  expect tab.texts(css("figcaption"))
+    == ["Ada's line from the side, 47 m long, with a stone at 16.5 m"]
+  expect tab.attribute(css(".profile svg"), "aria-label") == "It passes 5 m under Elke's."
+
+  // The drawing goes from 13 m at 112 up to 40 m at 28.
+  expect tab.attribute(css(".cord"), "d") == "M 44 31.1 L 240 101.1 L 436 108.9"
+  tab.focus(hook(35))
+  expect tab.texts(css(".other.over text")) == ["23", "Ada"]
 }

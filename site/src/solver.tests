@@ -25,6 +25,18 @@ pub fn all_riggings(valley: Valley) -> List<Rigging> {
   riggings
 }
 
+// Every legal rigging, with any of the washing still in its basket.
+pub fn all_starts(valley: Valley) -> List<Rigging> {
+  var riggings: List<Rigging> = [Rigging(offers: valley.offers)]
+  for owner in valley.washers() {
+    lines = lines_for(valley, owner)
+      .flat_map(line => [line, line.holding(:balloon), line.holding(:stone)])
+    riggings += riggings.flat_map(rigging => lines.filter_map(line => rigging.having(line)))
+  }
+
+  riggings
+}
+
 fn expect_best_is_found(valley: Valley) {
   perfect = all_riggings(valley).filter(it => pegs_for(valley, forecast(it.lines)) == 3)
   expect not perfect.is_empty()
