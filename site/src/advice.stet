@@ -2,10 +2,11 @@
 import ./afternoon
 import ./diary
 import ./game
-import ./hand
+import ./hand { Hold }
 import ./hints { Hint }
+import ./passes { height_at }
 import ./rigging { Shift }
-import ./valley { Hook }
+import ./valley { Hook, Line }
 import ./words
 
 data Advice { text: Text, is_warning: Bool = false }
@@ -21,6 +22,9 @@ fn what_to_say() -> Advice {
 
   match hand.trial {
     some(:refused(_, why)) => return Advice { text: why, is_warning: true }
+    some(:allowed(line, _)) if hand.carried is not none => return Advice {
+      text: when_shifted(line),
+    }
     some(:allowed(line, _)) => return Advice {
       text: "That's {words.length(line)} of line, enough for {words.laundry_on(line)}.",
     }
@@ -30,6 +34,7 @@ fn what_to_say() -> Advice {
   if hand.complaint is some(why) { return Advice { text: why, is_warning: true } }
   if game.hint is some(hint) { return Advice { text: hint_text(hint) } }
   if hand.anchor is some(anchor) { return Advice { text: while_holding(anchor) } }
+  if hand.carried is some(hold) { return Advice { text: while_carrying(hold) } }
   if game.fates.first_where(fate => not fate.circle.is_empty()) is some(fate) {
     text =
       "{words.names(fate.circle)} drip on each other in a circle, so their washing will never dry."
@@ -52,7 +57,8 @@ fn hint_text(hint: Hint) -> Text {
     :hang(line) => "Try a line from {words.hook(line.from)} to {words.hook(line.to)}."
     :take_down(line) => "Try taking down {line.owner().label}'s line."
     :shift(Shift { trinket, from, to }) => match (from, to) {
-      (some(giver), some(taker)) => "Try moving the {trinket.name} from {giver.label}'s line to {taker.label}'s."
+      (some(giver), some(taker)) =>
+        "Try moving the {trinket.name} from {giver.label}'s line to {taker.label}'s."
       (some(giver), none) => "Try taking the {trinket.name} off {giver.label}'s line."
       (none, some(taker)) => "Try tying a {trinket.name} to {taker.label}'s line."
       (none, none) => panic("a hint always changes something")
@@ -70,6 +76,24 @@ fn while_holding(anchor: Hook) -> Text {
   }
 
   "{words.laundry(anchor.owner, load)} need {load.length} m of line. Pick a glowing hook."
+}
+
+fn when_shifted(line: Line) -> Text {
+  trinket = line.trinket else return "That leaves {line.owner().label}'s line straight again."
+  "The {trinket.name} takes the middle of {line.owner().label}'s line to {height_at(line, 1, 2)} m."
+}
+
+fn while_carrying(hold: Hold) -> Text {
+  name = hold.trinket.name
+  if game.rigging.lines.all(line => hand.attempt_at(line.from) is not some(:allowed(_, _))) {
+    return if hold.from is none {
+      "No line will take the {name} yet. Hang a line, or move one."
+    } else {
+      "No other line will take the {name}."
+    }
+  }
+
+  "Pick a glowing line for the {name}, or either of its hooks."
 }
 
 pub view Sentence() {

@@ -1,6 +1,7 @@
 /* The map is as large as it can be while the strip below it still fits in the window. */
 .page {
-  --map-width: clamp(36rem, (100dvh - 15.6rem) / 0.7, 76rem);
+  --around-map: 15.6rem;
+  --map-width: clamp(36rem, (100dvh - var(--around-map)) / 0.7, 76rem);
   display: grid;
   grid-template-columns: minmax(0, var(--map-width)) 25.5rem;
   place-content: start center;
@@ -10,6 +11,9 @@
   background: var(--paper);
   color: var(--ink);
 }
+
+/* At the fair, the stall is below the map too. */
+.fair { --around-map: 18.75rem }
 
 .column { display: flex; flex-direction: column; gap: 0.625rem }
 

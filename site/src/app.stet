@@ -16,7 +16,11 @@ import ./toolbar
 import ./valleys
 
 view Page() {
-  <main class="page light" on.keydown={keys.press(event)}>
+  <main
+    class="page light"
+    class.fair={not game.valley.offers.is_empty()}
+    on.keydown={keys.press(event)}
+  >
     <toolbar.Toolbar/>
     <div class="column">
       <board.Board/>
@@ -51,7 +55,7 @@ view Strip() {
     if afternoon.minute is some(minute) {
       <chain.Chains fates={game.fates} minute={minute}/>
     } else if hand.watched is some(line) {
-      <profile.Profile line={line} lines={game.rigging.lines}/>
+      <profile.Profile line={line} lines={hand.lines_in_view}/>
     }
   </section>
 }

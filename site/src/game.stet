@@ -7,6 +7,7 @@ import ./hints { Hint }
 import ./rigging { Rigging }
 import ./saved
 import ./score
+import ./trinkets
 import ./valley { Knots, Neighbor }
 import ./valleys { ValleyNumber }
 
@@ -19,6 +20,7 @@ pub live valley = valleys.numbered(@number)
 // Saved lines are hung again by the rules, so nothing that's stored can break them.
 pub live rigging = Rigging.of(@valley, saved.lines_in(@number) else @valley.opening)
 pub live fates = forecast(@rigging.lines)
+pub live tied = trinkets.placed(@rigging.lines, @valley.hooks())
 pub live pegs = score.pegs_for(@valley, @fates)
 
 // The neighbors whose washing is still in its basket.

@@ -1,11 +1,14 @@
-// The rope in the player's hand. They can pick two hooks in turn, or drag from one to the other.
+// What's in the player's hand. They can pick two hooks in turn, or drag from one to the other, and
+// take a balloon or a stone to a line in the same ways.
 import ./afternoon
 import ./forecast { forecast }
 import ./game
 import ./passes { end_of, start_of }
 import ./place { Place }
+import ./rigging { Shift }
+import ./trinkets
 import ./tying { Attempt }
-import ./valley { Hook, Line, Neighbor }
+import ./valley { Hook, Line, Neighbor, Trinket }
 
 // How near to a hook the pointer has to be, in the picture's units, for the rope to jump to it.
 const reach = 42.0
@@ -17,21 +20,38 @@ var picked: Hook? = none
 var aim: Hook? = none
 pub var pointer: Place? = none
 
-// A finger or a mouse that went down on a hook. It's the only one that counts until it comes up.
-data Press { hook: Hook, pointer_id: Int, on_screen: Place }
+// A trinket, and the household whose line it's on. That's none if it's free.
+pub data Hold { trinket: Trinket, from: Neighbor? = none }
+
+pub var carried: Hold? = none
+pub var aimed_shift: Shift? = none
+
+pub type Handle = hook(Hook) | trinket(Hold)
+
+// A finger or a mouse that went down on a handle. It's the only one that counts until it comes up.
+data Press { handle: Handle, pointer_id: Int, on_screen: Place }
 
 var pressed: Press? = none
 var has_dragged = false
 
 // What's proved of `tying.attempt` is for hooks of the valley that's being played.
-tested claim every held in [@picked, @aim, @pressed?.hook] {
+tested claim every held in [@picked, @aim] {
   if held is some(hook) { game.valley.hooks().has(hook) }
 }
 
-// No line can be changed or tried out while an afternoon is being shown.
-tested claim if @picked is not none { afternoon.minute is none }
+tested claim if @pressed?.handle is some(:hook(hook)) { game.valley.hooks().has(hook) }
 
-// Why the last line was refused.
+// No line can be changed or tried out while an afternoon is being shown.
+tested claim if @picked is not none or @carried is not none { afternoon.minute is none }
+
+// A hand holds one thing, and a trinket is only aimed while it's in hand.
+tested claim @picked is none or @carried is none
+
+tested claim if @aimed_shift is some(shift) {
+  @carried == Hold { trinket: shift.trinket, from: shift.from }
+}
+
+// Why the last step was refused.
 pub var complaint: Text? = none
 
 // The household whose line was last tied or pointed at.
@@ -39,8 +59,14 @@ var last_watched: Neighbor? = none
 
 pub live anchor = @picked.map(hook => tying.anchor_for(game.rigging, hook))
 
-// What would happen if the rope were tied to the hook that it's aimed at.
-pub live trial = if @aim is some(hook) { attempt_at(hook) } else { none }
+// What would happen if what's in hand were tied where it's aimed.
+pub live trial = if @aimed_shift is some(shift) {
+  some(tying.attempt_shift(game.rigging, shift))
+} else if @aim is some(hook) {
+  attempt_at(hook)
+} else {
+  none
+}
 
 // The page shows the trial as though it were tied already, so that it can be judged first.
 pub live fates = if @trial is some(:allowed(_, rigging)) {
@@ -49,8 +75,14 @@ pub live fates = if @trial is some(:allowed(_, rigging)) {
   game.fates
 }
 
-// The line that's shown from the side.
+// The line that's shown from the side, and those that may cross it. A shift can bend two at once.
 pub live watched = line_to_watch()
+
+pub live lines_in_view = if @aimed_shift is some(shift) {
+  shift.outcome(game.rigging.lines)
+} else {
+  game.rigging.lines
+}
 
 fn line_to_watch() -> Line? {
   match @trial {
@@ -66,36 +98,83 @@ pub fn watch(owner: Neighbor) { @last_watched = owner }
 
 fn watch_line_near(at: Place) {
   for line in game.rigging.lines {
-    if at.distance_to_segment(start_of(line), end_of(line)) < 16.0 { watch(line.owner()) }
+    if distance_to(line, at) < 16.0 { watch(line.owner()) }
   }
 }
 
-// It's none if there's no rope in hand, or if picking this hook would put the rope back.
+// It's none if there's nothing in hand, or if picking this hook would only put that back. For a
+// trinket, a hook stands for the line that it holds.
 pub fn attempt_at(hook: Hook) -> Attempt? {
+  if @carried is not none {
+    return tying.attempt_shift(game.rigging, try shift_to(try game.rigging.line_on(hook)?.owner()))
+  }
+
   from = @anchor else return none
   if hook == from or hook == @picked { return none }
   tying.attempt(game.valley, game.rigging, from, hook)
 }
 
+// The step that takes the trinket in hand to this household's line, or to the stall for none.
+// There's no step if it's there already.
+fn shift_to(to: Neighbor?) -> Shift? {
+  Hold { trinket, from } = try @carried
+  if to == from { none } else { Shift { trinket, from, to } }
+}
+
 pub fn let_go() {
-  (@picked, @aim, @pointer, @pressed, @complaint) = (none, none, none, none, none)
+  empty_hand()
+  (@pressed, @complaint) = (none, none)
+}
+
+fn empty_hand() {
+  (@picked, @carried) = (none, none)
+  look_away()
 }
 
 // A click on a hook, or Enter or Space.
 pub fn choose(hook: Hook, is_by_pointer: Bool) {
   // The browser ends a drag with a click on the hook where it began.
   if is_by_pointer and @has_dragged { return }
+  if @carried is not none and game.rigging.line_on(hook) is some(line) {
+    return put_on(line.owner())
+  }
+
   if @picked is none { pick_up(hook) } else { tie_to(hook) }
+}
+
+// The same, on a trinket. One that's tied stands for its line, if there's a trinket in hand.
+pub fn choose_trinket(hold: Hold, is_by_pointer: Bool) {
+  if is_by_pointer and @has_dragged { return }
+  if @carried == hold { return let_go() }
+  if @carried is not none and hold.from is some(owner) {
+    put_on(owner)
+  } else {
+    pick_up_trinket(hold)
+  }
 }
 
 fn pick_up(hook: Hook) {
   afternoon.leave()
-  (@picked, @aim, @complaint) = (hook, none, none)
+  (@picked, @aim, @carried, @aimed_shift, @complaint) = (hook, none, none, none, none)
 }
 
-// After a refusal the rope stays in hand, for another try.
-fn tie_to(hook: Hook) {
-  match attempt_at(hook) {
+fn pick_up_trinket(hold: Hold) {
+  afternoon.leave()
+  empty_hand()
+  (@carried, @complaint) = (hold, none)
+  if hold.from is some(owner) { watch(owner) }
+}
+
+fn tie_to(hook: Hook) { carry_out(attempt_at(hook)) }
+
+// This takes the trinket off if the household is none.
+pub fn put_on(owner: Neighbor?) {
+  carry_out(shift_to(owner).map(shift => tying.attempt_shift(game.rigging, shift)))
+}
+
+// After a refusal the rope or the trinket stays in hand, for another try.
+fn carry_out(attempt: Attempt?) {
+  match attempt {
     some(:refused(_, why)) => @complaint = why
     some(:allowed(line, rigging)) => {
       watch(line.owner())
@@ -106,11 +185,19 @@ fn tie_to(hook: Hook) {
 }
 
 pub fn aim_at(hook: Hook) {
-  if game.rigging.line_on(hook) is some(line) { watch(line.owner()) }
+  if game.rigging.line_on(hook) is some(line) { aim_at_line(line.owner()) }
   if @picked is not none { (@aim, @pointer) = (hook, none) }
 }
 
-pub fn take_down_held_line() {
+pub fn aim_at_line(owner: Neighbor) {
+  watch(owner)
+  if @carried is not none { (@aimed_shift, @pointer) = (shift_to(owner), none) }
+}
+
+pub fn aim_at_stall() { @aimed_shift = shift_to(none) }
+
+pub fn take_down_what_is_held() {
+  if @carried is not none { return put_on(none) }
   if @anchor is some(hook) and game.rigging.line_on(hook) is some(line) {
     game.take_down(line.owner())
   }
@@ -120,10 +207,10 @@ fn on_screen(event: PointerEvent) -> Place { Place { x: event.client_x, y: event
 
 fn is_stray(event: PointerEvent) -> Bool { @pressed is some(held) and held.pointer_id != event.id }
 
-pub fn press(hook: Hook, event: PointerEvent) {
+pub fn press(handle: Handle, event: PointerEvent) {
   if event.button != 0 or is_stray(event) { return }
   (@pressed, @has_dragged) =
-    (Press { hook, pointer_id: event.id, on_screen: on_screen(event) }, false)
+    (Press { handle, pointer_id: event.id, on_screen: on_screen(event) }, false)
 }
 
 pub fn move_to(at: Place, event: PointerEvent) {
@@ -131,13 +218,57 @@ pub fn move_to(at: Place, event: PointerEvent) {
   watch_line_near(at)
   if @pressed is some(held)
       and not @has_dragged
-      and held.on_screen.distance_to(on_screen(event)) > tap_wobble
-      and place.of_point(held.hook.at).distance_to(at) > reach {
-    @has_dragged = true
-    pick_up(held.hook)
+      and held.on_screen.distance_to(on_screen(event)) > tap_wobble {
+    start_drag(held.handle, at)
   }
 
   if @picked is not none { (@pointer, @aim) = (at, hook_near(at)) }
+  if @carried is not none {
+    @pointer = at
+    @aimed_shift = if is_dragged_to_stall(at, event) {
+      shift_to(none)
+    } else if owner_near(at) is some(owner) {
+      shift_to(owner)
+    } else {
+      none
+    }
+  }
+}
+
+fn start_drag(handle: Handle, at: Place) {
+  match handle {
+    :hook(hook) if place.of_point(hook.at).distance_to(at) <= reach => return
+    :hook(hook) => pick_up(hook)
+    :trinket(hold) => pick_up_trinket(hold)
+  }
+
+  @has_dragged = true
+}
+
+// The event is for the box that holds the map, with the stall below it.
+fn is_dragged_to_stall(at: Place, event: PointerEvent) -> Bool {
+  @pressed is not none
+    and at.y > place.picture_height
+    and event.y <= event.height
+    and 0.0 <= event.x <= event.width
+}
+
+// Whose line a trinket would go to from here. It's what a click would choose, so the buttons come
+// first.
+fn owner_near(at: Place) -> Neighbor? {
+  if hook_near(at) is some(hook) { return game.rigging.line_on(hook)?.owner() }
+  if game.tied.first_where(it => it.at.distance_to(at) <= trinkets.radius) is some(it) {
+    return it.line.owner()
+  }
+
+  game.rigging.lines
+    .filter(line => distance_to(line, at) <= reach)
+    .min_by(line => distance_to(line, at).ordered_bits())
+    ?.owner()
+}
+
+fn distance_to(line: Line, at: Place) -> F64 {
+  at.distance_to_segment(start_of(line), end_of(line))
 }
 
 fn hook_near(at: Place) -> Hook? {
@@ -152,12 +283,15 @@ pub fn release(event: PointerEvent) {
   was_pressed = @pressed.take() is not none
   if not (was_pressed and @has_dragged) { return }
   if @aim is some(hook) { tie_to(hook) }
-  (@picked, @aim, @pointer) = (none, none, none)
+  if @aimed_shift is some(shift) { put_on(shift.to) }
+  empty_hand()
 }
 
-// A click on the map that missed every button still ties the rope, if it's aimed at a hook.
+// A click on the map that missed every button still ties what's in hand, if it's aimed at
+// something.
 pub fn click_at(at: Place) {
   watch_line_near(at)
+  if @carried is not none and owner_near(at) is some(owner) { return put_on(owner) }
   if @picked is not none and hook_near(at) is some(hook) { tie_to(hook) } else { let_go() }
 }
 
@@ -166,4 +300,4 @@ pub fn leave_map(event: PointerEvent) {
 }
 
 // The pointer left the map, or the focus left a hook, so a trial mustn't go on showing.
-pub fn look_away() { (@aim, @pointer) = (none, none) }
+pub fn look_away() { (@aim, @aimed_shift, @pointer) = (none, none, none) }

@@ -1,6 +1,6 @@
 import math
 import test_tabs { BrowserTab, css, open_blank_tab, open_tab }
-import ./player { advice, hook, join, open_valley, rope, tied }
+import ./player { advice, free, hook, join, open_valley, rope, tied, tied_on }
 
 with test_tabs
 
@@ -249,4 +249,111 @@ test "the shortest drag on the smallest phone is still a drag" {
   tab.finger_move(hook(28), 12.0, 12.0)
   tab.finger_up()
   expect tied(tab) == "28 60"
+}
+
+// Fair 1 as it opens. Ada's line won't take the balloon, and Cleo's and Elke's will.
+fn at_the_fair(tab: BrowserTab) -> BrowserTab {
+  tab.press_in("Valleys", "enter")
+  tab.press_in("The Balloon Seller", "enter")
+  tab
+}
+
+// Places in the picture that are on one line each, or on none.
+const on_adas = (340.0, 431.0)
+const on_cleos = (450.0, 236.0)
+const on_elkes = (300.0, 340.0)
+const on_grass = (500.0, 620.0)
+
+fn point(tab: BrowserTab, at: (F64, F64)) { tab.point_at(css(".air"), at.0, at.1) }
+
+fn holds_nothing(tab: BrowserTab) -> Bool {
+  tab.count(css("[aria-pressed=true], .willing, .in-hand")) == 0
+}
+
+test "a balloon that's been picked is tried on the line under the mouse, and a click ties it" {
+  tab = at_the_fair(open_tab("/"))
+  tab.click("Balloon")
+  expect advice(tab) == "Pick a glowing line for the balloon, or either of its hooks."
+  point(tab, on_adas)
+  expect advice(tab).starts_with("Ada's line would touch Elke's.")
+    and tab.count(css(".in-hand")) == 1
+  point(tab, on_cleos)
+  expect tab.count(css(".halo")) == 0 and tab.is_disabled("Undo")
+  tab.pointer_down()
+  tab.pointer_up()
+  expect tied_on(tab) == ["cleo balloon"] and tab.is_enabled("Undo") and holds_nothing(tab)
+
+  tab.click("The balloon on Cleo's line")
+  tab.hover("Take it off")
+  expect tab.count(css(".halo")) == 4
+  tab.click("Take it off")
+  expect tied_on(tab) == [] and tab.is_focused("Balloon") and holds_nothing(tab)
+}
+
+test "the balloon again, the grass or a free hook puts the balloon back" {
+  tab = at_the_fair(open_tab("/"))
+  tab.click("Balloon")
+  way = each(0..3)
+  match way {
+    0 => tab.click("Balloon")
+    1 => tab.click(hook(43))
+    else => {
+      point(tab, on_grass)
+      tab.pointer_down()
+      tab.pointer_up()
+    }
+  }
+
+  expect tied_on(tab) == [] and tab.count(css(".willing")) == 0
+  expect tab.texts(css("[aria-pressed=true]")).join("") == if way == 1 { "43" } else { "" }
+}
+
+test "a mouse drags a balloon onto a line, to another, and back to the stall" {
+  tab = at_the_fair(open_tab("/"))
+  tab.drag("Balloon", hook(41))
+  expect advice(tab).starts_with("Ada's line would touch Elke's.") and holds_nothing(tab)
+  tab.drag("Balloon", hook(56))
+  expect tied_on(tab) == ["elke balloon"] and holds_nothing(tab)
+  tab.drag("The balloon on Elke's line", hook(20))
+  expect tied_on(tab) == ["cleo balloon"] and holds_nothing(tab)
+  for elsewhere in [css("h1"), css(".profile"), css(".goals")] {
+    tab.drag("The balloon on Cleo's line", elsewhere)
+    expect tied_on(tab) == ["cleo balloon"] and holds_nothing(tab)
+  }
+
+  tab.drag("The balloon on Cleo's line", css(".stall"))
+  expect tied_on(tab) == [] and free(tab) == ["Balloon"] and holds_nothing(tab)
+}
+
+test "a finger can tap a balloon and then a line, or drag it and see the times first" {
+  tab = at_the_fair(open_phone(390))
+  tab.tap("Balloon")
+  tab.finger_down(css(".air"), on_elkes.0, on_elkes.1 + 25.0)
+  tab.finger_up()
+  expect tied_on(tab) == ["elke balloon"] and holds_nothing(tab)
+
+  tab.finger_down("The balloon on Elke's line", 10.0, 10.0)
+  tab.finger_move(css(".air"), on_adas.0, on_adas.1)
+  expect advice(tab).starts_with("Ada's line would touch Elke's.")
+  tab.finger_move(css(".air"), on_cleos.0, on_cleos.1)
+  expect tab.texts(css(".times dd")) == ["too late", "1:30 pm", "5:00 pm", "3:30 pm"]
+  is_interrupted = each(true, false)
+  if is_interrupted { tab.cancel_touch() } else { tab.finger_up() }
+  expect tied_on(tab) == [if is_interrupted { "elke balloon" } else { "cleo balloon" }]
+    and holds_nothing(tab)
+
+  tab.tap(css(".grip"))
+  tab.tap("Take it off")
+  expect tied_on(tab) == []
+}
+
+test "a second finger doesn't aim or tie a balloon that's being dragged" {
+  tab = at_the_fair(open_phone(390))
+  tab.finger_down("Balloon", 10.0, 10.0)
+  tab.finger_move(css(".air"), on_cleos.0, on_cleos.1)
+  tab.finger_down(css(".air"), on_elkes.0, on_elkes.1, finger: 2)
+  tab.finger_up(finger: 2)
+  expect tied_on(tab) == ["cleo balloon"] and tab.is_disabled("Undo")
+  tab.finger_up()
+  expect tied_on(tab) == ["cleo balloon"] and tab.is_enabled("Undo")
 }

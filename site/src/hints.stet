@@ -5,6 +5,16 @@ import ./valley { Line, Valley }
 
 pub type Hint = hang(Line) | take_down(Line) | shift(Shift) | perfect
 
+// The lines to point out on the map.
+pub fn Hint.lines_in(self, rigging: Rigging) -> List<Line> {
+  match self {
+    :hang(line) | :take_down(line) => [line]
+    :shift(shift) =>
+      rigging.lines.filter(line => shift.from == line.owner() or shift.to == line.owner())
+    :perfect => []
+  }
+}
+
 pub fn next_step(valley: Valley, rigging: Rigging) -> Hint {
   step_toward(solver.quickest(valley, valley.best).riggings, rigging)
 }

@@ -8,7 +8,11 @@ type Shortcut = let_go | take_down | undo | redo | hint | play
 
 const commands: List<Command<Shortcut>> = [
   Command { id: Shortcut.let_go, label: "Put the rope back", keys: "escape" },
-  Command { id: Shortcut.take_down, label: "Take down the line in hand", keys: "delete" },
+  Command {
+    id: Shortcut.take_down,
+    label: "Take down the line, balloon or stone in hand",
+    keys: "delete",
+  },
   Command { id: Shortcut.undo, label: "Undo", keys: "mod+z" },
   Command { id: Shortcut.redo, label: "Redo", keys: "mod+shift+z" },
   Command { id: Shortcut.hint, label: "Hint", keys: "h" },
@@ -21,7 +25,7 @@ pub fn press(event: KeyEvent) {
   shortcut = @listener.press(event, commands) else return
   match shortcut {
     :let_go => hand.let_go()
-    :take_down => hand.take_down_held_line()
+    :take_down => hand.take_down_what_is_held()
     :undo => game.undo_change()
     :redo => game.redo_change()
     :hint => game.ask_for_hint()

@@ -1,7 +1,7 @@
 // What a player does and sees, for the page's tests.
 import json
 import test_tabs { BrowserTab, TabStorageArea, css, open_tab }
-import ./valley { Knots }
+import ./valley { Knots, Neighbor, Trinket }
 
 // No two hooks in a valley have the same height.
 pub fn hook(height: Int) -> Text { css(".hook", text: "{height}") }
@@ -32,7 +32,9 @@ pub fn open_valley(number: Int, lines: [(Int, Int)]) -> BrowserTab {
 
 // The same, for lines that may hold a balloon or a stone.
 pub fn open_knots(number: Int, lines: List<Knots>) -> BrowserTab {
-  open_save("\{\"last_played\": {number}, \"valleys\": [[{number}, \{\"lines\": {json.encode(lines)}}]]}")
+  open_save(
+    "\{\"last_played\": {number}, \"valleys\": [[{number}, \{\"lines\": {json.encode(lines)}}]]}"
+  )
 }
 
 // Opens a new tab on this save. It takes another to store it, since a blank tab can't.
@@ -49,3 +51,17 @@ pub fn play_out(tab: BrowserTab) {
   tab.click("Start the afternoon")
   tab.click("Skip to sunset")
 }
+
+// What's tied to each line on the map, such as "ada balloon".
+pub fn tied_on(tab: BrowserTab) -> List<Text> {
+  var found = List<Text>()
+  for owner in Neighbor.all {
+    for kind in Trinket.all {
+      if tab.count(css(".trinket.{kind.name}[data-owner={owner.name}]")) > 0 { found.push("{owner.name} {kind.name}") }
+    }
+  }
+
+  found
+}
+
+pub fn free(tab: BrowserTab) -> List<Text> { tab.texts(css(".stall .free")) }

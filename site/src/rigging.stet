@@ -9,7 +9,7 @@ pub type Refusal = same_home | too_short | none_to_spare | touches(Line)
 pub data Shift { trinket: Trinket, from: Neighbor? = none, to: Neighbor? = none }
 
 // Why a shift is refused. Lines that would touch are given as they would be.
-pub type Snag = not_there | no_line | holds_one(Line) | would_touch(Line, Line)
+pub type Snag = not_there | no_line | holds_one(Line, Trinket) | would_touch(Line, Line)
 
 // Other files can't write `lines`, so every rigging on the page keeps these rules.
 pub type Rigging { pub readonly lines: List<Line>, pub readonly offers: List<Trinket> }
@@ -240,8 +240,8 @@ pub fn Rigging.shift(edit self, shift: Shift) fails Snag {
   }
 
   // The reason that's given is true.
-  claim if fails :holds_one(line) {
-    @lines.has(line) and shift.to == line.from.owner and line.trinket is not none
+  claim if fails :holds_one(line, held) {
+    @lines.has(line) and shift.to == line.from.owner and line.trinket == held
   }
 
   claim if fails :would_touch(a, b) {
@@ -254,7 +254,7 @@ pub fn Rigging.shift(edit self, shift: Shift) fails Snag {
   if not @can_supply(shift) { fail Snag.not_there }
   if shift.to is some(owner) {
     target = @line_of(owner) else fail Snag.no_line
-    if target.trinket is not none { fail Snag.holds_one(target) }
+    if target.trinket is some(held) { fail Snag.holds_one(target, held) }
   }
 
   after = shift.outcome(@lines)

@@ -113,7 +113,7 @@ test "a move is judged only by how it ends" {
 test "a line holds only one, and nothing can be taken from where it isn't" {
   var rigging = three_lines(45, 60)
   rigging.shift(Shift { trinket: :stone, to: :ada })
-  expect rigging.shift(Shift { trinket: :balloon, to: :ada }) fails Snag.holds_one(_)
+  expect rigging.shift(Shift { trinket: :balloon, to: :ada }) fails Snag.holds_one(_, :stone)
   expect rigging.shift(Shift { trinket: :stone, to: :cleo }) fails Snag.not_there
   expect rigging.shift(Shift { trinket: :balloon, from: :ada }) fails Snag.not_there
   expect rigging.shift(Shift { trinket: :balloon, to: :dov }) fails Snag.no_line

@@ -4,6 +4,9 @@ import ./passes { crossings_among, end_of, start_of }
 import ./place { Place }
 import ./valley { Hook, Line, Trinket }
 
+// How far a trinket reaches from its middle.
+pub const radius = 20.0
+
 // How far a trinket keeps from a hook or another trinket, middle to middle. Their buttons are
 // largest in the picture on the smallest phone, where this just keeps them apart.
 const elbow_room = 79.0
@@ -54,13 +57,15 @@ pub view OnLine(tied: Tied) {
     <path class="casing" d={@string}/>
     <path class="string" d={@string}/>
     <circle class="knot" cx={tied.knot.x} cy={tied.knot.y} r="7"/>
-    <g transform="translate({tied.at.pair()})">
-      <g class="on-map"><Body trinket={tied.trinket}/></g>
-    </g>
+    <OnMap trinket={tied.trinket} at={tied.at}/>
   </g>
 }
 
-// It's drawn around the origin, and reaches 20 from it.
+pub view OnMap(trinket: Trinket, at: Place) {
+  <g transform="translate({at.pair()})"><g class="on-map"><Body trinket={trinket}/></g></g>
+}
+
+// It's drawn around the origin.
 pub view Body(trinket: Trinket) {
   match trinket {
     :balloon => <g>

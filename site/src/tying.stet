@@ -1,6 +1,6 @@
-// What the player means by joining two hooks, and what to tell them if it can't be done.
+// What the player means by joining two hooks, and what to tell them if that or a shift is refused.
 import ./geometry { clearance }
-import ./rigging { Refusal, Rigging }
+import ./rigging { Refusal, Rigging, Shift }
 import ./valley { Hook, Line, Valley }
 import ./words
 
@@ -78,4 +78,35 @@ fn explain(refusal: Refusal, line: Line) -> Text {
       "That hook is taken by {other.owner().label}'s line."
     :touches(other) => "That would touch {other.owner().label}'s line. Lines need {clearance} m between them where they cross."
   }
+}
+
+// The attempt's line is the one to look at: where the trinket goes, or else where it was, or the
+// one that's the reason for a refusal.
+pub fn attempt_shift(rigging: Rigging, shift: Shift) -> Attempt {
+  require shift.from is not none or shift.to is not none
+  claim match result {
+    :allowed(_, next) => rigging.permits(shift)
+      and next.lines == shift.outcome(rigging.lines)
+      and next.offers == rigging.offers
+    :refused(_, _) => not rigging.permits(shift)
+  }
+
+  var next = rigging
+  next.shift(shift) catch snag {
+    return match snag {
+      :holds_one(line, held) => :refused(
+        line,
+        "{line.owner().label}'s line already has a {held.name}, and can only hold one.",
+      )
+      :would_touch(a, b) => :refused(
+        a,
+        "{a.owner().label}'s line would touch {b.owner().label}'s. Lines need {clearance} m between them where they cross.",
+      )
+      :not_there | :no_line => :refused(none, "The lines have changed since that was picked up.")
+    }
+  }
+
+  owner = if shift.to is none { shift.from } else { shift.to }
+  line = next.lines.first_where(it => it.owner() == owner) else panic("a shift changes a line")
+  :allowed(line, next)
 }

@@ -34,8 +34,8 @@ pub table Washing | label: Str       | dye: Dye {
 
 // What can be tied to the middle of a line, and how many meters it moves it up.
 pub table Trinket | lift: Lift {
-  balloon | 10
-  stone | -10
+  balloon         | 10
+  stone           | -10
 }
 
 pub Trinket is Json
@@ -98,7 +98,10 @@ pub fn Line.span(self) -> Span {
 pub fn Line.holding(self, trinket: Trinket?) -> Line { Line { ..self, trinket } }
 
 pub fn Line.uses(self, hook: Hook) -> Bool { @from == hook or @to == hook }
-pub fn Line.knots(self) -> Knots { Knots { from: @from.at.height, to: @to.at.height, trinket: @trinket } }
+
+pub fn Line.knots(self) -> Knots {
+  Knots { from: @from.at.height, to: @to.at.height, trinket: @trinket }
+}
 
 pub spec fn Valley.has_hook(self, hook: Hook) -> Bool {
   any home in @homes { home.owner == hook.owner and home.hooks.has(hook.at) }
@@ -142,7 +145,10 @@ pub fn Valley.washers(self) -> List<Neighbor> {
 pub fn Valley.line(self, from: Hook, to: Hook) -> Line? {
   claim (result is not none) == @has_washing(from.owner)
   claim if result is some(line) {
-    line.from == from and line.to == to and @has_load(from.owner, line.load) and line.trinket is none
+    line.from == from
+      and line.to == to
+      and @has_load(from.owner, line.load)
+      and line.trinket is none
   }
 
   Line { load: try @load_of(from.owner), from, to }
@@ -152,7 +158,10 @@ pub fn Valley.line(self, from: Hook, to: Hook) -> Line? {
 pub fn Valley.line_at(self, knots: Knots) -> Line? {
   claim every line: Line {
     (result == line)
-      == (@has_line(line) and line.from.at.height == knots.from and line.to.at.height == knots.to and line.trinket == knots.trinket)
+      == (@has_line(line)
+        and line.from.at.height == knots.from
+        and line.to.at.height == knots.to
+        and line.trinket == knots.trinket)
   }
 
   hooks = @hooks()

@@ -1,0 +1,275 @@
+// The ticket's cases for balloons and stones. Their heights and times are its owner's.
+import test_tabs { BrowserTab, css, open_tab }
+import ./player { advice, free, hook, join, open_knots, open_valley, play_out, tied, tied_on }
+import ./valley { Knots }
+
+with test_tabs
+
+// Picks one thing and then another, and puts down whatever is refused. It returns what was said.
+fn take_to(tab: BrowserTab, first: Str, second: Str) -> Text {
+  tab.press_in(first, "enter")
+  tab.press_in(second, "enter")
+  said = advice(tab)
+  tab.press("escape")
+  said
+}
+
+fn touching(a: Str, b: Str) -> Text {
+  "{a}'s line would touch {b}'s. Lines need 2 m between them where they cross."
+}
+
+// In the order of the list.
+fn times(tab: BrowserTab) -> List<Text> {
+  tab.texts(css(".outlook")).map(it => it.cut_text("dry at ").1 else it)
+}
+
+fn pegs_on_course(tab: BrowserTab) -> Int { tab.count(css(".goals .met")) }
+
+fn fair_one() -> BrowserTab { player.open_save(`{"last_played":1001}`) }
+
+fn fair_one_solved() -> BrowserTab {
+  open_knots(1001, [
+    Knots { from: 20, to: 43 },
+    Knots { from: 56, to: 32 },
+    Knots { from: 22, to: 53 },
+    Knots { from: 41, to: 42, trinket: :balloon },
+  ])
+}
+
+test "in Fair 1, the balloon is refused on one line, leaves the circle on another and breaks it on a third" {
+  tab = fair_one()
+  expect tab.count(css(".halo")) == 4 and free(tab) == ["Balloon"]
+  expect take_to(tab, "Balloon", hook(41)) == touching("Ada", "Elke")
+  expect tied_on(tab) == [] and tab.is_disabled("Undo")
+
+  _ = take_to(tab, "Balloon", hook(56))
+  expect tied_on(tab) == ["elke balloon"] and free(tab) == [] and tab.count(css(".halo")) == 4
+
+  _ = take_to(tab, "The balloon on Elke's line", hook(42))
+  expect tied_on(tab) == ["cleo balloon"] and tab.count(css(".halo")) == 0
+  expect tab.count(css(".drip[data-upper=cleo][data-lower=ada]")) == 1
+  expect tab.texts(css(".other.over text"))[..2] == ["35", "Ada"]
+  expect times(tab) == ["After Elke, wet at sunset", "1:30 pm", "5:00 pm", "3:30 pm"]
+  play_out(tab)
+  expect tab.is_visible("An unhappy valley")
+}
+
+test "a line keeps its balloon when it's moved, and is judged with it on" {
+  tab = open_valley(1001, [(41, 30), (20, 43), (56, 32), (22, 53)])
+  expect times(tab).max() == "4:00 pm" and pegs_on_course(tab) == 2
+  expect take_to(tab, hook(30), hook(42)).starts_with("That would touch Fritz's line.")
+  _ = take_to(tab, "Balloon", hook(30))
+  expect take_to(tab, hook(30), hook(53)).starts_with("Too short")
+  join(tab, 30, 42)
+  expect tied_on(tab) == ["ada balloon"] and tied(tab) == "20 22 32 41 42 43 53 56"
+  expect times(tab) == ["1:00 pm", "3:00 pm", "1:30 pm", "3:00 pm"]
+  play_out(tab)
+  expect tab.is_visible("A perfect wash day")
+
+  tab.click("Valleys")
+  expect tab.count(css("[aria-label='The Knot'] .earned")) == 0
+  tab.click("The Knot")
+  expect tied(tab) == "20 22 30 32 41 42 53 56" and tab.count(css(".stall, .trinket")) == 0
+}
+
+test "a stone goes along however its line is restrung" {
+  tab = open_knots(1002, [Knots { from: 14, to: 49, trinket: :stone }])
+  (first, second, now) =
+    each((14, 26, "26 49"), (26, 49, "26 49"), (26, 50, "26 50"), (39, 14, "14 39"))
+  join(tab, first, second)
+  expect tied(tab) == now and tied_on(tab) == ["ada stone"]
+}
+
+test "a move is one step, and a balloon comes back with Undo and after a reload" {
+  tab = fair_one_solved()
+  adas = "The balloon on Ada's line"
+  expect take_to(tab, adas, "Take it off") == touching("Ada", "Fritz")
+  expect take_to(tab, adas, hook(56)) == touching("Ada", "Fritz")
+  expect tied_on(tab) == ["ada balloon"] and tab.is_disabled("Undo")
+
+  _ = take_to(tab, adas, hook(22))
+  expect times(tab) == ["3:00 pm", "4:30 pm", "1:30 pm", "2:00 pm"]
+  tab.click("Undo")
+  expect tied_on(tab) == ["ada balloon"] and tab.is_disabled("Undo")
+
+  tab.reload()
+  expect tab.count(css(".rope")) == 4 and tied_on(tab) == ["ada balloon"]
+  tab.click("Take down Ada's towels")
+  expect tied_on(tab) == [] and free(tab) == ["Balloon"]
+  tab.click("Undo")
+  expect tab.count(css(".rope")) == 4 and tied_on(tab) == ["ada balloon"] and free(tab) == []
+}
+
+test "in Fair 2, the stone takes the red socks below the nighties" {
+  tab = open_valley(1002, [(14, 39), (48, 50), (35, 27), (61, 26)])
+  expect tab.texts(css(".stain")) == ["Pink from Ada"] and pegs_on_course(tab) == 1
+  expect take_to(tab, "Stone", hook(61)).starts_with("Fritz's line would touch")
+  _ = take_to(tab, "Stone", hook(14))
+  expect tab.count(css(".stain")) == 0 and pegs_on_course(tab) == 3
+  expect times(tab) == ["3:15 pm", "3:15 pm", "2:15 pm", "12:45 pm"]
+}
+
+test "in Fair 3, the stone makes room for the balloon" {
+  tab = open_valley(1003, [(57, 21), (27, 42), (20, 31), (56, 40), (44, 32)])
+  expect tab.count(css("[data-owner=bruno] .cross")) == 1 and free(tab) == ["Balloon", "Stone"]
+  expect take_to(tab, "Balloon", hook(20)) == touching("Cleo", "Elke")
+  _ = take_to(tab, "Stone", hook(44))
+  expect times(tab)[2] == "3:45 pm" and pegs_on_course(tab) == 2 and free(tab) == ["Balloon"]
+
+  stone = "The stone on Elke's line"
+  expect take_to(tab, "Balloon", each(hook(44), stone))
+    == "Elke's line already has a stone, and can only hold one."
+  _ = take_to(tab, "Balloon", hook(20))
+  expect times(tab) == ["2:45 pm", "1:15 pm", "1:00 pm", "1:15 pm", "2:45 pm"]
+  expect pegs_on_course(tab) == 3 and tab.is_visible("Nothing left to tie on")
+  expect take_to(tab, stone, "Take it off") == touching("Elke", "Cleo")
+  tab.click("Start over")
+  expect tied_on(tab) == [] and free(tab) == ["Balloon", "Stone"]
+}
+
+test "two balloons are tied one at a time, and a line takes only one of them" {
+  tab = open_valley(1004, [(23, 54), (52, 46)])
+  _ = take_to(tab, "2 balloons", hook(23))
+  expect free(tab) == ["Balloon"]
+  expect take_to(tab, "Balloon", hook(54))
+    == "Bruno's line already has a balloon, and can only hold one."
+  _ = take_to(tab, "Balloon", hook(52))
+  expect tied_on(tab) == ["ada balloon", "bruno balloon"] and free(tab) == []
+}
+
+test "the keyboard goes from the stall to the lines, and each shows what would come of it" {
+  tab = fair_one()
+  tab.press_in("Balloon", "enter")
+  expect tab.is_focused(hook(41)) and advice(tab) == touching("Ada", "Elke")
+  expect tab.texts(css(".other.touching text")) == ["45", "Elke"]
+  expect tab.count(css(".willing[data-owner=ada]")) == 0
+    and tab.count(css(".willing[data-owner=cleo]")) == 1
+
+  tab.focus(hook(20))
+  expect advice(tab) == "The balloon takes the middle of Cleo's line to 41 m."
+  expect times(tab)[1] == "1:30 pm" and tab.is_disabled("Undo")
+  tab.press("escape")
+  expect tied_on(tab) == [] and tab.count(css(".halo")) == 4 and tab.count(css(".willing")) == 0
+}
+
+test "Delete takes off the balloon in hand, and leaves its line up" {
+  tab = fair_one()
+  _ = take_to(tab, "Balloon", hook(20))
+  tab.press_in("The balloon on Cleo's line", "enter")
+  tab.focus("Take it off")
+  expect advice(tab) == "That leaves Cleo's line straight again." and tab.count(css(".halo")) == 4
+  tab.press("delete")
+  expect tied_on(tab) == [] and free(tab) == ["Balloon"] and tab.count(css(".rope")) == 4
+}
+
+test "while a move is aimed, the side view has both lines as they would be" {
+  tab = fair_one_solved()
+  tab.press_in("The balloon on Ada's line", "enter")
+  tab.focus(hook(56))
+  expect tab.texts(css(".other.touching text"))[1] == "Fritz"
+  tab.focus(hook(22))
+  expect tab.count(css(".other.touching")) == 0 and tab.texts(css(".other.over text")).has("Ada")
+}
+
+test "a balloon that no line will take says so" {
+  tab = open_valley(1001, [])
+  tab.click("Balloon")
+  expect advice(tab) == "No line will take the balloon yet. Hang a line, or move one."
+}
+
+test "tying one on ends a hint and an afternoon, here and in another tab" {
+  (tab, other) = (fair_one(), open_tab("/"))
+  for it in [tab, other] { it.press(each("h", "p")) }
+  _ = take_to(tab, "Balloon", hook(20))
+  for it in [tab, other] {
+    expect tied_on(it) == ["cleo balloon"] and it.count(css(".hinted, time")) == 0
+  }
+}
+
+test "a balloon in hand is dropped if another tab ties it, or the afternoon starts" {
+  tab = fair_one()
+  tab.press_in("Balloon", "enter")
+  tab.focus(hook(56))
+  if each(true, false) {
+    _ = take_to(open_tab("/"), "Balloon", hook(20))
+    expect tied_on(tab) == ["cleo balloon"]
+  } else {
+    tab.press("p")
+    expect tied_on(tab) == []
+  }
+
+  expect tab.count(css("[aria-pressed=true], .willing")) == 0
+}
+
+test "a saved line with something that can't be spared stays down, with no message" {
+  (number, trinket, up) =
+    each((1001, "balloon", "20 42"), (1001, "stone", "20 42"), (4, "balloon", ""))
+  lines = `[{"from":20,"to":42,"trinket":"balloon"},{"from":56,"to":30,"trinket":"?"}]`.replace(
+    "?",
+    trinket,
+  )
+  tab = player.open_save(
+    "\{\"last_played\":{number},\"valleys\":[[{number},\{\"lines\":{lines}}]]}"
+  )
+  expect tied(tab) == up and tab.count(css(".alert")) == 0
+}
+
+// Reads a hint, and does as it says.
+fn obey(tab: BrowserTab, hint: Str) {
+  words = hint.split(' ').list()
+  numbers = words.filter_map(word => word.to_int())
+  owners = words
+    .filter_map(word => word.strip_suffix(".") else word)
+    .filter_map(word => word.strip_suffix("'s"))
+  if hint.starts_with("Try a line") { return join(tab, numbers[0], numbers[1]) }
+  if hint.starts_with("Try taking down") {
+    return tab.click(css(".load[data-owner={owners[0].lower_ascii()}] button"))
+  }
+
+  tab.click(
+    if words[1] == "tying" {
+      css("#free-{words[3]}")
+    } else {
+      "The {words[3]} on {owners[0]}'s line"
+    }
+  )
+  if words[1] == "taking" { return tab.click("Take it off") }
+  tab.click(
+    css(
+      ".hook[aria-label^=\"{owners[owners.size - 1]}\"][aria-description^=\"Holds {owners[owners.size - 1]}\"]"
+    )
+  )
+}
+
+test "following the hints in Fair 1 leads to its only way to three pegs" {
+  tab = fair_one()
+  for _ in 0..10 {
+    tab.click("Hint")
+    if not advice(tab).starts_with("Try") { break }
+    obey(tab, advice(tab))
+  }
+
+  expect advice(tab) == "These lines can't be bettered. Start the afternoon!"
+  expect tied_on(tab) == ["ada balloon"] and tied(tab) == "20 22 32 41 42 43 53 56"
+  expect times(tab) == ["1:00 pm", "3:00 pm", "1:30 pm", "3:00 pm"]
+}
+
+test "hints tell of tying, moving and taking off, and point out the lines" {
+  (adas, elkes) = (Knots { from: 41, to: 42 }, Knots { from: 56, to: 32, trinket: :balloon })
+  cleos = Knots { from: 20, to: 43 }
+  (lines, said, after) = match each(0..3) {
+    0 => ([cleos, adas][..], "Try tying a balloon to Ada's line.", "ada balloon")
+    1 => (
+      [cleos, adas, elkes][..],
+      "Try moving the balloon from Elke's line to Ada's.",
+      "ada balloon",
+    )
+    else => ([cleos, Knots { ..elkes, to: 42 }][..], "Try taking the balloon off Elke's line.", "")
+  }
+
+  tab = open_knots(1001, lines)
+  tab.click("Hint")
+  expect advice(tab) == said and tab.count(css(".hinted")) == lines.size - 1
+  obey(tab, said)
+  expect tied_on(tab).join(", ") == after
+}
