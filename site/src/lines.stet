@@ -4,7 +4,7 @@ import ./diary
 import ./forecast { Fate }
 import ./passes { Pass, crossings_among, passes }
 import ./pegging
-import ./place
+import ./signs { Sign }
 import ./trinkets
 import ./valley { Line, Neighbor, Valley }
 
@@ -35,6 +35,7 @@ pub view Lines(valley: Valley, fates: List<Fate>, minute: Int) {
     // Each circle is marked once, by its first member.
     if fate.circle.first() == fate.owner() { <Circle members={fate.circle} lines={@lines}/> }
   }
+  for sign in signs.placed(valley, fates) { <NeverDries sign={sign}/> }
 }
 
 view Washing(line: Line, lines: List<Line>, is_dry: Bool, is_pink: Bool) {
@@ -79,13 +80,20 @@ view Drip(upper: Line, pass: Pass) {
 
 view Circle(members: List<Neighbor>, lines: List<Line>) {
   live corners = crossings_among(lines.filter(line => members.has(line.owner())))
-  live top = @corners.min_by(corner => corner.y.ordered_bits()) else place.center
 
   for i, corner in @corners key i {
     <circle class="alarm-ring" cx={corner.x} cy={corner.y} r="19"/>
   }
-  <g class="circle-sign" transform="translate({@top.pair()})">
-    <path d="M -68 -64 h 136 a 6 6 0 0 1 6 6 v 20 a 6 6 0 0 1 -6 6 h -59 l -9 10 l -9 -10 h -59 a 6 6 0 0 1 -6 -6 v -20 a 6 6 0 0 1 6 -6 Z"/>
-    <text y="-47">"Never dries"</text>
+}
+
+view NeverDries(sign: Sign) {
+  <g class="circle-sign" transform="translate({sign.points_at.pair()})">
+    <path
+      transform={if sign.is_below { "scale(1 -1)" } else { "scale(1 1)" }}
+      d="M {sign.lean - 68.0} -64 h 136 a 6 6 0 0 1 6 6 v 20 a 6 6 0 0 1 -6 6 H 9 l -9 10 l -9 -10 H {sign.lean - 68.0} a 6 6 0 0 1 -6 -6 v -20 a 6 6 0 0 1 6 -6 Z"
+    />
+    <text x={sign.lean} y={if sign.is_below { 49 } else { -47 }}>
+      "Never dries"
+    </text>
   </g>
 }
