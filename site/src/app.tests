@@ -35,16 +35,32 @@ test "the busiest valley fits a phone, and a laptop without scrolling" {
   expect not tab.overflows_horizontally(css("html"))
 }
 
+test "the busiest fair valley fits them too" {
+  tab = open_valley(1008, [(57, 43), (60, 18), (31, 53), (44, 48)])
+  tab.resize(1280, 800)
+  expect tab.bounding_box(css("main")).height <= 800.0
+  tab.resize(320, 740)
+  expect not tab.overflows_horizontally(css("html"))
+  tab.click("Stone")
+  tab.click(css(".hook.open", text: "57"))
+  tab.click(css(".grip"))
+  expect tab.is_visible("Take it off") and not tab.overflows_horizontally(css(".stall"))
+}
+
 test "the help opens and closes" {
   tab = open_tab("/")
   tab.click("How to play")
   expect tab.is_visible("Put the rope back")
+  expect tab.has_text(
+    css(".help"),
+    "A balloon lifts a line's middle by 10 m, and a stone pulls it down by 10 m.",
+  )
   tab.click("Back to the washing")
   expect not tab.is_visible("Put the rope back")
 }
 
 test "random clicking, typing and reloading never breaks the page" {
   set_time_limit(2m)
-  tab = open_valley(4, [(41, 32), (56, 30), (20, 42), (22, 53)])
+  tab = open_valley(each(4, 1001), [(41, 32), (56, 30), (20, 42), (22, 53)])
   tab.run_random_steps(80)
 }

@@ -19,7 +19,9 @@ h2 { margin: 0; font-size: 1.35rem }
 .valley-card :global(.name) { display: none }
 .valley-card:hover { border-color: var(--ink) }
 .valley-card[aria-current="true"] { box-shadow: 0 0 0 3px var(--primary) }
-.caption { display: flex; flex-wrap: wrap; justify-content: space-between; gap: 0.2rem; padding: 0.45rem 0.6rem; font-size: 0.875rem; font-weight: 600 }
+.caption { display: flex; flex-wrap: wrap; align-items: center; gap: 0.2rem; padding: 0.45rem 0.6rem; font-size: 0.875rem; font-weight: 600 }
+.caption :global(.pegs) { margin-left: auto }
+.long { flex-basis: 100% }
 
 .wilds { display: flex; flex-direction: row; flex-wrap: wrap; align-items: center; gap: 0.5rem; max-width: none }
 .wilds div { flex: 1 1 20rem }
@@ -28,6 +30,7 @@ h2 { margin: 0; font-size: 1.35rem }
 h3 { font-size: 1.1rem }
 h3, p { margin: 0 }
 p { color: var(--faint-ink); font-size: 0.875rem }
+.chapter { margin-bottom: 0.5rem }
 
 .explored { display: flex; flex-wrap: wrap; gap: 0.4rem }
 .explored:empty { display: none }

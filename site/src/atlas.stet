@@ -5,6 +5,7 @@ import ./game
 import ./pegs
 import ./saved
 import ./scenery
+import ./trinkets
 import ./valleys { ValleyNumber }
 
 pub view Atlas(on.close) {
@@ -23,7 +24,7 @@ pub view Atlas(on.close) {
     <div class="cards">
       for number in 1..=valleys.all.size { <Card number={number} on.choose={choose(number)}/> }
     </div>
-    <h3>"The fair"</h3>
+    <h3 class="chapter">"The fair"</h3>
     <div class="cards">
       for number in valleys.first_fair..=valleys.last_fair {
         <Card number={number} on.choose={choose(number)}/>
@@ -71,7 +72,11 @@ view Card(number: ValleyNumber, on.choose) {
   >
     <scenery.Land homes={@valley.homes}/>
     <span class="caption">
-      <span>"{valleys.label(number)}. {@valley.name}"</span><pegs.Row pegs={saved.pegs_in(number)}/>
+      <span class.long={not @valley.offers.is_empty()}>
+        "{valleys.label(number)}. {@valley.name}"
+      </span>
+      for i, trinket in @valley.offers key i { <trinkets.Badge trinket={trinket}/> }
+      <pegs.Row pegs={saved.pegs_in(number)}/>
     </span>
   </button>
 }

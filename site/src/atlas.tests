@@ -69,6 +69,7 @@ test "with a save from before the fair, its valleys are open and have no pegs, a
 
   expect tab.count(css("[aria-label='The Knot'] .earned")) == 3
     and tab.count(css(".atlas .earned")) == 5
+  expect tab.count(css(".valley-card .skin")) == 7 and tab.count(css(".valley-card .rock")) == 7
   tab.click("The Balloon Seller")
   tab.reload()
   expect tab.is_visible("And all in by 3:00 pm, the best there is")

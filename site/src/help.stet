@@ -2,6 +2,7 @@
 import widgets/dialog
 import ./geometry { clearance }
 import ./keys
+import ./valley { Trinket }
 
 pub view Help(on.close) {
   <dialog.Dialog class="help" aria-label="How to play" on.close={on.close()}>
@@ -19,9 +20,16 @@ pub view Help(on.close) {
         <strong>"Keep the peace. "</strong>
         "Some neighbors will only wait so long, and red washing turns the whites right below it pink."
       </li>
+      <li>
+        <strong>"At the fair, bend a line. "</strong>
+        "A balloon lifts a line's middle by {Trinket.balloon.lift} m, and a stone pulls it down by {-Trinket.stone.lift} m. The line runs straight from each hook to that middle, and is still measured from hook to hook. It holds only one, and keeps it when it's moved."
+      </li>
     </ol>
     <p>
       "To move a line, pick either of its hooks and then a new one. Tab goes from hook to hook, and Enter picks."
+    </p>
+    <p>
+      "Pick a balloon or a stone below the map, and then a line or one of its hooks, or drag it there. Pick one that's tied to move it to another line, or to take it off."
     </p>
     <keys.Keys/>
     <button class="primary" on.click={on.close()}>"Back to the washing"</button>

@@ -15,7 +15,7 @@ fn times(tab: BrowserTab) -> List<Text> { tab.texts(css(".times dd")) }
 fn expect_all_on_screen(tab: BrowserTab, loads: Int) {
   expect times(tab).size == loads
   top = tab.bounding_box(css("main")).y
-  for box in tab.bounding_boxes(css(".board, .times dt, .times dd, .advice")) {
+  for box in tab.bounding_boxes(css(".board, .times dt, .times dd, .advice, .stall, .free")) {
     expect box.x >= 0.0 and box.x + box.width <= 390.0 and box.y + box.height - top <= 844.0
   }
 
@@ -41,10 +41,11 @@ test "a phone shows the whole of The Great Wash and its six times at once" {
 // The made-up valleys all have one story, and number 51 has the longest of their names.
 test "the map and the times fit a phone in any valley, even below word of a damaged save" {
   set_time_limit(3m)
-  number = each(1, 2, 3, 4, 5, 6, 7, 8, 51)
+  number = each(1, 2, 3, 4, 5, 6, 7, 8, 51, 1001, 1002, 1003, 1004, 1005, 1006, 1007, 1008)
   tab = on_phone(open_save("\{\"last_played\":{number},\"valleys\":[0]}"))
   expect tab.count(css(".alert")) == 1 and tab.has_text(css("h2"), valleys.numbered(number).name)
   expect_all_on_screen(tab, valleys.numbered(number).washers().size)
+  expect tab.count(css(".free")) == Set.of(valleys.numbered(number).offers).size
 }
 
 test "the times follow a line that's only being tried" {

@@ -9,7 +9,10 @@
 .shine { stroke: #ffd3ec }
 .binding { stroke: #e3c58f }
 
-.badge-picture { width: 1.6rem; height: 1.6rem; flex: none }
+/* On a line, it has that line's color around it, in case drips hide its string. */
+.trinket .skin, .trinket .rock { stroke: currentColor; stroke-width: 6 }
+
+.badge-picture { width: 1.7em; height: 1.7em; flex: none }
 
 @media (width < 40rem) {
   .on-map { scale: 1.45 }
