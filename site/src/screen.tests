@@ -3,7 +3,7 @@
 // riggings. These try many.
 import test_tabs { BrowserTab, css }
 import ./forecast { Fate, drips_on, forecast }
-import ./player { advice, open_valley }
+import ./player { advice, open_knots, open_valley }
 import ./rigging { Rigging }
 import ./score { pegs_for }
 import ./solver { all_riggings }
@@ -24,6 +24,8 @@ fn expect_map(tab: BrowserTab, fates: [Fate], minute: Int) {
   circles = Set.of(fates.filter(fate => not fate.circle.is_empty()).map(fate => fate.circle))
   expect tab.count(css(".circle-sign")) == circles.size
 
+  expect tab.count(css(".trinket")) == fates.count(fate => fate.line.trinket is not none)
+
   var drips = 0, rings = 0
   for fate in fates {
     (name, from, to) = (fate.owner().name, spot(fate.line.from), spot(fate.line.to))
@@ -31,6 +33,10 @@ fn expect_map(tab: BrowserTab, fates: [Fate], minute: Int) {
     expect rope.starts_with("M {from} ") and rope.ends_with(" L {to}")
     expect rope.split('M').list().size - 2 == fates.count(it => drips_on(it.line, fate.line))
     expect shows(tab, ".halo[d='M {from} L {to}']") == not fate.circle.is_empty()
+
+    if fate.line.trinket is some(kind) {
+      expect shows(tab, ".trinket.{kind.name}[data-owner={name}]")
+    }
 
     washing = ".washing[data-owner={name}]"
     expect shows(tab, "{washing} .{fate.line.load.washing.name}")
@@ -263,6 +269,20 @@ test "the page shows what the rules say of each kind of rigging, all afternoon" 
     expect advice(tab).starts_with("{words.names(fate.circle)} drip on each other in a circle")
   }
 
+  expect_afternoon(tab, valley, rigging)
+}
+
+test "the page shows what the rules say of bent lines too, all afternoon" {
+  set_time_limit(2m)
+  (number, kind) = each((1008, Kind.below_circle), (1007, :cross), (1005, :late), (1004, :perfect))
+  valley = valleys.numbered(number)
+  rigging = all_riggings(valley).first_where(
+    it => it.lines.count(line => line.trinket is not none) == 2
+      and is_of_kind(valley, forecast(it.lines), kind)
+  ) else panic("the valley has no such rigging")
+
+  tab = open_knots(number, rigging.knots())
+  expect_stringing(tab, valley, rigging)
   expect_afternoon(tab, valley, rigging)
 }
 

@@ -6,7 +6,7 @@ import ./player { hook }
 import ./rigging { Rigging }
 import ./score { pegs_for }
 import ./screen { expect_stringing }
-import ./valley { Hook, Knots, Line, Valley }
+import ./valley { Hook, Knots, Line, Trinket, Valley }
 import ./valleys
 import ./words
 
@@ -18,6 +18,7 @@ type Step =
   | hang(u8)
   | hang_the_rest
   | take_down(u8)
+  | shift(u8, u8)
   | start_over
   | undo
   | redo
@@ -27,8 +28,9 @@ type Step =
   | close_and_open
   | change_tab
 
-// The first is simple, the second opens with a circle, and the third is made up.
-const numbers = [1, 4, 77]
+// The first is simple, the second opens with a circle, the third is made up, and the rest are at
+// the fair.
+const numbers = [1, 4, 77, 1003, 1004]
 
 // What a tab keeps to itself. `past` and `future` are what Undo and Redo would bring back.
 data Seat { number: Int, past: List<Rigging> = [], future: List<Rigging> = [] }
@@ -72,7 +74,64 @@ fn Model.meant_by(self, first: Hook, second: Hook) -> Line? {
 }
 
 fn Model.after_joining(self, first: Hook, second: Hook) -> Rigging? {
-  @rigging().having(try @meant_by(first, second))
+  line = try @meant_by(first, second)
+  @rigging().having(Line { ..line, trinket: @rigging().line_of(line.from.owner)?.trinket })
+}
+
+// What the valley offers, less what's on the lines.
+fn Model.free(self) -> List<Trinket> {
+  var left = @valley().offers
+  for line in @rigging().lines {
+    if line.trinket is some(kind) {
+      _ = left.remove(left.find(kind) else panic("too many are out"))
+    }
+  }
+
+  left
+}
+
+// A step is allowed if all the lines could be hung afresh as it leaves them.
+fn Model.after_shifting(self, kind: Trinket, from: Line?, to: Line?) -> Rigging? {
+  if to?.trinket is not none { return none }
+  knots = @rigging().lines.map(line => Knots {
+    ..line.knots(),
+    trinket: if line == to { some(kind) } else if line == from { none } else { line.trinket },
+  })
+
+  next = Rigging.of(@valley(), knots)
+  if next.knots() == knots { next } else { none }
+}
+
+// The first number picks one of the trinkets, and the second a line for it or else the stall.
+fn shift(tab: BrowserTab, edit model: Model, first: u8, second: u8) {
+  lines = model.rigging().lines
+  var sources = List<(Trinket, Line?)>(), targets = lines.map(line => some(line))
+  for kind in model.free() { sources.push((kind, none)) }
+  for line in lines { sources.push((line.trinket else continue, line)) }
+  (kind, from) = pick(sources, first) else return
+  if from is not none { targets.push(none) }
+  to = pick(targets, second) else return
+
+  press(
+    tab,
+    if from is some(line) {
+      "The {kind.name} on {line.owner().label}'s line"
+    } else {
+      css("#free-{kind.name}")
+    },
+  )
+  for line in lines {
+    expect tab.count(css(".willing[data-owner={line.owner().name}]"))
+      == if model.after_shifting(kind, from, line) is none { 0 } else { 1 }
+  }
+
+  next = model.after_shifting(kind, from, to) else model.rigging()
+  target: Text = if to is some(line) { hook(line.to.at.height) } else { "Take it off" }
+  tab.focus(target)
+  expect_stringing(tab, model.valley(), next)
+  press(tab, target)
+  tab.press("escape")
+  model.restring(next)
 }
 
 // The hooks that would take the rope glow, and the page shows the outcome before it's tied.
@@ -124,6 +183,7 @@ fn take_step(edit tabs: List<BrowserTab>, edit model: Model, step: Step) {
       next.take_down(line.owner())
       model.restring(next)
     }
+    :shift(a, b) => shift(tab, edit model, a, b)
     :start_over => {
       if not tab.is_disabled("Start over") { press(tab, "Start over") }
       model.restring(Rigging.of(valley, valley.opening))
@@ -167,9 +227,11 @@ fn take_step(edit tabs: List<BrowserTab>, edit model: Model, step: Step) {
   }
 }
 
+fn has_card(number: Int) -> Bool { number <= valleys.all.size or number >= valleys.first_fair }
+
 fn go_to(tab: BrowserTab, number: Int) {
   press(tab, "Valleys")
-  if number <= valleys.all.size {
+  if has_card(number) {
     press(tab, valleys.numbered(number).name)
   } else {
     tab.type("Valley number", "{number}")
@@ -180,11 +242,7 @@ fn go_to(tab: BrowserTab, number: Int) {
 fn expect_pegs(tab: BrowserTab, model: Model) {
   press(tab, "Valleys")
   for number in numbers {
-    label = if number <= valleys.all.size {
-      valleys.numbered(number).name
-    } else {
-      "Valley {number}"
-    }
+    label = if has_card(number) { valleys.numbered(number).name } else { "Valley {number}" }
 
     expect tab.count(css("[aria-label='{label}'] .earned")) == (model.pegs.get(number) else 0)
   }
@@ -207,8 +265,10 @@ fn play_session(steps: [Step]) {
     for i, tab in tabs {
       seat = model.seats[i]
       valley = valleys.numbered(seat.number)
-      expect tab.texts(css("h2")) == ["{seat.number}. {valley.name}"]
+      expect tab.texts(css("h2")) == ["{valleys.label(seat.number)}. {valley.name}"]
       expect_stringing(tab, valley, model.rigging(seat: i))
+      expect player.free(tab).sum(label => if label.starts_with("2") { 2 } else { 1 })
+        == valley.offers.size - model.rigging(seat: i).lines.count(line => line.trinket is not none)
       expect tab.is_disabled("Undo") == seat.past.is_empty()
       expect tab.is_disabled("Redo") == seat.future.is_empty()
 
@@ -241,6 +301,21 @@ test "two tabs agree with a plain model, whatever is done in them" {
   var rng = random.new(each(0..8))
   var steps = List<Step>()
   for _ in 0..24 { steps.push(draw_step(edit rng)) }
+
+  play_session(steps)
+}
+
+test "two tabs in one fair valley agree with the model, wherever its balloons and stones go" {
+  set_time_limit(5m)
+  seed = each(0..6)
+  var rng = random.new(seed)
+  fair = Step.go_to(u8(3 + seed % 2))
+  var steps: List<Step> = [fair, :change_tab, fair, :hang_the_rest]
+  for _ in 0..14 {
+    steps.push(:shift(u8(rng.below(256)), u8(rng.below(256))))
+    other = draw_step(edit rng)
+    if other is not :go_to(_) { steps.push(other) }
+  }
 
   play_session(steps)
 }
