@@ -176,6 +176,11 @@ fn circle_of(lines: [Line], washes: [Wash], load: Size) -> List<Neighbor> {
 }
 
 fn stainer_of(lower: Line, lines: [Line]) -> Neighbor? {
+  claim (result is not none) == any upper in lines { stains(upper, lower) }
+  claim if result is some(owner) {
+    any upper in lines { upper.from.owner == owner and stains(upper, lower) }
+  }
+
   lines.first_where(upper => stains(upper, lower))?.owner()
 }
 
@@ -247,4 +252,9 @@ pub proof fn only_wet_loads_are_stuck(lines: [Line], at: Size) {
   spec fates = forecast(lines)
 
   claim stuck_under(fates[at], fates).is_empty() == (fates[at].spell is not none)
+
+  if fates[at].spell is none {
+    prove any upper in fates { upper.spell is none and drips_on(upper.line, fates[at].line) }
+    prove any upper in fates { stuck_under(fates[at], fates).has(upper) }
+  }
 }

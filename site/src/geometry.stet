@@ -74,11 +74,15 @@ pub spec fn meet(a: Span, b: Span) -> Bool {
 
 // One passes over another if they cross, and it's at least 2 m higher at that place.
 pub spec fn passes_over(a: Span, b: Span) -> Bool {
+  opaque
+
   not are_parallel(a, b) and any spot: Spot { is_shared(a, b, spot) and clears(a, b, spot) }
 }
 
 // They would touch if they're less than 2 m apart where they meet, or one lies along the other.
 pub spec fn would_touch(a: Span, b: Span) -> Bool {
+  opaque
+
   any spot: Spot {
     is_shared(a, b, spot) and (is_too_close(a, b, spot) or are_parallel(a, b))
   }

@@ -57,7 +57,9 @@ pub fn tied_on(tab: BrowserTab) -> List<Text> {
   var found = List<Text>()
   for owner in Neighbor.all {
     for kind in Trinket.all {
-      if tab.count(css(".trinket.{kind.name}[data-owner={owner.name}]")) > 0 { found.push("{owner.name} {kind.name}") }
+      if tab.count(css(".trinket.{kind.name}[data-owner={owner.name}]")) > 0 {
+        found.push("{owner.name} {kind.name}")
+      }
     }
   }
 

@@ -1,4 +1,6 @@
 // The lines that are up, and the rules for putting up another and for bending them.
+part proofs/rigging
+
 import ./geometry { meet, meeting, would_touch }
 import ./valley { Hook, Knots, Line, Neighbor, Trinket, Valley }
 
@@ -214,6 +216,15 @@ pub fn Shift.outcome(self, lines: [Line]) -> List<Line> {
 
 // Whether the trinket is where the shift would take it from.
 fn Rigging.can_supply(self, shift: Shift) -> Bool {
+  claim result
+    == if shift.from is none {
+      @lines.count(line => line.trinket == shift.trinket) < @offers.count(it => it == shift.trinket)
+    } else {
+      any line in @lines {
+        shift.from == line.from.owner and line.trinket == shift.trinket
+      }
+    }
+
   owner = shift.from else return @free(shift.trinket) > 0
   @line_of(owner)?.trinket == shift.trinket
 }
@@ -221,15 +232,31 @@ fn Rigging.can_supply(self, shift: Shift) -> Bool {
 // Whether the trinket is there to be taken, any line that it goes to is up and holds nothing, and
 // no two lines would touch once it's there. How it gets there doesn't count.
 pub spec fn Rigging.permits(self, shift: Shift) -> Bool {
-  after = shift.outcome(@lines)
   @can_supply(shift)
     and (shift.to is none
       or any line in @lines { shift.to == line.from.owner and line.trinket is none })
-    and every a in after {
-      every b in after {
-        a.from.owner == b.from.owner or not would_touch(a.span(), b.span())
-      }
+    and are_apart(shift.outcome(@lines))
+}
+
+spec fn are_apart(lines: [Line]) -> Bool {
+  every a in lines {
+    every b in lines {
+      a.from.owner == b.from.owner or not would_touch(a.span(), b.span())
     }
+  }
+}
+
+fn first_touch(lines: [Line]) -> (Line, Line)? {
+  claim (result is none) == are_apart(lines)
+  claim if result is some((a, b)) {
+    lines.has(a) and lines.has(b) and a.from.owner != b.from.owner and touch(a, b)
+  }
+
+  for a in lines {
+    if lines.first_where(b => a.owner() != b.owner() and touch(a, b)) is some(b) { return (a, b) }
+  }
+
+  none
 }
 
 pub fn Rigging.shift(edit self, shift: Shift) fails Snag {
@@ -258,11 +285,15 @@ pub fn Rigging.shift(edit self, shift: Shift) fails Snag {
   }
 
   after = shift.outcome(@lines)
-  for a in after {
-    if shift.from != a.owner() and shift.to != a.owner() { continue }
-    for b in after {
-      if a.owner() != b.owner() and touch(a, b) { fail Snag.would_touch(a, b) }
-    }
+  if first_touch(after) is some((a, b)) {
+    is_shifted = shift.from == a.owner() or shift.to == a.owner()
+    fail if is_shifted { Snag.would_touch(a, b) } else { Snag.would_touch(b, a) }
+  }
+
+  prove every kind: Trinket {
+    after.count(line => line.trinket == kind) <= @offers.count(it => it == kind)
+  } by {
+    shifts_add_nothing(self, shift, kind)
   }
 
   @lines = after
