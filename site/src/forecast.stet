@@ -256,5 +256,11 @@ pub proof fn only_wet_loads_are_stuck(lines: [Line], at: Size) {
   if fates[at].spell is none {
     prove any upper in fates { upper.spell is none and drips_on(upper.line, fates[at].line) }
     prove any upper in fates { stuck_under(fates[at], fates).has(upper) }
+  } else {
+    prove every upper in fates {
+      not (upper.spell is none and drips_on(upper.line, fates[at].line))
+    }
+
+    prove stuck_under(fates[at], fates).is_empty()
   }
 }
