@@ -242,6 +242,9 @@ pub fn stuck_under(lower: Fate, fates: [Fate]) -> List<Fate> {
       == (fates.has(upper) and upper.spell is none and drips_on(upper.line, lower.line))
   }
 
+  claim result.is_empty()
+    == not any upper in fates { upper.spell is none and drips_on(upper.line, lower.line) }
+
   fates.filter(upper => upper.spell is none and drips_on(upper.line, lower.line))
 }
 
@@ -252,15 +255,4 @@ pub proof fn only_wet_loads_are_stuck(lines: [Line], at: Size) {
   spec fates = forecast(lines)
 
   claim stuck_under(fates[at], fates).is_empty() == (fates[at].spell is not none)
-
-  if fates[at].spell is none {
-    prove any upper in fates { upper.spell is none and drips_on(upper.line, fates[at].line) }
-    prove any upper in fates { stuck_under(fates[at], fates).has(upper) }
-  } else {
-    prove every upper in fates {
-      not (upper.spell is none and drips_on(upper.line, fates[at].line))
-    }
-
-    prove stuck_under(fates[at], fates).is_empty()
-  }
 }
