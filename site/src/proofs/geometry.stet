@@ -42,7 +42,6 @@ proof fn clears_in_other_parts(a: Span, b: Span, one: Spot, other: Spot) {
 
   height_in_other_parts(a, one.first, one.parts, other.first, other.parts)
   height_in_other_parts(b, one.second, one.parts, other.second, other.parts)
-  prove spare_height(a, b, one) * other.parts == spare_height(a, b, other) * one.parts
 }
 
 // The same fraction of the way along is on the same side of the middle, and so at the same height.
@@ -56,14 +55,6 @@ proof fn height_in_other_parts(
   require parts > 0 and other_parts > 0 and steps * other_parts == other_steps * parts
   claim height_along(span, steps, parts) * other_parts
     == height_along(span, other_steps, other_parts) * parts
-
-  prove (2 * steps <= parts) == (2 * other_steps <= other_parts)
-}
-
-spec fn spare_height(a: Span, b: Span, spot: Spot) -> Int {
-  height_along(a, spot.first, spot.parts)
-    - height_along(b, spot.second, spot.parts)
-    - clearance * spot.parts
 }
 
 // Whether `meeting` gives the answer that this shared spot calls for.

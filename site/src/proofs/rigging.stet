@@ -10,16 +10,11 @@ proof fn shifts_add_nothing(rigging: Rigging, shift: Shift, kind: Trinket) {
   spec untied = Shift { ..shift, to: none }.outcome(rigging.lines)
   spec after = shift.outcome(rigging.lines)
   if rigging.lines.find_where(line => shift.from == line.from.owner) is some(at) {
-    prove rigging.lines[at].trinket == shift.trinket
     one_line_changes(rigging.lines, untied, at, kind)
-  } else {
-    prove untied == rigging.lines
   }
 
   if rigging.lines.find_where(line => shift.to == line.from.owner) is some(at) {
     one_line_changes(untied, after, at, kind)
-  } else {
-    prove after == untied
   }
 }
 
@@ -28,8 +23,4 @@ proof fn one_line_changes(before: [Line], after: [Line], at: Size, kind: Trinket
   require every i, line in before { i == at or after[i] == line }
   claim after.count(line => line.trinket == kind) - Int(after[at].trinket == kind)
     == before.count(line => line.trinket == kind) - Int(before[at].trinket == kind)
-
-  prove after == before.with_item_at(at, after[at])
-
-  count_with(before, at, after[at], line => line.trinket == kind)
 }
