@@ -9,8 +9,12 @@ them so that everything is dry by sunset, and then watch the afternoon play out.
 Drag from a hook at a home with a basket to a hook across the valley, or pick one and then the
 other, by mouse, finger or keyboard. Pick either end of a line to move it. The list shows when each
 load will be dry, and the side view shows why a line is above or below another. There are eight
-valleys to begin with, and numbers 9 to 999 are made up from their number. Your lines and pegs are
-kept in the browser.
+valleys to begin with, then eight at the fair, and numbers 9 to 999 are made up from their number.
+Your lines and pegs are kept in the browser.
+
+At the fair, a balloon or a stone bends a line. Drag one from the stall below the map to a line, or
+pick it and then the line or either of its hooks. Pick one that's tied to move it. To take it off,
+drag it back to the stall, or pick it and press "Take it off" or Delete.
 
 It's written in Stet, whose pages are experimental. It has only been tried in Chromium.
 
@@ -66,30 +70,38 @@ the pegs are this page's choices.
 - Each step is a change to the lines, for Undo, Start over, hints, the afternoon, saving and other
   tabs. A saved line with something that its valley can't spare stays down, with no message. The
   lines that are earlier in the save get first choice.
-- The map shows each at its line's middle, hiding no hook. Those that are free are in a row below
-  the map, which fits a phone along with the map and the times.
+- The map shows each at its line's middle, hiding no hook. Those that are free are in the stall
+  below the map, which fits a phone along with the map and the times.
 - Fair 1 to Fair 8 come between The Great Wash and valley 9, and are saved as 1001 to 1008. The
   first three are The Knot, Short Tempers and Market Day again, with their own lines and pegs.
 - Each of the other five has more legal ways than the one before, at most four that earn three pegs,
   and room for a circle. No fair valley gives three pegs unless all that it offers is used.
-- From any legal start, following the hints earns three pegs, and no hinted step is refused.
+- From any legal start, following the hints earns three pegs, and no hinted step is refused. A line
+  goes up bare, so a hint may take down a good line that's in its way, and hang that again later.
 
 ## What's proved
 
 `stet prove` proves these for any hooks and loads, and not just those of the game's valleys.
 
 - One line drips on another exactly when they cross and it's at least 2 m higher at that place. No
-  crossing is missed, and it makes no difference which line was strung first (geometry.stet).
+  crossing is missed, and it makes no difference which line was strung first. The heights are those
+  of lines bent 10 m up by a balloon, or down by a stone (geometry.stet, valley.stet).
 - Two lines count as touching exactly when they meet on the map less than 2 m apart in height, or
   lie along each other. That includes two that meet end to end in one straight row (geometry.stet).
-- Every line that's up goes to another home and is long enough, and no two touch or share a hook. A
-  line is refused exactly when it breaks one of those rules, so never for a line that it doesn't
-  meet. The kind of refusal is true, and a refusal changes nothing (rigging.stet).
+- Every line that's up goes to another home and is long enough, and no two touch or share a hook.
+  No more balloons or stones are out than are offered. A line is refused exactly when it breaks one
+  of those rules, so never for a line that it doesn't meet. The kind of refusal is true, and a
+  refusal changes nothing (rigging.stet).
+- Tying on, moving or taking off is allowed exactly when the balloon or stone is there to take, any
+  line that it goes to is up and bare, and no two lines would touch afterward. It changes nothing
+  else. A refusal changes nothing, and two lines that it blames really would touch (rigging.stet).
 - Whatever a save holds, each line that comes of it joins two hooks of its valley, and carries the
-  load of the home that it runs from. Lines that were up come back from their hooks' heights just as
-  they were (valley.stet, rigging.stet).
+  load of the home that it runs from. Only what that valley offers is tied on. Lines that were up
+  come back just as they were, with their balloons and stones (valley.stet, rigging.stet).
 - Joining two of the valley's hooks only hangs such a line too, and the neighbors' lines stay as
-  they were. Begun at a free hook, it has that home's washing, or else the other end's (tying.stet).
+  they were. Begun at a free hook, it has that home's washing, or else the other end's. It holds
+  just what that household's line held before (tying.stet).
+- The rules allow each step that's hinted (hints.stet). Where the hints lead is only tested.
 - No load starts drying while it's dripped on. It starts at noon, or at the very minute that a load
   above it is dry, and takes exactly its drying time (forecast.stet).
 - A load is marked as in a circle exactly when a chain of drips leads from it back to itself, and
@@ -118,33 +130,40 @@ one is made. The proofs about a valley's lines rely on that.
 
 ## What's only tested
 
-- That all 999 valleys are as they were published, with the same hooks, loads, sunsets and best
-  times. That's checked both as native code and as JavaScript (valleys.tests, test/).
+- That all 999 valleys and the fair's are as they were published, with the same hooks, loads,
+  sunsets and best times. That's checked both as native code and as JavaScript (valleys.tests,
+  test/).
 - That each can earn three pegs, and that its best time is the best. That's checked by trying every
-  rigging of all 999 (solver.tests).
+  rigging of them all (solver.tests).
+- That the fair's valleys have 75, 389, 2,045, 2,685, 3,669, 5,006, 8,938 and 14,654 legal ways, and
+  all else that's promised of them, again by trying every rigging (fair.tests). Valleys 1 to 999
+  offer nothing (valleys.tests).
 - That no valley has room for one line to lie along another, unless they share a hook. The rules
   would refuse that however far apart they were in height (valleys.tests).
-- That following the hints earns three pegs, from generated starts.
+- That following the hints earns three pegs, from generated starts, and at the fair from every legal
+  start (hints.tests).
+- That no sign covers a hook, and no balloon or stone does, in every rigging of every valley
+  (signs.tests, trinkets.tests). That goes by their sizes on a phone 320 pixels wide.
 - That the page shows what the proved rules say, including the highlight on a circle and "Pink
   from …". The map, list and chains are read back through whole afternoons, for riggings with
   circles, stains, tempers and late loads (screen.tests). Other tests have answers that were worked
   out separately, and cover the side view and the wording.
 - That each hook has its home's color (screen.tests), and that the map and the times fit a phone in
-  the first eight valleys and the made-up one with the longest name (times.tests).
+  the first eight valleys, the fair's and the made-up one with the longest name (times.tests).
 - That a damaged save's good entries are found, even if it's no longer JSON (salvage.tests), and
   that the page keeps them, tells the player and sets the text aside (damage.tests).
-- Which hooks a gesture means, and undo, reloading and saving. Page tests string lines by mouse,
-  touch and keyboard, and try interruptions, clumsy taps and a second finger. Sessions in two tabs
-  are compared with a plain model after each step (session.tests).
+- Which hooks or line a gesture means, and undo, reloading and saving. Page tests string and bend
+  lines by mouse, touch and keyboard, and try interruptions, clumsy taps and a second finger.
+  Sessions in two tabs are compared with a plain model after each step (session.tests).
 - That lines and pegs are still there after Chromium is killed (test/), and that an earlier
   version's are carried on (saved.tests).
 - That the rope in hand is on a hook of this valley, and that an afternoon only plays with all the
-  washing out, no rope in hand and no hint. These are checked after every event of the page tests.
+  washing out, nothing in hand and no hint. These are checked after every event of the page tests.
 
 The scenery and the animations have only been looked at.
 
     stet prove --thorough && stet test --thorough --scripts    # some tests need Chromium
-    slow/plant.py    # plants each mistake of slow/mistakes.txt in a copy, in about 25 minutes
+    slow/plant.py    # plants each mistake of slow/mistakes.txt in a copy, in about 40 minutes
 
 ## What can still be lost
 
@@ -155,6 +174,8 @@ The scenery and the animations have only been looked at.
 - If damage gives two entries the same number, that valley keeps the more pegs, and the lines that
   fit it better. If both sets of lines fit, it may get the wrong one.
 - After a crash, the page may open on a valley that was played a little earlier.
+- A version from before the fair takes the fair's entries for damage. If one is still open in a tab,
+  or is put back, its next save sets them aside as "laundry.unread".
 - Versions that saved in the browser's :local area don't see what's been played since, and once this
   one has saved, it doesn't see what's played in them.
 
@@ -165,16 +186,17 @@ It's all in site/src, with the longer proofs in site/src/proofs.
 | Part | Files |
 |-|-|
 | The rules | geometry, valley, rigging, drying, forecast, score |
-| The puzzles | valleys, wilds, solver, hints |
+| The puzzles | valleys, fair, wilds, solver, hints |
 | The state | game, saved, salvage, hand, afternoon, keys |
 | Words | tying, diary, words, advice |
-| The map | board, scenery, landscape, lines, pegging, passes, clothes, baskets, sunlight, place |
-| The panels | app, toolbar, timeline, times, profile, chain, pegs, controls, legend, atlas, help |
+| The map | board, scenery, landscape, lines, pegging, passes, clothes, baskets, trinkets, signs, sunlight, place |
+| The panels | app, toolbar, stall, timeline, times, profile, chain, pegs, controls, legend, atlas, help |
 
-It uses Stet's look, icons, dialog, tooltips, shortcuts and extra/undo. It leaves out three parts
+It uses Stet's look, icons, dialog, tooltips, shortcuts and extra/undo. It leaves out four parts
 that might have fit:
 
 - extra/zoomable, because a drag on the map strings a line, and every crossing has to stay in view.
+- extra/sortable, because a balloon is dropped on a line at any point along it, and not in a list.
 - extra/data_table, because the washing list is a chart of at most six bars on one time scale, with
   no columns to sort or filter.
 - Toasts, because a refusal is shown while the line is still being aimed, and has to change as the

@@ -52,8 +52,8 @@ valley | prove | A line carries the far home's load
 + try @load_of(to.owner)
 
 valley | prove | A saved line is tied to the nearest hook
-- hook.at.height == knots.to))
-+ hook.at.height >= knots.to))
+- hook => hook.at.height == knots.to)
++ hook => hook.at.height >= knots.to)
 
 tying | prove | A line that's moved takes a neighbor's load
 - and target.owner == line.owner() {
@@ -100,8 +100,8 @@ lines | lines | A drip's ring has the lower line's color
 + stroke={pass.other.owner().color}
 
 profile | profile | The side view's line slopes the wrong way
-- {@left_y} L {x_at(1.0)} {@right_y}
-+ {@right_y} L {x_at(1.0)} {@left_y}
+- {@left_y}{@bend} L {x_at(1.0)} {@right_y}
++ {@right_y}{@bend} L {x_at(1.0)} {@left_y}
 
 timeline | timeline | The mark for patience is at the drying time
 - style.left="{percent(minutes)}%"
@@ -186,8 +186,8 @@ timeline | session | The list ignores the line that's being tried
 + fates={game.fates}/>
 
 board | session | The map ignores the line that's being tried
-- <lines.Lines fates={hand.fates}
-+ <lines.Lines fates={game.fates}
+- valley={game.valley} fates={hand.fates}
++ valley={game.valley} fates={game.fates}
 
 board | hand | A hook is drawn in the wrong place
 - {@at.y * 100.0 / picture_height}
@@ -233,9 +233,9 @@ afternoon | afternoon | Going on after a pause starts again at noon
 - var exact = F64(@minute else 0)
 + var exact = 0.0
 
-controls | atlas | The last valley leads on to the first
-- ValleyNumber.of(game.number + 1)
-+ ValleyNumber.of(game.number % 999 + 1)
+valleys | atlas | The last valley leads on to the first
+- else { number + 1 })
++ else { number % 999 + 1 })
 
 atlas | atlas | A made-up valley shows the pegs of the one being played
 -         <pegs.Row pegs={saved.pegs_in(number)}/>
@@ -292,3 +292,45 @@ board | screen | A tied hook has the color of the line's owner
 times | times | A phone's times ignore the line that's being tried
 - hand.fates.first_where(it => it.owner() == owner)
 + hand.fates.first_where(it => it.owner() == owner and game.fates.has(it))
+
+# The fair.
+
+geometry | prove | A bend goes on growing past the middle
+- min(steps, parts - steps)
++ min(steps, parts)
+
+valley | prove | A saved line loses its balloon
+- ?.holding(knots.trinket)
++ ?.holding(none)
+
+rigging | prove | One balloon too many can be hung
+-   if not @can_spare(line) { fail Refusal.none_to_spare }
++   if @offers.is_empty() and not @can_spare(line) { fail Refusal.none_to_spare }
+
+rigging | prove | Taking a balloon off is never refused
+-   if first_touch(after) is some((a, b)) {
++   if shift.to is not none and first_touch(after) is some((a, b)) {
+
+tying | prove | A line that's restrung loses its balloon
+- joined.holding(rigging.line_of(joined.owner())?.trinket)
++ joined.holding(joined.trinket)
+
+hints | hints | A hint hangs a line that then has to come down
+- missing.filter(line => not has_to_wait(line, missing))
++ missing.filter(line => not has_to_wait(line, []))
+
+hand | stall | The side view ignores the line that a balloon would leave
+-   shift.outcome(game.rigging.lines)
++   Shift { ..shift, from: none }.outcome(game.rigging.lines)
+
+hand | hand | A balloon that's dropped anywhere below the map comes off
+- and event.y <= event.height
++ and event.height > 0.0
+
+signs | signs | A sign only keeps a hook's middle clear
+- const hook_radius = 48.0
++ const hook_radius = 10.0
+
+atlas | atlas | The fair's valleys are listed with those that are made up
+- number => WildNumber.of(number) is not none
++ number => number > valleys.all.size
