@@ -168,7 +168,11 @@ test "while a move is aimed, the side view has both lines as they would be" {
   tab.focus(hook(56))
   expect tab.texts(css(".other.touching text"))[1] == "Fritz"
   tab.focus(hook(22))
-  expect tab.count(css(".other.touching")) == 0 and tab.texts(css(".other.over text")).has("Ada")
+
+  // Ada's line is at 41.9 m under Fritz's once it's straight, and would be at 45 m with the
+  // balloon.
+  expect tab.count(css(".other.touching")) == 0
+  expect tab.texts(css(".other.over text")).join(" ").contains("42 Ada")
 }
 
 test "a balloon that no line will take says so" {
