@@ -10,7 +10,8 @@ Drag from a hook at a home with a basket to a hook across the valley, or pick on
 other, by mouse, finger or keyboard. Pick either end of a line to move it. The list shows when each
 load will be dry, and the side view shows why a line is above or below another. There are eight
 valleys to begin with, then eight at the fair, and numbers 9 to 999 are made up from their number.
-Your lines and pegs are kept in the browser.
+Your lines and pegs are kept in the browser. If you take a line down, its row in the list offers to
+put it back.
 
 At the fair, a balloon or a stone bends a line. Drag one from the stall below the map to a line, or
 pick it and then the line or either of its hooks. Pick one that's tied to move it. To take it off,
@@ -55,6 +56,21 @@ It's written in Stet, whose pages are experimental. It has only been tried in Ch
 
 The brief leaves some of this open. The 2 m, the line from one's own home, the limits on waiting and
 the pegs are this page's choices.
+
+### Putting a line back
+
+- While a load is in its basket, its row offers the last line that it had, however that came down,
+  as in "Put back 32–28" or "Put back 41–42 with a balloon". A line that was only tried out doesn't
+  count, and a load that has had none offers nothing.
+- Pressing it hangs that line on the same hooks, with its balloon or stone, as one change to the
+  lines. No hint suggests it.
+- Taking a line down and putting it straight back leaves every line, balloon, stone and time as it
+  was. Putting a line back changes no other household's line.
+- So it's refused if one of its hooks has been taken, if it would touch another line, or if no
+  balloon or stone of its kind is free. It never goes up bare instead. The refusal names who's in the
+  way, and changes nothing, and the row goes on offering the line. The ticket left this case open.
+- A refusal is shown below the map, and also in the row where the list isn't beside the map.
+- These lines aren't saved, and are forgotten whenever Undo is.
 
 ### At the fair
 
@@ -169,8 +185,8 @@ The scenery and the animations have only been looked at.
 
 - Browsers have no lock on their storage, so if two tabs save within a few milliseconds, one change
   may be lost.
-- Undo is forgotten on a reload or a change of valley, and with it any lines that Start over took
-  down.
+- Undo and Put back are forgotten on a reload or a change of valley, and with them any lines that
+  were taken down.
 - If damage gives two entries the same number, that valley keeps the more pegs, and the lines that
   fit it better. If both sets of lines fit, it may get the wrong one.
 - After a crash, the page may open on a valley that was played a little earlier.
