@@ -4,6 +4,7 @@ import ./afternoon
 import ./forecast { forecast }
 import ./hand
 import ./hints { Hint }
+import ./last_lines { LastLines }
 import ./rigging { Rigging }
 import ./saved
 import ./score
@@ -13,6 +14,7 @@ import ./valleys { ValleyNumber }
 
 pub var number = saved.valley_to_open
 pub var history = History<List<Knots>>.new()
+pub var last_lines = LastLines()
 pub var hint: Hint? = none
 
 pub live valley = valleys.numbered(@number)
@@ -54,6 +56,7 @@ fn settle() {
 fn start_afresh() {
   settle()
   @history.clear()
+  @last_lines = LastLines()
   @known_lines = Set.of(@rigging.knots())
 }
 
@@ -82,6 +85,7 @@ fn go_back_to(knots: List<Knots>) {
 }
 
 fn put_up(knots: List<Knots>) {
+  @last_lines.remember(@rigging)
   saved.keep(@number, knots)
   @known_lines = Set.of(knots)
 }

@@ -172,6 +172,12 @@ pub fn put_on(owner: Neighbor?) {
   carry_out(shift_to(owner).map(shift => tying.attempt_shift(game.rigging, shift)))
 }
 
+// Hangs a line again from its basket. A trial would hide any refusal, so that ends first.
+pub fn put_back(line: Line) {
+  look_away()
+  carry_out(tying.attempt_put_back(game.rigging, line))
+}
+
 // After a refusal the rope or the trinket stays in hand, for another try.
 fn carry_out(attempt: Attempt?) {
   match attempt {

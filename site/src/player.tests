@@ -16,6 +16,13 @@ pub fn advice(tab: BrowserTab) -> Text { tab.texts(css(".advice")).join(" ") }
 // The heights of the hooks that hold a line.
 pub fn tied(tab: BrowserTab) -> Text { tab.texts(css(".hook.tied")).sorted().join(" ") }
 
+// In the order of the list.
+pub fn times(tab: BrowserTab) -> List<Text> {
+  tab.texts(css(".outlook")).map(it => it.cut_text("dry at ").1 else it)
+}
+
+pub fn pegs_on_course(tab: BrowserTab) -> Int { tab.count(css(".goals .met")) }
+
 pub fn rope(tab: BrowserTab, owner: Str) -> Text? {
   tab.attribute(css(".rope[data-owner={owner}]"), "d")
 }
@@ -23,6 +30,15 @@ pub fn rope(tab: BrowserTab, owner: Str) -> Text? {
 // The first valley, with Ada's line over Bruno's and Bruno's over Cleo's. They're dry at 12:45,
 // 1:45 and 3:45.
 pub fn stacked_valley() -> BrowserTab { open_valley(1, [(12, 60), (37, 49), (32, 28)]) }
+
+pub fn fair_one_solved() -> BrowserTab {
+  open_knots(1001, [
+    Knots { from: 20, to: 43 },
+    Knots { from: 56, to: 32 },
+    Knots { from: 22, to: 53 },
+    Knots { from: 41, to: 42, trinket: :balloon },
+  ])
+}
 
 // Opens the page as though these lines had been left up. Each is the heights of its two hooks.
 pub fn open_valley(number: Int, lines: [(Int, Int)]) -> BrowserTab {

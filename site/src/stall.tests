@@ -1,6 +1,9 @@
 // The ticket's cases for balloons and stones. Their heights and times are its owner's.
 import test_tabs { BrowserTab, css, open_tab }
-import ./player { advice, free, hook, join, open_knots, open_valley, play_out, tied, tied_on }
+import ./player {
+  advice, fair_one_solved, free, hook, join, open_knots, open_valley, pegs_on_course, play_out,
+  tied, tied_on, times,
+}
 import ./valley { Knots }
 
 with test_tabs
@@ -18,23 +21,7 @@ fn touching(a: Str, b: Str) -> Text {
   "{a}'s line would touch {b}'s. Lines need 2 m between them where they cross."
 }
 
-// In the order of the list.
-fn times(tab: BrowserTab) -> List<Text> {
-  tab.texts(css(".outlook")).map(it => it.cut_text("dry at ").1 else it)
-}
-
-fn pegs_on_course(tab: BrowserTab) -> Int { tab.count(css(".goals .met")) }
-
 fn fair_one() -> BrowserTab { player.open_save(`{"last_played":1001}`) }
-
-fn fair_one_solved() -> BrowserTab {
-  open_knots(1001, [
-    Knots { from: 20, to: 43 },
-    Knots { from: 56, to: 32 },
-    Knots { from: 22, to: 53 },
-    Knots { from: 41, to: 42, trinket: :balloon },
-  ])
-}
 
 test "in Fair 1, the balloon is refused on one line, leaves the circle on another and breaks it on a third" {
   tab = fair_one()

@@ -17,7 +17,7 @@ p { margin: 0 }
 }
 
 .watched { background: #f8f2e4 }
-.load button { width: 1.75rem; min-width: 0; height: 1.75rem; min-height: 0; color: var(--faint-ink) }
+.load > button { width: 1.75rem; min-width: 0; height: 1.75rem; min-height: 0; color: var(--faint-ink) }
 .details { display: grid; gap: 0.15rem }
 .title, .notes { display: flex; flex-wrap: wrap; align-items: baseline; gap: 0 0.35rem; line-height: 1.3 }
 .title strong { margin-right: auto; color: var(--color); font-size: 0.875rem }
@@ -28,6 +28,21 @@ p { margin: 0 }
 .tag { padding: 0 0.35rem; border-radius: 4px; background: #f0e8d4; color: var(--ink); font-size: 0.7rem; white-space: nowrap }
 .stain { background: #fbd3e1 }
 .cross { background: var(--alarm); color: #fff }
+
+/* It reaches into the row's padding, so that six of them still fit a laptop's screen. */
+.put-back {
+  height: 1.5rem;
+  min-height: 0;
+  margin-bottom: -0.25rem;
+  padding: 0 0.35rem;
+  border: 1px solid var(--color);
+  border-radius: 6px;
+  background: var(--sheet);
+  font-size: inherit;
+  white-space: nowrap;
+}
+
+.put-back:hover { background: var(--color); color: #fff }
 
 .track {
   position: relative;

@@ -5,7 +5,7 @@ import ./clothes
 import ./forecast { Fate }
 import ./game
 import ./hand
-import ./valley { Home, Load }
+import ./valley { Home, Line, Load }
 import ./words
 
 // The bars run on a little past sunset, to show a load that's late.
@@ -41,9 +41,12 @@ view Hours() {
 view Row(home: Home, load: Load, fates: List<Fate>) {
   live fate = fates.first_where(it => it.owner() == home.owner)
   live name = words.laundry(home.owner, load)
+  live offer = game.last_lines.offer(game.rigging, home.owner)
 
+  // The row takes the focus when one of its buttons gives way to the other.
   <li
     class="load"
+    tabindex="-1"
     class.watched={hand.watched?.owner() == home.owner}
     data-owner={home.owner.name}
     style.--color={home.owner.color}
@@ -70,6 +73,7 @@ view Row(home: Home, load: Load, fates: List<Fate>) {
         if load.patience is some(minutes) {
           <Patience minutes={minutes} is_cross={@fate?.is_cross() else false}/>
         }
+        if @offer is some(line) { <PutBackButton line={line}/> }
       </p>
     </div>
     if game.rigging.line_of(home.owner) is not none {
@@ -83,6 +87,15 @@ view Row(home: Home, load: Load, fates: List<Fate>) {
       </button>
     }
   </li>
+}
+
+// This keeps clear of where Take down was, so that a double click on either doesn't undo itself.
+view PutBackButton(line: Line) {
+  live holding = line.trinket.map(kind => " with a {kind.name}") else ""
+
+  <button class="put-back" aria-description={words.laundry_on(line)} on.click={hand.put_back(line)}>
+    "Put back {line.from.at.height}–{line.to.at.height}{@holding}"
+  </button>
 }
 
 view Patience(minutes: Int, is_cross: Bool) {

@@ -1,4 +1,5 @@
-// What the player means by joining two hooks, and what to tell them if that or a shift is refused.
+// What the player means by joining two hooks, and what to tell them if that or another step is
+// refused.
 import ./geometry { clearance }
 import ./rigging { Refusal, Rigging, Shift }
 import ./valley { Hook, Line, Valley }
@@ -77,6 +78,51 @@ fn explain(refusal: Refusal, line: Line) -> Text {
     :touches(other) if other.uses(line.from) or other.uses(line.to) =>
       "That hook is taken by {other.owner().label}'s line."
     :touches(other) => "That would touch {other.owner().label}'s line. Lines need {clearance} m between them where they cross."
+  }
+}
+
+// The other lines may have changed since this one came down, and none of them gives way to it.
+pub fn attempt_put_back(rigging: Rigging, line: Line) -> Attempt {
+  claim match result {
+    :allowed(hung, next) => rigging.allows(line)
+      and hung == line
+      and next.lines == rigging.lines.filter(other => other.from.owner != line.from.owner) + [line]
+      and next.offers == rigging.offers
+    :refused(_, _) => not rigging.allows(line)
+  }
+
+  // No other household's line is taken down, moved, bent or straightened.
+  claim if result is :allowed(_, next) {
+    every other: Line {
+      other.from.owner == line.from.owner or next.lines.has(other) == rigging.lines.has(other)
+    }
+  }
+
+  var next = rigging
+  next.hang(line) catch refusal {
+    why = what_blocks(refusal, line, rigging)
+    return :refused(line, "{line.owner().label}'s line can't go back yet. {why}")
+  }
+
+  :allowed(line, next)
+}
+
+fn what_blocks(refusal: Refusal, line: Line, rigging: Rigging) -> Text {
+  match refusal {
+    :none_to_spare => {
+      kind = line.trinket else panic("a bare line needs nothing spared")
+      holders = rigging.lines.filter(it => it.trinket == kind).map(it => "{it.owner().label}'s")
+      if holders.size == 1 {
+        "The {kind.name} is on {holders[0]} line."
+      } else {
+        "The {kind.name}s are on {words.listed(holders)} lines."
+      }
+    }
+    :touches(other) => match [line.from, line.to].first_where(hook => other.uses(hook)) {
+      some(hook) => "The hook at {hook.at.height} m is taken by {other.owner().label}'s line."
+      none => explain(refusal, line)
+    }
+    :same_home | :too_short => explain(refusal, line)
   }
 }
 

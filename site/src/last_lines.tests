@@ -1,0 +1,189 @@
+// Putting a line back. The first five tests are the ticket's cases, with its owner's times.
+import test_tabs { BrowserTab, css, open_tab }
+import ./player {
+  advice, fair_one_solved, free, hook, join, open_knots, open_valley, pegs_on_course,
+  stacked_valley, tied, tied_on, times,
+}
+import ./valley { Knots }
+
+with test_tabs
+
+// What the rows offer, from the top, as in "bruno: Put back 32–28".
+pub fn offers(tab: BrowserTab) -> List<Text> {
+  Neighbor.all.flat_map(owner => tab.texts(button_of(owner)).map(label => "{owner.name}: {label}"))
+}
+
+fn button_of(owner: Neighbor) -> Text { css(".load[data-owner={owner.name}] .put-back") }
+fn take_down(owner: Neighbor) -> Text { css(".load[data-owner={owner.name}] > button") }
+
+test "Bruno's line is taken down and put back, and stays on offer while Ada's is moved" {
+  tab = open_tab("/")
+  expect offers(tab) == []
+  join(tab, 37, 49)
+  join(tab, 32, 28)
+  tab.click("Take down Bruno's towels")
+  expect times(tab)[2] == "2:00 pm" and offers(tab) == ["bruno: Put back 32–28"]
+  tab.click("Put back 32–28")
+  expect times(tab) == ["12:45 pm", "1:45 pm", "3:45 pm"] and offers(tab) == []
+
+  tab.click("Take down Bruno's towels")
+  join(tab, 37, 52)
+  tab.click("Put back 32–28")
+  expect tied(tab) == "12 28 32 49 52 60" and times(tab) == ["12:45 pm", "1:45 pm", "3:45 pm"]
+  tab.click("Undo")
+  expect tied(tab) == "12 49 52 60" and offers(tab) == ["bruno: Put back 32–28"]
+  tab.click("Redo")
+  expect tied(tab) == "12 28 32 49 52 60" and offers(tab) == []
+}
+
+test "a line that was moved and then deleted is offered where it last was, by keyboard too" {
+  tab = stacked_valley()
+  join(tab, 28, 52)
+  tab.click(hook(52))
+  tab.press("delete")
+  expect offers(tab) == ["bruno: Put back 32–52"]
+  tab.press_in("Put back 32–52", each("enter", "space"))
+  expect times(tab) == ["1:45 pm", "1:00 pm", "2:00 pm"] and pegs_on_course(tab) == 3
+}
+
+test "a line goes back with its balloon, and is saved" {
+  tab = fair_one_solved()
+  tab.click(take_down(:ada))
+  expect free(tab) == ["Balloon"] and times(tab)[3] == "2:00 pm"
+  expect offers(tab) == ["ada: Put back 41–42 with a balloon"]
+  tab.click("Put back 41–42 with a balloon")
+  if each(false, true) { tab.reload() }
+  expect tied_on(tab) == ["ada balloon"] and free(tab) == []
+  expect times(tab) == ["1:00 pm", "3:00 pm", "1:30 pm", "3:00 pm"]
+}
+
+test "after Start over, every line can be put back" {
+  tab = open_knots(1003, [
+    Knots { from: 57, to: 21 },
+    Knots { from: 27, to: 42 },
+    Knots { from: 56, to: 40 },
+    Knots { from: 20, to: 31, trinket: :balloon },
+    Knots { from: 44, to: 32, trinket: :stone },
+  ])
+
+  tab.click("Start over")
+  expect offers(tab) == [
+    "ada: Put back 57–21",
+    "bruno: Put back 27–42",
+    "cleo: Put back 20–31 with a balloon",
+    "dov: Put back 56–40",
+    "elke: Put back 44–32 with a stone",
+  ]
+
+  for owner in [Neighbor.cleo, :ada, :elke, :dov, :bruno] { tab.click(button_of(owner)) }
+
+  expect times(tab) == ["2:45 pm", "1:15 pm", "1:00 pm", "1:15 pm", "2:45 pm"]
+  expect pegs_on_course(tab) == 3
+}
+
+test "putting a line back ends a hint, and the offer is lost with a reload or a change of valley" {
+  tab = player.open_save(`{"last_played":4}`)
+  tab.click(take_down(:cleo))
+  expect times(tab) == ["4:30 pm", "In the basket", "3:30 pm", "2:00 pm"]
+  tab.click("Hint")
+  expect tab.count(css(".hinted")) == 1
+  tab.click("Put back 20–42")
+  expect tab.count(css(".hinted")) == 0 and not advice(tab).starts_with("Try")
+  expect times(tab) == List.filled(4, "Never dries, in a circle")
+
+  tab.click(take_down(:cleo))
+  expect offers(tab) == ["cleo: Put back 20–42"]
+  if each(true, false) {
+    tab.reload()
+  } else {
+    for name in ["First Wash", "The Knot"] {
+      tab.click("Valleys")
+      tab.click(name)
+      expect offers(tab) == []
+    }
+  }
+
+  expect times(tab)[1] == "In the basket" and offers(tab) == []
+}
+
+test "Redo can take a line down for its row to offer, and a line that's only tried isn't offered" {
+  tab = open_tab("/")
+  tab.click("Take down Cleo's white sheets")
+  tab.click("Undo")
+  tab.click("Redo")
+  for (from, to) in [(28, 49), (37, 49)] {
+    tab.press_in(hook(from), "enter")
+    tab.focus(hook(to))
+    expect tab.count(css(".rope")) == 1
+    tab.press("escape")
+  }
+
+  expect offers(tab) == ["cleo: Put back 12–60"]
+}
+
+test "the focus stays in a row as its line comes down and goes back" {
+  tab = stacked_valley()
+  tab.press_in("Take down Bruno's towels", "enter")
+  expect tab.is_focused(css(".load[data-owner=bruno]"))
+  expect tab.attribute("Put back 32–28", "aria-description") == "Bruno's towels"
+  tab.press_in("Put back 32–28", "enter")
+  expect tab.is_focused(css(".load[data-owner=bruno]"))
+}
+
+// Tries a Put back that has to be refused, and returns what's said.
+fn refusal_of(tab: BrowserTab, owner: Neighbor) -> Text {
+  before = (tab.stored(:unsent, "laundry"), tied(tab), tied_on(tab), times(tab), offers(tab))
+  tab.click(button_of(owner))
+  expect (tab.stored(:unsent, "laundry"), tied(tab), tied_on(tab), times(tab), offers(tab))
+    == before
+  expect tab.count(css(".advice.warning")) == 1
+  advice(tab)
+}
+
+test "a line whose hook has been taken is refused until that's free again" {
+  tab = open_valley(1, [(32, 28)])
+  tab.click("Take down Bruno's towels")
+  (from, to, taken, taker) = each((52, 32, 32, "Ada"), (28, 49, 28, "Cleo"))
+  join(tab, from, to)
+  expect refusal_of(tab, :bruno)
+    == "Bruno's line can't go back yet. The hook at {taken} m is taken by {taker}'s line."
+
+  // The refusal wasn't a step.
+  tab.click("Undo")
+  tab.click("Put back 32–28")
+  expect tied(tab) == "28 32" and tab.count(css(".advice.warning")) == 0
+}
+
+test "a line that would now touch another is refused" {
+  tab = fair_one_solved()
+  tab.click(take_down(:fritz))
+  tab.click("The balloon on Ada's line")
+  tab.click("Take it off")
+  expect refusal_of(tab, :fritz)
+    == "Fritz's line can't go back yet. That would touch Ada's line. Lines need 2 m between them where they cross."
+}
+
+test "a line whose balloon has gone to another is refused, and doesn't go up bare" {
+  tab = fair_one_solved()
+  tab.click(take_down(:ada))
+  tab.click("Balloon")
+  tab.click(hook(22))
+  expect refusal_of(tab, :ada) == "Ada's line can't go back yet. The balloon is on Fritz's line."
+}
+
+test "where there are two balloons, either will do, and a refusal names both their lines" {
+  tab = open_knots(1004, [
+    Knots { from: 59, to: 35, trinket: :balloon },
+    Knots { from: 16, to: 39, trinket: :balloon },
+    Knots { from: 46, to: 52 },
+  ])
+
+  tab.click(take_down(:ada))
+  tab.click(css("#free-balloon"))
+  tab.click(hook(46))
+  expect refusal_of(tab, :ada)
+    == "Ada's line can't go back yet. The balloons are on Bruno's and Dov's lines."
+  tab.click(take_down(:dov))
+  tab.click(button_of(:ada))
+  expect tied_on(tab) == ["ada balloon", "bruno balloon"]
+}
