@@ -55,6 +55,7 @@ test "the help opens and closes" {
     css(".help"),
     "A balloon lifts a line's middle by 10 m, and a stone pulls it down by 10 m.",
   )
+  expect tab.has_text(css(".help"), "Put back in its row hangs it again on the same hooks")
   tab.click("Back to the washing")
   expect not tab.is_visible("Put the rope back")
 }

@@ -4,7 +4,7 @@ import ./player { advice, free, hook, join, open_valley, rope, tied, tied_on }
 
 with test_tabs
 
-fn open_phone(width: Int) -> BrowserTab {
+pub fn open_phone(width: Int) -> BrowserTab {
   tab = open_blank_tab()
   tab.add_touch_screen()
   tab.resize(width, 800)

@@ -29,6 +29,9 @@ pub view Help(on.close) {
       "To move a line, pick either of its hooks and then a new one. Tab goes from hook to hook, and Enter picks."
     </p>
     <p>
+      "Once a line is down, Put back in its row hangs it again on the same hooks, with any balloon or stone that it held, so long as they're free and no line is in the way."
+    </p>
+    <p>
       "Pick a balloon or a stone below the map, and then a line or one of its hooks, or drag it there. Pick one that's tied to move it to another line, or to take it off."
     </p>
     <keys.Keys/>

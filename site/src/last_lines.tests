@@ -1,10 +1,13 @@
 // Putting a line back. The first five tests are the ticket's cases, with its owner's times.
-import test_tabs { BrowserTab, css, open_tab }
+import test_tabs { BrowserTab, css, open_tab, wait }
+import ./hand { open_phone }
 import ./player {
   advice, fair_one_solved, free, hook, join, open_knots, open_valley, pegs_on_course,
   stacked_valley, tied, tied_on, times,
 }
+import ./solver { all_riggings }
 import ./valley { Knots }
+import ./valleys
 
 with test_tabs
 
@@ -186,4 +189,77 @@ test "where there are two balloons, either will do, and a refusal names both the
   tab.click(take_down(:dov))
   tab.click(button_of(:ada))
   expect tied_on(tab) == ["ada balloon", "bruno balloon"]
+}
+
+// Scrolling can bring the next button to the last one's spot, where a quick tap is a double one.
+fn tap_calmly(tab: BrowserTab, target: Str) {
+  wait(1s)
+  tab.tap(target)
+}
+
+test "a finger can put a line back, and a phone shows a refusal in that row alone" {
+  tab = open_phone(390)
+  join(tab, 32, 28)
+  tap_calmly(tab, take_down(:bruno))
+  tap_calmly(tab, take_down(:cleo))
+  join(tab, 37, 60)
+  expect tab.texts(css(".refusal")) == []
+  tap_calmly(tab, "Put back 12–60")
+  why = "Cleo's line can't go back yet. The hook at 60 m is taken by Ada's line."
+  expect tab.texts(css(".refusal")) == [why] and tab.has_text(css(".load[data-owner=cleo]"), why)
+  tab.resize(960, 800)
+  expect tab.texts(css(".refusal")) == [] and advice(tab) == why
+  tab.resize(390, 800)
+  tap_calmly(tab, "Put back 32–28")
+  expect tied(tab) == "28 32 37 60" and tab.texts(css(".refusal")) == []
+}
+
+test "a refusal is told even if a rope is being tried, and a line that goes back ends the trial" {
+  tab = stacked_valley()
+  tab.click(take_down(:bruno))
+  tab.click(take_down(:cleo))
+  join(tab, 49, 60)
+  tab.click(hook(52))
+  tab.focus("Put back 12–60")
+  tab.hover(hook(49))
+  tab.press("enter")
+  expect advice(tab).starts_with("Cleo's line can't go back yet.")
+  tab.click("Put back 32–28")
+  expect tied(tab) == "28 32 37 60" and tab.count(css(".hook[aria-pressed=true]")) == 0
+}
+
+test "a double click on Take down or on Put back only does that" {
+  tab = stacked_valley()
+  tab.resize(each(1280, 390), 800)
+  tab.double_click(take_down(:bruno))
+  expect tied(tab) == "12 37 49 60"
+  tab.double_click("Put back 32–28")
+  expect tied(tab) == "12 28 32 37 49 60"
+}
+
+test "every row's Put back fits it on a phone, and they all fit a laptop without scrolling" {
+  set_time_limit(3m)
+  number = each(1, 2, 3, 4, 5, 6, 7, 8, 51, 1001, 1002, 1003, 1004, 1005, 1006, 1007, 1008)
+  valley = valleys.numbered(number)
+  rigging = all_riggings(valley).first_where(it => valley.offers.all(kind => it.free(kind) == 0))
+    else panic("each valley can use all that it offers")
+
+  tab = open_knots(number, rigging.knots())
+  for owner in valley.washers() { tab.click(take_down(owner)) }
+
+  tab.resize(1280, 800)
+  expect tab.bounding_box(css("main")).height <= 800.0
+  for width in [390, 320] {
+    tab.resize(width, 844)
+    expect not tab.overflows_horizontally(css("html"))
+    for owner in valley.washers() {
+      row = ".load[data-owner={owner.name}]"
+      (outer, box) = (tab.bounding_box(css("{row} .details")), tab.bounding_box(button_of(owner)))
+      expect box.x >= outer.x and box.x + box.width <= outer.x + outer.width + 0.01
+      expect box.y + box.height <= outer.y + outer.height + 0.01 and box.height >= 32.0
+      expect not tab.overflows_horizontally(button_of(owner))
+      expect tab.bounding_boxes(css("{row} :is(.track, .outlook, .tag)"))
+        .all(it => not it.overlaps(box))
+    }
+  }
 }

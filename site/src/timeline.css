@@ -44,6 +44,14 @@ p { margin: 0 }
 
 .put-back:hover { background: var(--color); color: #fff }
 
+.refusal { display: none; color: var(--alarm); font-size: 0.76rem; font-weight: 600; line-height: 1.3 }
+
+/* In one column, the list is far below the map, and has room for a finger. */
+@media (width < 60rem) {
+  .put-back { height: 2rem; margin: 0.15rem 0 0 }
+  .refusal { display: block }
+}
+
 .track {
   position: relative;
   height: 0.65rem;

@@ -5,6 +5,7 @@ import ./clothes
 import ./forecast { Fate }
 import ./game
 import ./hand
+import ./tying
 import ./valley { Home, Line, Load }
 import ./words
 
@@ -75,6 +76,7 @@ view Row(home: Home, load: Load, fates: List<Fate>) {
         }
         if @offer is some(line) { <PutBackButton line={line}/> }
       </p>
+      if @offer is some(line) { <PutBackRefusal line={line}/> }
     </div>
     if game.rigging.line_of(home.owner) is not none {
       <button
@@ -89,13 +91,22 @@ view Row(home: Home, load: Load, fates: List<Fate>) {
   </li>
 }
 
-// This keeps clear of where Take down was, so that a double click on either doesn't undo itself.
 view PutBackButton(line: Line) {
   live holding = line.trinket.map(kind => " with a {kind.name}") else ""
 
   <button class="put-back" aria-description={words.laundry_on(line)} on.click={hand.put_back(line)}>
     "Put back {line.from.at.height}–{line.to.at.height}{@holding}"
   </button>
+}
+
+// On a narrow screen, the sentence below the map may be out of sight of the row. A screen reader
+// has already said it.
+view PutBackRefusal(line: Line) {
+  complaint = hand.complaint else return
+
+  if tying.attempt_put_back(game.rigging, line) == :refused(line, complaint) {
+    <p class="refusal" aria-hidden="true">{complaint}</p>
+  }
 }
 
 view Patience(minutes: Int, is_cross: Bool) {
