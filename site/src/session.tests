@@ -2,11 +2,12 @@
 import random { Rng }
 import test_tabs { BrowserTab, TabStorageArea, css, open_tab }
 import ./forecast { forecast }
+import ./last_lines { offers }
 import ./player { hook }
 import ./rigging { Rigging }
 import ./score { pegs_for }
 import ./screen { expect_stringing }
-import ./valley { Hook, Knots, Line, Trinket, Valley }
+import ./valley { Hook, Knots, Line, Neighbor, Trinket, Valley }
 import ./valleys
 import ./words
 
@@ -18,6 +19,7 @@ type Step =
   | hang(u8)
   | hang_the_rest
   | take_down(u8)
+  | put_back(u8)
   | shift(u8, u8)
   | start_over
   | undo
@@ -32,8 +34,14 @@ type Step =
 // the fair.
 const numbers = [1, 4, 77, 1003, 1004]
 
-// What a tab keeps to itself. `past` and `future` are what Undo and Redo would bring back.
-data Seat { number: Int, past: List<Rigging> = [], future: List<Rigging> = [] }
+// What a tab keeps to itself. `past` and `future` are what Undo and Redo would bring back, and
+// `seen` has each line that was up before one of its steps, oldest first.
+data Seat {
+  number: Int,
+  past: List<Rigging> = [],
+  future: List<Rigging> = [],
+  seen: List<Line> = [],
+}
 
 // `seats[0]` is the tab in use.
 data Model {
@@ -56,6 +64,33 @@ fn Model.restring(edit self, next: Rigging) {
   @seats[0].past.push(now)
   @seats[0].future.clear()
   @riggings[@seats[0].number] = next
+}
+
+// The last line that each load in a basket had, in the order of the list.
+fn Model.offered(self, seat: Size = 0) -> List<Line> {
+  up = @rigging(seat: seat).lines
+  Neighbor.all
+    .filter(owner => up.all(line => line.from.owner != owner))
+    .filter_map(owner => @seats[seat].seen.last_where(line => line.from.owner == owner))
+}
+
+// A line goes back if it could be hung afresh along with all those that are up.
+fn put_back(tab: BrowserTab, edit model: Model, line: Line) {
+  press(tab, label_for(line))
+  knots = model.rigging().knots() + [line.knots()]
+  next = Rigging.of(model.valley(), knots)
+  is_allowed = next.knots() == knots
+  expect player.advice(tab).contains("can't go back") == not is_allowed
+  if is_allowed { model.restring(next) }
+}
+
+fn label_for(line: Line) -> Text {
+  bare = "Put back {line.from.at.height}–{line.to.at.height}"
+  match line.trinket {
+    some(:balloon) => "{bare} with a balloon"
+    some(:stone) => "{bare} with a stone"
+    none => bare
+  }
 }
 
 // The line that's meant by picking two hooks, as README.md tells it.
@@ -165,6 +200,7 @@ fn press(tab: BrowserTab, button: Str) { tab.press_in(button, "enter") }
 fn take_step(edit tabs: List<BrowserTab>, edit model: Model, step: Step) {
   (tab, valley, rigging) = (copy tabs[0], model.valley(), model.rigging())
   number = model.seats[0].number
+  model.seats[0].seen.extend(rigging.lines)
   match step {
     :join(a, b) => if (pick(valley.hooks(), a), pick(valley.hooks(), b)) is (some(from), some(to)) {
       join(tab, edit model, from, to)
@@ -183,6 +219,7 @@ fn take_step(edit tabs: List<BrowserTab>, edit model: Model, step: Step) {
       next.take_down(line.owner())
       model.restring(next)
     }
+    :put_back(n) => if pick(model.offered(), n) is some(line) { put_back(tab, edit model, line) }
     :shift(a, b) => shift(tab, edit model, a, b)
     :start_over => {
       if not tab.is_disabled("Start over") { press(tab, "Start over") }
@@ -269,6 +306,7 @@ fn play_session(steps: [Step]) {
       expect_stringing(tab, valley, model.rigging(seat: i))
       expect player.free(tab).sum(label => if label.starts_with("2") { 2 } else { 1 })
         == valley.offers.size - model.rigging(seat: i).lines.count(line => line.trinket is not none)
+      expect offers(tab) == model.offered(seat: i).map(it => "{it.owner().name}: {label_for(it)}")
       expect tab.is_disabled("Undo") == seat.past.is_empty()
       expect tab.is_disabled("Redo") == seat.future.is_empty()
 
@@ -320,6 +358,31 @@ test "two tabs in one fair valley agree with the model, wherever its balloons an
   play_session(steps)
 }
 
+test "two tabs in one valley agree with the model, as lines come down and are put back" {
+  set_time_limit(5m)
+  seed = each(0..5)
+  var rng = random.new(seed)
+  valley = Step.go_to(u8(seed))
+  var steps: List<Step> = [valley, :change_tab, valley, :hang_the_rest]
+  for _ in 0..7 {
+    (a, b) = (u8(rng.below(256)), u8(rng.below(256)))
+    between: List<Step> = [:hang(b), :hang(b), :shift(b, a), :start_over, :undo, :take_down(b)]
+    steps.extend([:shift(a, b), :take_down(a), between[rng.below(between.size)], :put_back(b)])
+    other = draw_step(edit rng)
+    if other is not :go_to(_) { steps.push(other) }
+  }
+
+  play_session(steps)
+}
+
+test "a tab's offers outlast what another does elsewhere, but not its putting a line back here" {
+  set_time_limit(3m)
+  play_session([
+    :hang_the_rest, :take_down(0), :change_tab, :go_to(1), :take_down(0), :put_back(0), :go_to(0),
+    :take_down(0), :change_tab, :take_down(0), :go_to(0), :put_back(0), :change_tab, :put_back(0),
+  ])
+}
+
 test "two tabs earn pegs in different valleys, and neither loses the other's" {
   set_time_limit(3m)
   play_session([
@@ -365,7 +428,7 @@ test "whatever another tab does, this one carries on unless its own lines were c
 
   // The other tab works in a different valley, or in this one.
   steps: List<Step> = if each(true, false) {
-    [:go_to(1), :play, :take_down(0), :undo, :redo, :start_over, :reload, :go_to(0)]
+    [:go_to(1), :play, :take_down(0), :put_back(0), :undo, :redo, :start_over, :reload, :go_to(0)]
   } else {
     [:play, :reload, :join(0, 6), :join(2, 1)]
   }
