@@ -62,6 +62,11 @@ pub fn forecast(lines: [Line]) -> List<Fate> {
     }
   }
 
+  // Nothing starts before noon.
+  claim every fate in result {
+    if fate.spell is some(spell) { spell.start >= 0 }
+  }
+
   // It starts at noon, or at the very minute that the load it waited for is dry.
   claim every fate in result {
     if fate.spell is some(spell) {
@@ -255,4 +260,43 @@ pub proof fn only_wet_loads_are_stuck(lines: [Line], at: Size) {
   spec fates = forecast(lines)
 
   claim stuck_under(fates[at], fates).is_empty() == (fates[at].spell is not none)
+}
+
+// Whether each line that's in both lists is dry at the same time in both, or else in neither.
+pub spec fn have_same_times(these: [Line], those: [Line]) -> Bool {
+  every mine in forecast(these) {
+    every theirs in forecast(those) {
+      if mine.line == theirs.line { mine.spell?.finish == theirs.spell?.finish }
+    }
+  }
+}
+
+// The times don't depend on the order in which the lines went up.
+pub proof fn order_changes_no_time(these: [Line], those: [Line]) {
+  require forecast(these) returns _ and forecast(those) returns _
+  require every line: Line { these.has(line) == those.has(line) }
+  claim have_same_times(these, those)
+
+  spec mine = forecast(these)
+  spec theirs = forecast(those)
+  prove are_on_time(mine)
+  prove are_on_time(theirs)
+  prove every a in mine {
+    any b in theirs { a.line == b.line }
+  }
+
+  prove every b in theirs {
+    any a in mine { a.line == b.line }
+  }
+
+  prove every i in 0..mine.size {
+    every j in 0..theirs.size {
+      if mine[i].line == theirs[j].line { mine[i].spell?.finish == theirs[j].spell?.finish }
+    }
+  } by {
+    if mine[i].line == theirs[j].line {
+      if mine[i].spell is some(spell) { dries_alike(mine, theirs, i, j, spell.finish) }
+      if theirs[j].spell is some(spell) { dries_alike(theirs, mine, j, i, spell.finish) }
+    }
+  }
 }

@@ -319,6 +319,20 @@ pub proof fn a_hook_holds_one_line(a: Line, b: Line, hook: Hook) {
   prove touch(a, b)
 }
 
+// Taking a line down frees its hooks, its place and whatever it held.
+pub proof fn a_line_leaves_room_for_itself(before: Rigging, line: Line, down: Rigging) {
+  require before.lines.has(line) and down.offers == before.offers
+  require down.lines == before.lines.filter(other => other.from.owner != line.from.owner)
+  claim down.allows(line)
+
+  if line.trinket is some(kind) {
+    prove down.lines.count(other => other.trinket == kind)
+      < before.lines.count(other => other.trinket == kind)
+  }
+
+  prove down.can_spare(line)
+}
+
 // At any place where two lines that are up pass each other, there's room for washing between them.
 pub proof fn lines_keep_their_distance(rigging: Rigging, i: Size, j: Size, spot: geometry.Spot) {
   require i < rigging.lines.size and j < rigging.lines.size and i != j

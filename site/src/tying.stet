@@ -1,5 +1,6 @@
 // What the player means by joining two hooks, and what to tell them if that or another step is
 // refused.
+import ./forecast { forecast, have_same_times }
 import ./geometry { clearance }
 import ./rigging { Refusal, Rigging, Shift }
 import ./valley { Hook, Line, Valley }
@@ -105,6 +106,31 @@ pub fn attempt_put_back(rigging: Rigging, line: Line) -> Attempt {
   }
 
   :allowed(line, next)
+}
+
+// A line that's put straight back is never refused, and leaves every line, balloon, stone and time
+// as it was. `down` is what `Rigging.take_down` leaves.
+pub proof fn goes_straight_back(before: Rigging, line: Line, down: Rigging) {
+  require before.lines.has(line) and down.offers == before.offers
+  require down.lines == before.lines.filter(other => other.from.owner != line.from.owner)
+  require attempt_put_back(down, line) returns _
+
+  claim attempt_put_back(down, line) is :allowed(_, after)
+    and after.offers == before.offers
+    and every it: Line { after.lines.has(it) == before.lines.has(it) }
+
+  claim if attempt_put_back(down, line) is :allowed(_, after)
+      and forecast(before.lines) returns _
+      and forecast(after.lines) returns _ {
+    have_same_times(before.lines, after.lines)
+  }
+
+  rigging.a_line_leaves_room_for_itself(before, line, down)
+  if attempt_put_back(down, line) is :allowed(_, after)
+      and forecast(before.lines) returns _
+      and forecast(after.lines) returns _ {
+    forecast.order_changes_no_time(before.lines, after.lines)
+  }
 }
 
 fn what_blocks(refusal: Refusal, line: Line, rigging: Rigging) -> Text {

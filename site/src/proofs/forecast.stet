@@ -61,3 +61,51 @@ proof fn wet_lines_have_circles(lines: [Line], washes: [Wash], spells: [Spell?])
     drying.only_circles_keep_loads_wet(washes, spells, at)
   }
 }
+
+// What `forecast` claims of the times, which is enough to settle them.
+spec fn are_on_time(fates: [Fate]) -> Bool {
+  every fate in fates {
+    match fate.spell {
+      some(spell) => spell.start >= 0
+        and spell.finish == spell.start + fate.line.load.minutes
+        and (every upper in fates {
+          if drips_on(upper.line, fate.line) {
+            upper.spell is some(theirs) and theirs.finish <= spell.start
+          }
+        })
+        and (spell.start == 0 or any upper in fates {
+          drips_on(upper.line, fate.line) and upper.spell?.finish == spell.start
+        })
+      none => any upper in fates { drips_on(upper.line, fate.line) and upper.spell is none }
+    }
+  }
+}
+
+// Those above a load are dry before it is, so this goes by induction on the time.
+proof fn dries_alike(mine: [Fate], theirs: [Fate], i: Size, j: Size, finish: Int) {
+  require are_on_time(mine) and are_on_time(theirs)
+  require every a in mine {
+    any b in theirs { a.line == b.line }
+  }
+
+  require every b in theirs {
+    any a in mine { a.line == b.line }
+  }
+
+  require i < mine.size and j < theirs.size and mine[i].line == theirs[j].line
+  require mine[i].spell?.finish == finish
+  claim theirs[j].spell?.finish == finish
+  decreases max(finish, 0)
+
+  prove every a in 0..mine.size {
+    every b in 0..theirs.size {
+      if mine[a].line == theirs[b].line and drips_on(mine[a].line, mine[i].line) {
+        theirs[b].spell?.finish == mine[a].spell?.finish
+      }
+    }
+  } by {
+    if mine[a].line == theirs[b].line and drips_on(mine[a].line, mine[i].line) {
+      if mine[a].spell is some(spell) { dries_alike(mine, theirs, a, b, spell.finish) }
+    }
+  }
+}
