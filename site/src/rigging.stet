@@ -325,11 +325,6 @@ pub proof fn a_line_leaves_room_for_itself(before: Rigging, line: Line, down: Ri
   require down.lines == before.lines.filter(other => other.from.owner != line.from.owner)
   claim down.allows(line)
 
-  if line.trinket is some(kind) {
-    prove down.lines.count(other => other.trinket == kind)
-      < before.lines.count(other => other.trinket == kind)
-  }
-
   prove down.can_spare(line)
 }
 
