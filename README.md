@@ -63,12 +63,13 @@ the pegs are this page's choices.
   as in "Put back 32–28" or "Put back 41–42 with a balloon". A line that was only tried out doesn't
   count, and a load that has had none offers nothing.
 - Pressing it hangs that line on the same hooks, with its balloon or stone, as one change to the
-  lines. No hint suggests it.
+  lines. No hint suggests it. It counts as the newest line, as if it had been strung by hand, which
+  can change who's named if two neighbors are equally to blame for a wait or a stain.
 - Taking a line down and putting it straight back leaves every line, balloon, stone and time as it
   was. Putting a line back changes no other household's line.
 - So it's refused if one of its hooks has been taken, if it would touch another line, or if no
-  balloon or stone of its kind is free. It never goes up bare instead. The refusal names who's in the
-  way, and changes nothing, and the row goes on offering the line. The ticket left this case open.
+  balloon or stone of its kind is free. It never goes up bare instead. The refusal names who's in
+  the way and changes nothing, and the row goes on offering the line. The ticket left this open.
 - A refusal is shown below the map, and also in the row where the list isn't beside the map.
 - These lines aren't saved, and are forgotten whenever Undo is.
 
@@ -117,9 +118,17 @@ the pegs are this page's choices.
 - Joining two of the valley's hooks only hangs such a line too, and the neighbors' lines stay as
   they were. Begun at a free hook, it has that home's washing, or else the other end's. It holds
   just what that household's line held before (tying.stet).
+- A household whose line is down is offered the last one that was noted for it, and never a
+  neighbor's. Nothing is offered if its line is up, or if none was noted (last_lines.stet). That
+  the page notes the lines before each change, and forgets them with Undo, is only tested.
+- Putting a line back hangs just that line, with its balloon or stone, exactly when the rules above
+  allow it. It changes no other household's line. One that's put straight back is never refused,
+  and leaves every line, balloon, stone and drying time as it was (tying.stet). Whom a refusal
+  names is only tested.
 - The rules allow each step that's hinted (hints.stet). Where the hints lead is only tested.
 - No load starts drying while it's dripped on. It starts at noon, or at the very minute that a load
-  above it is dry, and takes exactly its drying time (forecast.stet).
+  above it is dry, and takes exactly its drying time. No time depends on the order in which the
+  lines went up (forecast.stet).
 - A load is marked as in a circle exactly when a chain of drips leads from it back to itself, and
   its circle names just the neighbors on such chains. A load never dries exactly when it's in a
   circle, or a circle's drips reach it (forecast.stet).
@@ -171,6 +180,9 @@ one is made. The proofs about a valley's lines rely on that.
 - Which hooks or line a gesture means, and undo, reloading and saving. Page tests string and bend
   lines by mouse, touch and keyboard, and try interruptions, clumsy taps and a second finger.
   Sessions in two tabs are compared with a plain model after each step (session.tests).
+- What each row offers to put back, by that model and by the ticket's cases. The button is pressed by
+  mouse, finger and keyboard, and measured in its row on phones of 390 and 320 pixels, in the same
+  valleys as the times (last_lines.tests).
 - That lines and pegs are still there after Chromium is killed (test/), and that an earlier
   version's are carried on (saved.tests).
 - That the rope in hand is on a hook of this valley, and that an afternoon only plays with all the
@@ -203,7 +215,7 @@ It's all in site/src, with the longer proofs in site/src/proofs.
 |-|-|
 | The rules | geometry, valley, rigging, drying, forecast, score |
 | The puzzles | valleys, fair, wilds, solver, hints |
-| The state | game, saved, salvage, hand, afternoon, keys |
+| The state | game, last_lines, saved, salvage, hand, afternoon, keys |
 | Words | tying, diary, words, advice |
 | The map | board, scenery, landscape, lines, pegging, passes, clothes, baskets, trinkets, signs, sunlight, place |
 | The panels | app, toolbar, stall, timeline, times, profile, chain, pegs, controls, legend, atlas, help |

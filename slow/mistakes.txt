@@ -334,3 +334,29 @@ signs | signs | A sign only keeps a hook's middle clear
 atlas | atlas | The fair's valleys are listed with those that are made up
 - number => WildNumber.of(number) is not none
 + number => number > valleys.all.size
+
+# Putting a line back.
+
+last_lines | prove | Put back offers a load's first line, and not its last
+- { @by_owner[line.owner()] = line }
++ { _ = @by_owner.get_or_insert(line.owner(), line) }
+
+last_lines | prove | Put back forgets the balloon
+- @by_owner[line.owner()] = line }
++ @by_owner[line.owner()] = line.holding(none) }
+
+game | last_lines | Put back reaches into another valley
+-   @last_lines = LastLines()
++   if @number == 0 { @last_lines = LastLines() }
+
+game | session | Put back outlasts another tab's change
+- != @known_lines { start_afresh() }
++ != @known_lines { kept = copy @last_lines; start_afresh(); @last_lines = kept }
+
+timeline | last_lines | Put back names the far hook first
+- {line.from.at.height}–{line.to.at.height}
++ {line.to.at.height}–{line.from.at.height}
+
+timeline | last_lines | A refusal of Put back shows in every row that offers one
+- line) == :refused(line, complaint) {
++ line) != :refused(none, complaint) {

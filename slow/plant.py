@@ -62,7 +62,7 @@ def main():
         for title, module, check, right, wrong in mistakes:
             result = outcome(folder, module, check, right, wrong)
             caught += result == "caught"
-            print(f"{result:7}{check:10}{title}", flush=True)
+            print(f"{result:7}{check:11}{title}", flush=True)
 
     print(f"{caught} of {len(mistakes)} caught.")
     sys.exit(0 if caught == len(mistakes) else 1)
