@@ -100,53 +100,71 @@ the pegs are this page's choices.
 
 `stet prove` proves these for any hooks and loads, and not just those of the game's valleys.
 
-- One line drips on another exactly when they cross and it's at least 2 m higher at that place. No
-  crossing is missed, and it makes no difference which line was strung first. The heights are those
-  of lines bent 10 m up by a balloon, or down by a stone (geometry.stet, valley.stet).
-- Two lines count as touching exactly when they meet on the map less than 2 m apart in height, or
-  lie along each other. That includes two that meet end to end in one straight row (geometry.stet).
+The proofs cover the rules, and not the page around them. Which hook or button a tap lands on, what
+the page draws and says, and what the browser stores and gives back are only tested.
+
+Crossings (geometry.stet, valley.stet, forecast.stet):
+
+- One line drips on another exactly when they cross and it's at least 2 m higher at that place,
+  whichever was strung first. A balloon raises a line's middle by 10 m, and a stone lowers it as far.
+- Two lines touch exactly when they meet on the map less than 2 m apart in height, or lie along each
+  other at any heights. Meeting end to end in one straight row counts as lying along.
+
+Hanging and bending lines (rigging.stet, tying.stet):
+
 - Every line that's up goes to another home and is long enough, and no two touch or share a hook.
-  No more balloons or stones are out than are offered. A line is refused exactly when it breaks one
-  of those rules, so never for a line that it doesn't meet. The kind of refusal is true, and a
-  refusal changes nothing (rigging.stet).
-- Tying on, moving or taking off is allowed exactly when the balloon or stone is there to take, any
-  line that it goes to is up and bare, and no two lines would touch afterward. It changes nothing
-  else. A refusal changes nothing, and two lines that it blames really would touch (rigging.stet).
-- Whatever a save holds, each line that comes of it joins two hooks of its valley, and carries the
-  load of the home that it runs from. Only what that valley offers is tied on. Lines that were up
-  come back just as they were, with their balloons and stones (valley.stet, rigging.stet).
-- Joining two of the valley's hooks only hangs such a line too, and the neighbors' lines stay as
-  they were. Begun at a free hook, it has that home's washing, or else the other end's. It holds
-  just what that household's line held before (tying.stet).
-- A household whose line is down is offered the last one that was noted for it, and never a
-  neighbor's. Nothing is offered if its line is up, or if none was noted (last_lines.stet). That
-  the page notes the lines before each change, and forgets them with Undo, is only tested.
-- Putting a line back hangs just that line, with its balloon or stone, exactly when the rules above
-  allow it. It changes no other household's line. One that's put straight back is never refused,
-  and leaves every line, balloon, stone and drying time as it was (tying.stet). Whom a refusal
-  names is only tested.
-- The rules allow each step that's hinted (hints.stet). Where the hints lead is only tested.
+  No more balloons or stones are out than are offered.
+- A line is refused exactly when it breaks one of those rules, and for a rule that it does break.
+- Joining two of a valley's hooks only hangs a home's own washing, from one of its own hooks. If the
+  first hook is free, it's that home's washing, or the other home's if the first has none. The line
+  holds just what the household's line held before, and the neighbors' lines stay as they were.
+- A balloon or stone can be tied on, moved or taken off exactly when it's there to take, any line
+  that it goes to is up and bare, and no two lines would touch afterward. Nothing else changes. If
+  it's refused because two lines would touch, they really would.
+- A refusal changes no line, balloon or stone.
+
+Putting a line back (last_lines.stet, tying.stet):
+
+- A household whose line is down is offered the last one that's remembered for it, and never a
+  neighbor's. Nothing is offered if its line is up, or if none is remembered. That the page
+  remembers the lines at each change, and forgets them when it forgets Undo, is only tested.
+- Put back hangs just that line, with its balloon or stone, exactly when the rules above allow it.
+  It changes no other household's line.
+- A line that's put straight back is never refused, and leaves every line, balloon, stone and drying
+  time as it was.
+
+Drying (forecast.stet):
+
 - No load starts drying while it's dripped on. It starts at noon, or at the very minute that a load
   above it is dry, and takes exactly its drying time. No time depends on the order in which the
-  lines went up (forecast.stet).
-- A load is marked as in a circle exactly when a chain of drips leads from it back to itself, and
-  its circle names just the neighbors on such chains. A load never dries exactly when it's in a
-  circle, or a circle's drips reach it (forecast.stet).
+  lines went up.
+- A load is in a circle exactly when a chain of drips leads from it back to itself, and its circle
+  has just the neighbors on such chains. A load never dries exactly when it's in a circle, or a
+  circle's drips reach it.
 - A load waits forever for exactly those that drip right on it and never dry. There's at least one
-  if it never dries itself, and none if it does (forecast.stet).
-- A load is stained exactly when it's white and red washing drips on it. The neighbor who's blamed
-  has red washing that drips right on it (forecast.stet).
-- Working out those times, circles and stains always ends, and never panics (forecast.stet).
-- Given those times and a valley's sunset and best time, the pegs are awarded as above (score.stet).
-- Recording a valley's lines keeps the most pegs that it has earned, and changes no other valley
-  (saved.stet).
-- Given the entries that were found in a damaged save, no valley has fewer pegs than its entry. It
-  has just that entry's lines and pegs unless another has its number, and starts afresh if it has
-  none (salvage.stet). Finding the entries is only tested.
+  if it never dries itself, and none if it does.
+- A load turns pink exactly when it's white and red washing drips right on it. The neighbor who's
+  blamed owns such washing.
+- Working out those times, circles and stains always ends, and never crashes.
 
-The proofs stop at those functions' answers. No claim says what the page passes to them, what it
-draws or says of their answers, or what the browser keeps. Nor does any say that a valley's good
-lines come back if they were saved with one that breaks the rules.
+Pegs and hints (score.stet, hints.stet):
+
+- The pegs are awarded as the rules say, going by the valley's sunset and best time. That the best
+  time really is the best, and can be reached, is only tested.
+- If a hint suggests a step, the rules allow it. It's only tested that a step is suggested whenever
+  one is needed, that the steps lead to three pegs, and that "These lines can't be bettered" is true.
+
+Saves (valley.stet, rigging.stet, saved.stet, salvage.stet):
+
+- Whatever a save holds, each line that's hung from it joins two hooks of its valley, and carries its
+  own home's washing. Only what that valley offers is tied on.
+- If a save is read back unchanged, its lines come back just as they were, with their balloons and
+  stones. That good lines come back when they're saved with one that breaks the rules is only tested.
+- Adding a valley's lines to the save keeps the most pegs that it has earned, and changes no other
+  valley. Two tabs that save at once can still lose a change, as "What can still be lost" says.
+- In a damaged save, a valley with one entry gets just that entry's lines and pegs. One with several
+  gets no fewer pegs than any of them, and one with none starts afresh. Finding and reading the
+  entries is only tested.
 
 ## What's checked at run time
 
