@@ -58,3 +58,61 @@ I tried these gaps that README.md names, and don't count them as bugs.
   illegal line before good ones.
 
 I didn't try other browsers, a real phone, or earlier versions of the page.
+
+## 2027-01-09, of ab28699
+
+A second look at the same code, where the review above didn't go. I found one more bug, again on
+phones. The two above are still open. I used the built page in Chromium, with emulated phones.
+
+### Bug
+
+**3. Scrolling with a finger on the map drops what's in hand, and erases a refusal unread.**
+
+It matters wherever the map doesn't fit the screen, as on a phone that's held sideways or zoomed in.
+
+- Input: open First Wash on a touch screen of 844 by 390 pixels, or 667 by 375. Tap Cleo's hook at
+  28. Bruno's 32 is off the screen, so swipe up on the grass until it shows, and tap it.
+- Right answer: Cleo's line becomes 28–32. README.md says to pick one hook and then the other "by
+  mouse, finger or keyboard", and scrolling isn't a move. At 844 by 390, that's what happens if the
+  swipe is in the margin beside the map.
+- What it did: the swipe dropped Cleo's rope with no message. The tap on 32 picked up Bruno's, and no
+  line changed.
+- It's the same upright at 390 by 844, zoomed in twice over: tap 37, slide the map to 49 and tap
+  that. Nothing is hung, and the page says "Dov has no washing today."
+- A balloon is dropped too. In Fair 1 at 844 by 390, take down Elke's line, tap Balloon, swipe down
+  on the map and tap 20. That picks up Cleo's rope, and the balloon stays in the stall.
+- For the refusal, scroll First Wash at 844 by 390 until 37 and 32 show, and join them by tapping or
+  dragging. "Too short: Ada's white shirts need 45 m, and this is 41 m." is 250 pixels below the
+  screen. It should still be there after a swipe on the map brings it into view, since README.md says
+  that a refusal is shown below the map. By then it reads "Join a hook at a home with a basket…".
+
+### For the owner to decide
+
+- Should the limit on versions from before the fair cover the other valleys' pegs too? I earned three
+  in First Wash, changed a line in Fair 1, put cdfc05b back and took down one line. Back in today's
+  version, First Wash had no pegs, and there was no message. The old text was in "laundry.unread".
+  README.md only warns of the fair's entries, which is all that 9a5e29c lost.
+- Should a click right on a rope count for more than a hook nearby? In Fair 5, hang 31–38 and 18–47,
+  pick a stone, and click Cleo's glowing rope just above the hook at 18. The stone goes on Ada's line,
+  even at 1920 by 1000, where the click is 11 pixels clear of the hook. If 18 is free, the stone is
+  dropped.
+- Should Backspace take down what's in hand? It does nothing, even when the browser says that it's
+  on a Mac. How to play says "Delete" there, which is what a Mac's Backspace key is labeled.
+
+### What I tried, and found right
+
+- Four earlier versions (6ee50c6, cdfc05b, 9a5e29c and 3186586). Each one's pegs carry over. Left open
+  beside today's version, none of them cost it the fair's lines or pegs. The two that take those for
+  damage saved nothing, which is safer than README.md says.
+- All 991 made-up valleys, read off the page. A separate search of their 114,182 riggings agreed with
+  every best time. None took over 0.15 seconds to open or to give its first hint.
+- A killed browser that came back with three tabs, was killed again at once, or had its clock set back
+  an hour. No peg was lost. Also Back to a cached page and a frozen tab, after another tab had played,
+  and storage that was blocked, or cleared during play.
+- A save of 300 KB, with all 991 made-up valleys. A move took under 0.1 seconds, and Valleys 0.7.
+- 4,500 random mouse and key events in nine valleys, with Undo, Redo, Hint, Delete, P and resizing in
+  mid-drag. Nothing crashed, and at each check the page agreed with its save.
+- The afternoon's slider with shortcuts, Caps Lock, a Russian keyboard, odd valley numbers and dark
+  mode. High contrast can be played, though it loses the bars and the hooks' colors.
+
+I didn't try other browsers, a real phone or a screen reader.
