@@ -1,9 +1,9 @@
 // Putting a line back. The first five tests are the ticket's cases, with its owner's times.
-import test_tabs { BrowserTab, css, open_tab, wait }
+import test_tabs { BrowserTab, css, open_tab }
 import ./hand { open_phone }
 import ./player {
   advice, fair_one_solved, free, hook, join, open_knots, open_valley, pegs_on_course,
-  stacked_valley, tied, tied_on, times,
+  stacked_valley, take_down, tap_calmly, tied, tied_on, times,
 }
 import ./solver { all_riggings }
 import ./valley { Knots }
@@ -17,7 +17,6 @@ pub fn offers(tab: BrowserTab) -> List<Text> {
 }
 
 fn button_of(owner: Neighbor) -> Text { css(".load[data-owner={owner.name}] .put-back") }
-fn take_down(owner: Neighbor) -> Text { css(".load[data-owner={owner.name}] > button") }
 
 test "Bruno's line is taken down and put back, and stays on offer while Ada's is moved" {
   tab = open_tab("/")
@@ -189,12 +188,6 @@ test "where there are two balloons, either will do, and a refusal names both the
   tab.click(take_down(:dov))
   tab.click(button_of(:ada))
   expect tied_on(tab) == ["ada balloon", "bruno balloon"]
-}
-
-// Scrolling can bring the next button to the last one's spot, where a quick tap is a double one.
-fn tap_calmly(tab: BrowserTab, target: Str) {
-  wait(1s)
-  tab.tap(target)
 }
 
 test "a finger can put a line back, and a phone shows a refusal in that row alone" {

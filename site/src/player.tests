@@ -1,6 +1,6 @@
 // What a player does and sees, for the page's tests.
 import json
-import test_tabs { BrowserTab, TabStorageArea, css, open_tab }
+import test_tabs { BrowserTab, TabStorageArea, css, open_blank_tab, open_tab, wait }
 import ./valley { Knots, Neighbor, Trinket }
 
 // No two hooks in a valley have the same height.
@@ -83,3 +83,27 @@ pub fn tied_on(tab: BrowserTab) -> List<Text> {
 }
 
 pub fn free(tab: BrowserTab) -> List<Text> { tab.texts(css(".stall .free")) }
+
+// Closes the tab, and opens its game again on a touch screen of this size.
+pub fn move_to_phone(tab: BrowserTab, width: Int, height: Int) -> BrowserTab {
+  tab.close()
+  phone = open_blank_tab()
+  phone.add_touch_screen()
+  phone.resize(width, height)
+  phone.visit("/")
+  phone.set_frame_rate(4)
+  phone
+}
+
+// Scrolls until the target's top is this far down the screen, or the page will go no further.
+pub fn scroll_to(tab: BrowserTab, target: Str, top: F64) {
+  tab.scroll_by(css("main"), 0.0, tab.bounding_box(target).y - top)
+}
+
+// Scrolling can bring the next button to the last one's spot, where a quick tap is a double one.
+pub fn tap_calmly(tab: BrowserTab, target: Str) {
+  wait(1s)
+  tab.tap(target)
+}
+
+pub fn take_down(owner: Neighbor) -> Text { css(".load[data-owner={owner.name}] > button") }
