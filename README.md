@@ -40,6 +40,8 @@ It's written in Stet, whose pages are experimental. It has only been tried in Ch
   filled in once it's tied.
 - On a phone of 390 by 844 pixels, the whole map and each load's time are on the screen at once. The
   times are in a row below the map, where one that's after sunset is "too late".
+- A tap on a button does what that button said, at any size and scroll. So the page keeps still from
+  a press until its click, or until it turns into a drag or a scroll. The afternoon's clock waits too.
 - Starting the afternoon ends a hint, which only comes back when Hint is pressed again.
 - A number is always the same valley, since saved lines and pegs rely on that.
 - Lines and pegs outlast a crash of the browser. Another tab only interrupts this one, and clears

@@ -26,6 +26,9 @@
   gap: 0.3rem 1rem;
   min-height: 10.75rem;
   padding: 0.4rem 1rem;
+
+  /* Or the browser would scroll the page to follow whatever moves in the side view. */
+  overflow-anchor: none;
 }
 
 .playing { align-content: start; padding-block: 0.6rem }

@@ -20,6 +20,7 @@ view Page() {
     class="page light"
     class.fair={not game.valley.offers.is_empty()}
     on.keydown={keys.press(event)}
+    on.pointerdown={hand.keep_page_still(event)}
   >
     <toolbar.Toolbar/>
     <div class="column">

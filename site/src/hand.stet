@@ -16,6 +16,9 @@ const reach = 42.0
 // How many pixels a finger may roll during a tap. On a phone, that can take it out of reach.
 const tap_wobble = 12.0
 
+// How long after a finger lifts its click may still come. A phone may wait for a second tap first.
+const click_delay = 500ms
+
 var picked: Hook? = none
 var aim: Hook? = none
 pub var pointer: Place? = none
@@ -35,7 +38,7 @@ var pressed: Press? = none
 var has_dragged = false
 
 // What's proved of `tying.attempt` is for hooks of the valley that's being played.
-tested claim every held in [@picked, @aim] {
+tested claim every held in [@picked, @aim, @preview.aim] {
   if held is some(hook) { game.valley.hooks().has(hook) }
 }
 
@@ -57,12 +60,44 @@ pub var complaint: Text? = none
 // The household whose line was last tied or pointed at.
 var last_watched: Neighbor? = none
 
+data Preview { aim: Hook?, aimed_shift: Shift?, last_watched: Neighbor? }
+
+// A new preview can move the buttons, and a click goes to whichever is there when the press ends. So
+// the page goes on showing the preview that it had when the press began.
+var preview_at_press: Preview? = none
+
+live preview = @preview_at_press
+  else Preview { aim: @aim, aimed_shift: @aimed_shift, last_watched: @last_watched }
+
+pub live is_page_still = @preview_at_press is not none
+
+// A finger or a mouse went down anywhere on the page.
+pub action keep_page_still(event: PointerEvent) {
+  restart if running
+
+  if event.button == 0 and not is_stray(event) { @preview_at_press = @preview }
+
+  // This is for a press that leads to no click.
+  await Window.wait_for(["pointerup", "contextmenu", "blur"])
+  await sleep(click_delay)
+  let_page_move()
+}
+
+task end_stillness {
+  loop {
+    await Window.wait_for(["click", "pointercancel"])
+    let_page_move()
+  }
+}
+
+fn let_page_move() { @preview_at_press = none }
+
 pub live anchor = @picked.map(hook => tying.anchor_for(game.rigging, hook))
 
 // What would happen if what's in hand were tied where it's aimed.
-pub live trial = if @aimed_shift is some(shift) {
+pub live trial = if @preview.aimed_shift is some(shift) {
   some(tying.attempt_shift(game.rigging, shift))
-} else if @aim is some(hook) {
+} else if @preview.aim is some(hook) {
   attempt_at(hook)
 } else {
   none
@@ -78,7 +113,7 @@ pub live fates = if @trial is some(:allowed(_, rigging)) {
 // The line that's shown from the side, and those that may cross it. A shift can bend two at once.
 pub live watched = line_to_watch()
 
-pub live lines_in_view = if @aimed_shift is some(shift) {
+pub live lines_in_view = if @preview.aimed_shift is some(shift) {
   shift.outcome(game.rigging.lines)
 } else {
   game.rigging.lines
@@ -91,7 +126,7 @@ fn line_to_watch() -> Line? {
   }
 
   lines = game.rigging.lines
-  lines.first_where(line => line.owner() == @last_watched) else try lines.last()
+  lines.first_where(line => line.owner() == @preview.last_watched) else try lines.last()
 }
 
 pub fn watch(owner: Neighbor) { @last_watched = owner }
@@ -129,6 +164,7 @@ pub fn let_go() {
 fn empty_hand() {
   (@picked, @carried) = (none, none)
   look_away()
+  let_page_move()
 }
 
 // A click on a hook, or Enter or Space.
@@ -155,6 +191,7 @@ pub fn choose_trinket(hold: Hold, is_by_pointer: Bool) {
 
 fn pick_up(hook: Hook) {
   afternoon.leave()
+  let_page_move()
   (@picked, @aim, @carried, @aimed_shift, @complaint) = (hook, none, none, none, none)
 }
 
@@ -221,6 +258,9 @@ pub fn press(handle: Handle, event: PointerEvent) {
 
 pub fn move_to(at: Place, event: PointerEvent) {
   if is_stray(event) { return }
+
+  // A mouse that was pressed on the grass can still aim.
+  if @pressed is none and not event.touch { let_page_move() }
   watch_line_near(at)
   if @pressed is some(held)
       and not @has_dragged

@@ -1,6 +1,11 @@
-.profile { flex: 1.9 1 19rem; max-width: 30rem; margin: 0 }
+.profile { flex: 1.9 1 19rem; max-width: 30rem; margin: 0; container-type: inline-size }
 svg { display: block; width: 100% }
 figcaption { color: var(--faint-ink); font-size: 0.72rem; line-height: 1.3; text-align: center }
+
+/* A bent line's caption may take two rows. Every line's has room for that, so the list stays put. */
+@container (width < 24rem) {
+  :global(.fair) figcaption { min-height: 2lh; align-content: end }
+}
 
 .sky { fill: #e3f1f6 }
 .rock { fill: #d6c9ad }

@@ -123,7 +123,7 @@ fn ups_and_downs() -> BrowserTab {
 test "a mouse that passes down the list moves no button, whatever it brings into the side view" {
   set_time_limit(3m)
   tab = ups_and_downs()
-  tab.resize(each(320, 360, 600), 640)
+  tab.resize(each(320, 360, 600), 720)
   for top in [100.0, -20.0, -60.0] {
     scroll_to(tab, css(".profile svg"), top)
     before = tab.bounding_boxes(css(".load button"))
@@ -168,7 +168,9 @@ test "the afternoon neither moves nor replaces a button that's under a finger" {
   scroll_to(tab, "Pause", 300.0)
   buttons = css(".controls button, .load button")
   for _ in 0..6 {
+    time = tab.texts(css("time"))
     wait(1500ms)
+    expect tab.texts(css("time")) != time
     before = (tab.texts(buttons), tab.bounding_boxes(buttons))
     tab.finger_down("Pause", 10.0, 10.0)
     wait(3s)
@@ -179,5 +181,17 @@ test "the afternoon neither moves nor replaces a button that's under a finger" {
   tab.finger_down("Skip to sunset", 10.0, 10.0)
   wait(30s)
   tab.finger_up()
+  expect tab.is_visible("A perfect wash day")
+}
+
+test "the afternoon goes on after a touch of two fingers, which leads to no click" {
+  tab = great_wash_on_phone(390, 664)
+  tab.press_in("Start the afternoon", "enter")
+  for finger in [1, 2] {
+    tab.finger_down(css(".air"), 300.0 * F64(finger), 650.0, finger: finger)
+  }
+
+  for finger in [1, 2] { tab.finger_up(finger: finger) }
+  wait(30s)
   expect tab.is_visible("A perfect wash day")
 }

@@ -51,7 +51,9 @@ view Row(home: Home, load: Load, fates: List<Fate>) {
     class.watched={hand.watched?.owner() == home.owner}
     data-owner={home.owner.name}
     style.--color={home.owner.color}
-    on.pointerenter={hand.watch(home.owner)}
+    // A finger only enters as it lands, when the page has to keep still for its tap.
+    on.pointerenter={if not event.touch { hand.watch(home.owner) }}
+    on.pointerup={if event.touch { hand.watch(home.owner) }}
   >
     <clothes.Badge washing={load.washing} is_pink={@fate?.stained_by is not none}/>
     <div class="details">
