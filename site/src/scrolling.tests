@@ -1,7 +1,8 @@
 // Scrolling or zooming alone never changes a line, what's in hand or a refusal.
 import test_tabs { BrowserTab, css, open_tab }
 import ./player {
-  advice, hook, move_to_phone, scroll_to, take_down, tap_calmly, tied, tied_on, times,
+  advice, fair_one_solved, hook, move_to_phone, scroll_to, take_down, tap_calmly, tied, tied_on,
+  times,
 }
 
 with test_tabs
@@ -66,4 +67,79 @@ test "a balloon outlasts a swipe from the stall to a line" {
   tap_calmly(tab, hook(20))
   expect tied_on(tab) == ["cleo balloon"]
   expect times(tab) == ["2:30 pm", "1:30 pm", "In the basket", "3:30 pm"]
+}
+
+// What a player can be in the middle of.
+type Scene = rope | refused_rope | refused_drag | balloon | refused_balloon | refused_put_back
+
+fn set_scene(tab: BrowserTab, scene: Scene) {
+  taps: List<Text> = match scene {
+    :rope => [hook(41)]
+    :refused_rope => [hook(41), hook(53)]
+    :refused_drag => []
+    :balloon => [css(".grip")]
+    :refused_balloon => [css(".grip"), hook(56)]
+    :refused_put_back => [take_down(:ada), "Balloon", hook(22), css(".put-back")]
+  }
+
+  for target in taps { tap_calmly(tab, target) }
+
+  if scene == :refused_drag {
+    tab.finger_down(hook(41), 10.0, 10.0)
+    tab.finger_move(hook(53), 10.0, 10.0)
+    tab.finger_up()
+  }
+
+  expect tab.count(css(".advice.warning")) == if scene is :rope | :balloon { 0 } else { 1 }
+}
+
+// Somewhere for a finger to land. The first three are on the grass, a rope and just beside a hook.
+fn landing_spots(tab: BrowserTab) -> List<(Text, F64, F64)> {
+  spots: List<(Text, F64, F64)> = [
+    (css(".air"), 500.0, 620.0),
+    (css(".air"), 700.0, 410.0),
+    (css(".air"), 820.0, 485.0),
+    (css(".stall"), 20.0, 20.0),
+    (css(".take-off"), 20.0, 20.0),
+    (css(".advice"), 20.0, 10.0),
+    (css(".load[data-owner=cleo]"), 100.0, 10.0),
+    (take_down(:elke), 14.0, 14.0),
+  ]
+
+  spots.filter(spot => tab.count(spot.0) == 1)
+}
+
+fn all_there_is(tab: BrowserTab) -> (Text, Text?, Int) {
+  (tab.screen(), tab.stored(:unsent, "laundry"), tab.count(css(".loose, .willing, .in-hand")))
+}
+
+test "no swipe, pinch or turn of the wheel changes anything, wherever it starts and whatever is going on" {
+  set_time_limit(5m)
+  tab = move_to_phone(fair_one_solved(), 390, 664)
+  set_scene(tab, Scene.all[each(0..Scene.all.size)])
+  before = all_there_is(tab)
+  tab.scroll_by(css("main"), 0.0, 50.0)
+  expect all_there_is(tab) == before
+  for (target, x, y) in landing_spots(tab) {
+    // On the map, a second finger makes it a pinch.
+    for is_pinch in [false, true][..if target == css(".air") { 2 } else { 1 }] {
+      tab.finger_down(target, x, y)
+      if is_pinch { tab.finger_down(target, 400.0, 680.0, finger: 2) }
+      tab.finger_move(target, x, y - 150.0)
+      expect all_there_is(tab) == before
+      if is_pinch { tab.finger_up(finger: 2) }
+      tab.finger_up()
+      expect all_there_is(tab) == before
+    }
+  }
+}
+
+test "a touch on a hook that's interrupted before it's a drag leaves the rope in hand" {
+  tab = move_to_phone(open_tab("/"), 390, 844)
+  tap_calmly(tab, hook(37))
+  tab.finger_down(hook(49), 10.0, 10.0)
+  tab.cancel_touch()
+  expect in_hand(tab) == ["37"] and tied(tab) == "12 60"
+  tap_calmly(tab, hook(49))
+  expect tied(tab) == "12 37 49 60"
 }
