@@ -42,6 +42,9 @@ It's written in Stet, whose pages are experimental. It has only been tried in Ch
   times are in a row below the map, where one that's after sunset is "too late".
 - A tap on a button does what that button said, at any size and scroll. So the page keeps still from
   a press until its click, or until it turns into a drag or a scroll. The afternoon's clock waits too.
+- Scrolling or zooming alone never changes a line, what's in hand or a refusal. A tap on the grass
+  lets go, and so does a drag that's interrupted, which ties nothing. A finger that lands on a hook,
+  a balloon or a stone drags it, and doesn't scroll or zoom.
 - Starting the afternoon ends a hint, which only comes back when Hint is pressed again.
 - A number is always the same valley, since saved lines and pegs rely on that.
 - Lines and pegs outlast a crash of the browser. Another tab only interrupts this one, and clears

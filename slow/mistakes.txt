@@ -194,7 +194,7 @@ board | hand | A hook is drawn in the wrong place
 + {@at.y * 100.0 / picture_height + 2.0}
 
 board | hand | A canceled touch keeps the rope
-- on.pointercancel={hand.let_go()}
+- on.pointercancel={hand.interrupt(event)}
 + on.pointercancel={hand.release(event)}
 
 hand | hand | A click beside a hook doesn't tie the rope
@@ -250,7 +250,7 @@ game | session | A tab takes its own lines for another tab's
 +   _ = knots
 
 hand | hand | A stray finger that lifts takes the aim away
--   if not is_stray(event) { look_away() }
+-   if can_aim(event) { look_away() }
 +   if event.id >= 0 { look_away() }
 
 hand | hand | A short drag is taken for a tap

@@ -19,7 +19,7 @@ pub view Board() {
     class="playground"
     on.pointermove={hand.move_to(place_of(event), event)}
     on.pointerup={hand.release(event)}
-    on.pointercancel={hand.let_go()}
+    on.pointercancel={hand.interrupt(event)}
     on.pointerleave={hand.leave_map(event)}
   >
     <ValleyMap/>

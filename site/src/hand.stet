@@ -250,6 +250,13 @@ fn on_screen(event: PointerEvent) -> Place { Place { x: event.client_x, y: event
 
 fn is_stray(event: PointerEvent) -> Bool { @pressed is some(held) and held.pointer_id != event.id }
 
+live is_dragging = @pressed is not none and @has_dragged
+
+// A finger only aims while it drags. Otherwise it's tapping, scrolling or zooming.
+pub fn can_aim(event: PointerEvent) -> Bool {
+  not is_stray(event) and (@is_dragging or not event.touch)
+}
+
 pub fn press(handle: Handle, event: PointerEvent) {
   if event.button != 0 or is_stray(event) { return }
   (@pressed, @has_dragged) =
@@ -258,16 +265,17 @@ pub fn press(handle: Handle, event: PointerEvent) {
 
 pub fn move_to(at: Place, event: PointerEvent) {
   if is_stray(event) { return }
-
-  // A mouse that was pressed on the grass can still aim.
-  if @pressed is none and not event.touch { let_page_move() }
-  watch_line_near(at)
   if @pressed is some(held)
       and not @has_dragged
       and held.on_screen.distance_to(on_screen(event)) > tap_wobble {
     start_drag(held.handle, at)
   }
 
+  if not can_aim(event) { return }
+
+  // A mouse that was pressed on the grass goes on aiming.
+  if @pressed is none { let_page_move() }
+  watch_line_near(at)
   if @picked is not none { (@pointer, @aim) = (at, hook_near(at)) }
   if @carried is not none {
     @pointer = at
@@ -333,6 +341,12 @@ pub fn release(event: PointerEvent) {
   empty_hand()
 }
 
+// The browser took the pointer away, as it does to scroll or zoom. Only a drag is lost by that.
+pub fn interrupt(event: PointerEvent) {
+  if is_stray(event) { return }
+  if @is_dragging { let_go() } else { @pressed = none }
+}
+
 // A click on the map that missed every button still ties what's in hand, if it's aimed at
 // something.
 pub fn click_at(at: Place) {
@@ -342,7 +356,7 @@ pub fn click_at(at: Place) {
 }
 
 pub fn leave_map(event: PointerEvent) {
-  if not is_stray(event) { look_away() }
+  if can_aim(event) { look_away() }
 }
 
 // The pointer left the map, or the focus left a hook, so a trial mustn't go on showing.

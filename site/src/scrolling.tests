@@ -118,11 +118,10 @@ test "no swipe, pinch or turn of the wheel changes anything, wherever it starts 
   tab = move_to_phone(fair_one_solved(), 390, 664)
   set_scene(tab, Scene.all[each(0..Scene.all.size)])
   before = all_there_is(tab)
-  tab.scroll_by(css("main"), 0.0, 50.0)
-  expect all_there_is(tab) == before
   for (target, x, y) in landing_spots(tab) {
     // On the map, a second finger makes it a pinch.
     for is_pinch in [false, true][..if target == css(".air") { 2 } else { 1 }] {
+      scroll_to(tab, target, 200.0)
       tab.finger_down(target, x, y)
       if is_pinch { tab.finger_down(target, 400.0, 680.0, finger: 2) }
       tab.finger_move(target, x, y - 150.0)

@@ -60,7 +60,7 @@ view TakeOffButton(kind: Trinket) {
     on.focus={hand.aim_at_stall()}
     on.blur={hand.look_away()}
     on.pointermove={
-      hand.aim_at_stall()
+      if hand.can_aim(event) { hand.aim_at_stall() }
       event.stop_propagation()
     }
   >
