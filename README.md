@@ -87,6 +87,9 @@ the pegs are this page's choices.
   holds only one.
 - Tying one on, moving it to another line and taking it off are each one step, which is judged only
   by how it ends. If two lines would touch, it's refused, names both owners and changes nothing.
+- One rule says which line is meant, for a click, a tap, a drag and the preview alike. Right on a
+  hook, or on a tied balloon or stone, it's the line that's tied to that, and none for a free hook.
+  Anywhere else it's the nearest rope within 4.2 m on the map.
 - A household's line keeps its balloon or stone however it's restrung, even if both ends move at
   once, and is judged with it on. Taking the line down frees it.
 - Each step is a change to the lines, for Undo, Start over, hints, the afternoon, saving and other

@@ -36,7 +36,7 @@ view ValleyMap() {
       viewBox="0 0 {picture_width} {picture_height}"
       role="presentation"
       aria-hidden="true"
-      on.click={hand.click_at(place_of(event))}
+      on.click={hand.click_at(place_of(event), event)}
     >
       <sunlight.Shadows fates={hand.fates} progress={afternoon.progress}/>
       if afternoon.progress > 0.85 { <sunlight.Lamps homes={game.valley.homes}/> }
@@ -102,6 +102,7 @@ view TrinketButton(tied: Tied) {
   live hold = Hold { trinket: tied.trinket, from: tied.line.owner() }
 
   <button
+    id="grip-{tied.line.owner().name}"
     class="grip plain"
     style.left="{tied.at.x * 100.0 / picture_width}%"
     style.top="{tied.at.y * 100.0 / picture_height}%"

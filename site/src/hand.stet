@@ -1,5 +1,6 @@
 // What's in the player's hand. They can pick two hooks in turn, or drag from one to the other, and
 // take a balloon or a stone to a line in the same ways.
+import page
 import ./afternoon
 import ./forecast { forecast }
 import ./game
@@ -10,7 +11,8 @@ import ./trinkets
 import ./tying { Attempt }
 import ./valley { Hook, Line, Neighbor, Trinket }
 
-// How near to a hook the pointer has to be, in the picture's units, for the rope to jump to it.
+// How near the pointer has to be, in the picture's units, for a rope to jump to a hook, or a trinket
+// to a rope.
 const reach = 42.0
 
 // How many pixels a finger may roll during a tap. On a phone, that can take it out of reach.
@@ -281,7 +283,7 @@ pub fn move_to(at: Place, event: PointerEvent) {
     @pointer = at
     @aimed_shift = if is_dragged_to_stall(at, event) {
       shift_to(none)
-    } else if owner_near(at) is some(owner) {
+    } else if owner_near(at, event) is some(owner) {
       shift_to(owner)
     } else {
       none
@@ -307,18 +309,31 @@ fn is_dragged_to_stall(at: Place, event: PointerEvent) -> Bool {
     and 0.0 <= event.x <= event.width
 }
 
-// Whose line a trinket would go to from here. It's what a click would choose, so the buttons come
-// first.
-fn owner_near(at: Place) -> Neighbor? {
-  if hook_near(at) is some(hook) { return game.rigging.line_on(hook)?.owner() }
-  if game.tied.first_where(it => it.at.distance_to(at) <= trinkets.radius) is some(it) {
-    return it.line.owner()
+// Whose line a trinket would go to from here. Right on a hook or a tied trinket, it's what a click on
+// that would choose. Anywhere else it's the nearest rope in reach.
+fn owner_near(at: Place, event: PointerEvent) -> Neighbor? {
+  for hook in game.valley.hooks() {
+    if is_on_button("#hook-{hook.at.height}", event) { return game.rigging.line_on(hook)?.owner() }
+  }
+
+  for it in game.tied {
+    owner = it.line.owner()
+    if is_on_button("#grip-{owner.name}", event) or it.at.distance_to(at) <= trinkets.radius {
+      return owner
+    }
   }
 
   game.rigging.lines
     .filter(line => distance_to(line, at) <= reach)
     .min_by(line => distance_to(line, at).ordered_bits())
     ?.owner()
+}
+
+// The map's buttons are round. They're measured, since they don't shrink with the map on a phone.
+fn is_on_button(selector: Str, event: PointerEvent) -> Bool {
+  box = page.rect(selector) else return false
+  middle = Place { x: box.x + box.width / 2.0, y: box.y + box.height / 2.0 }
+  middle.distance_to(on_screen(event)) <= box.width / 2.0
 }
 
 fn distance_to(line: Line, at: Place) -> F64 {
@@ -349,9 +364,9 @@ pub fn interrupt(event: PointerEvent) {
 
 // A click on the map that missed every button still ties what's in hand, if it's aimed at
 // something.
-pub fn click_at(at: Place) {
+pub fn click_at(at: Place, event: PointerEvent) {
   watch_line_near(at)
-  if @carried is not none and owner_near(at) is some(owner) { return put_on(owner) }
+  if @carried is not none and owner_near(at, event) is some(owner) { return put_on(owner) }
   if @picked is not none and hook_near(at) is some(hook) { tie_to(hook) } else { let_go() }
 }
 
