@@ -40,6 +40,8 @@ It's written in Stet, whose pages are experimental. It has only been tried in Ch
   filled in once it's tied.
 - On a phone of 390 by 844 pixels, the whole map and each load's time are on the screen at once. The
   times are in a row below the map, where one that's after sunset is "too late".
+- From 320 pixels wide up, with or without touch, the page never slides sideways. On a touch screen,
+  each of the toolbar's buttons is at least 44 pixels wide and high.
 - A tap on a button does what that button said, at any size and scroll. So the page keeps still from
   a press until its click, or until it turns into a drag or a scroll. The afternoon's clock waits too.
 - Scrolling or zooming alone never changes a line, what's in hand or a refusal. A tap on the grass

@@ -1,4 +1,4 @@
-.controls { display: flex; gap: 0.4rem }
+.controls { display: flex; flex-wrap: wrap; gap: 0.4rem }
 .controls button { flex: 1 1 auto; white-space: nowrap }
 
 .clock { display: flex; align-items: center; gap: 0.75rem; width: 100% }
