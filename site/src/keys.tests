@@ -37,3 +37,29 @@ test "How to play names both keys" {
   tab.press_in("How to play", "enter")
   expect tab.texts(css(".help kbd")).has("Delete") and tab.texts(css(".help kbd")).has("Backspace")
 }
+
+// Taking off Ada's balloon is refused, since her line would then touch Fritz's.
+test "whatever is in hand, Backspace leaves the page and the save just as Delete does" {
+  set_time_limit(2m)
+  picks: List<Text> = match each(0..7) {
+    0 => []
+    1 => [hook(41)]
+    2 => [hook(53)]
+    3 => [hook(30)]
+    4 => [hook(20), hook(22)]
+    5 => ["The balloon on Ada's line"]
+    else => [player.take_down(:ada), "Balloon"]
+  }
+
+  var outcomes = List<(Text, Text?)>()
+  for key in ["delete", "backspace"] {
+    tab = player.fair_one_solved()
+    for target in picks { tab.press_in(target, "enter") }
+
+    tab.press(key)
+    outcomes.push((tab.screen(), tab.stored(:unsent, "laundry")))
+    tab.close()
+  }
+
+  expect outcomes[0] == outcomes[1]
+}
