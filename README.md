@@ -15,7 +15,8 @@ put it back.
 
 At the fair, a balloon or a stone bends a line. Drag one from the stall below the map to a line, or
 pick it and then the line or either of its hooks. Pick one that's tied to move it. To take it off,
-drag it back to the stall, or pick it and press "Take it off" or Delete.
+drag it back to the stall, or pick it and press "Take it off". Delete and Backspace both take down
+the line, balloon or stone that's in hand.
 
 It's written in Stet, whose pages are experimental. It has only been tried in Chromium.
 

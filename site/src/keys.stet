@@ -13,6 +13,7 @@ const commands: List<Command<Shortcut>> = [
     label: "Take down the line, balloon or stone in hand",
     keys: "delete",
   },
+  Command { id: Shortcut.take_down, label: "The same as Delete", keys: "backspace" },
   Command { id: Shortcut.undo, label: "Undo", keys: "mod+z" },
   Command { id: Shortcut.redo, label: "Redo", keys: "mod+shift+z" },
   Command { id: Shortcut.hint, label: "Hint", keys: "h" },
