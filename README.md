@@ -44,7 +44,8 @@ It's written in Stet, whose pages are experimental. It has only been tried in Ch
 - From 320 pixels wide up, with or without touch, the page never slides sideways. On a touch screen,
   each of the toolbar's buttons is at least 44 pixels wide and high.
 - A tap on a button does what that button said, at any size and scroll. So the page keeps still from
-  a press until its click, or until it turns into a drag or a scroll. The afternoon's clock waits too.
+  a press until its click, or until it turns into a drag or a scroll. Even the afternoon's clock
+  waits.
 - Scrolling or zooming alone never changes a line, what's in hand or a refusal. A tap on the grass
   lets go, and so does a drag that's interrupted, which ties nothing. A finger that lands on a hook,
   a balloon or a stone drags it, and doesn't scroll or zoom.
@@ -59,8 +60,10 @@ It's written in Stet, whose pages are experimental. It has only been tried in Ch
   afresh. A tab that was already open keeps what it had read.
 - The page then says that some progress couldn't be read, until the next change is saved. That sets
   the damaged text aside in the browser, as "laundry.unread", though an earlier version's save stays
-  where it is. A field with an unknown name counts as damage. A saved line that only breaks the
-  rules doesn't, and just stays down.
+  where it is. A saved line that only breaks the rules isn't damage, and just stays down.
+- A misspelled field is damage, and the page says so, but it may cost just that field. With "pegs"
+  misspelled a valley keeps its lines, and with "trinket" a line is bare. The valley only starts
+  afresh if its entry can't be read without the field.
 
 The brief leaves some of this open. The 2 m, the line from one's own home, the limits on waiting and
 the pegs are this page's choices.
@@ -77,7 +80,7 @@ the pegs are this page's choices.
   was. Putting a line back changes no other household's line.
 - So it's refused if one of its hooks has been taken, if it would touch another line, or if no
   balloon or stone of its kind is free. It never goes up bare instead. The refusal names who's in
-  the way and changes nothing, and the row goes on offering the line. The ticket left this open.
+  the way and changes nothing, and the row goes on offering the line.
 - A refusal is shown below the map, and also in the row where the list isn't beside the map.
 - These lines aren't saved, and are forgotten whenever Undo is.
 
@@ -209,6 +212,13 @@ one is made. The proofs about a valley's lines rely on that.
 - Which hooks or line a gesture means, and undo, reloading and saving. Page tests string and bend
   lines by mouse, touch and keyboard, and try interruptions, clumsy taps and a second finger.
   Sessions in two tabs are compared with a plain model after each step (session.tests).
+- That a tap does what its button said. Taps at buttons' very edges, on eight screens and at
+  several scrolls, are compared with the same presses by keyboard (taps.tests).
+- That swipes, pinches and the wheel change nothing that's shown or saved (scrolling.tests).
+- Which line a balloon or stone goes to. Clicks, taps and drags on and around each hook of six fair
+  valleys are compared with a plain model of the rule (aiming.tests).
+- That the page fits nine screens from 320 pixels wide up, at each stage of a game (widths.tests),
+  and that Backspace does what Delete does (keys.tests).
 - What each row offers to put back, by that model and by the ticket's cases. The button is pressed by
   mouse, finger and keyboard, and measured in its row on phones of 390 and 320 pixels, in the same
   valleys as the times (last_lines.tests).
@@ -227,14 +237,11 @@ The scenery and the animations have only been looked at.
 - Browsers have no lock on their storage, so if two tabs save within a few milliseconds, one change
   may be lost.
 - Undo and Put back are forgotten on a reload or a change of valley, and with them any lines that
-  were taken down.
+  were taken down. Start over doesn't ask first.
 - If damage gives two entries the same number, that valley keeps the more pegs, and the lines that
   fit it better. If both sets of lines fit, it may get the wrong one.
 - After a crash, the page may open on a valley that was played a little earlier.
-- A version from before the fair takes the fair's entries for damage. If one is still open in a tab,
-  or is put back, its next save sets them aside as "laundry.unread".
-- Versions that saved in the browser's :local area don't see what's been played since, and once this
-  one has saved, it doesn't see what's played in them.
+- Going back to a version from before the fair may cost any valley's progress.
 
 ## The code
 

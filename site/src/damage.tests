@@ -156,6 +156,16 @@ test "a misspelled name or a repeated number is noticed, and costs no other vall
   expect tied(tab) == "34 63" and pegs(tab) == kept_pegs and is_told(tab)
 }
 
+test "a misspelled field that an entry can do without costs just that field" {
+  entry = `[1001,{"lines":[{"from":20,"to":42,"trinket":"balloon"}],"pegs":2}]`
+  (right, wrong, balloons, kept_pegs) =
+    each((`"trinket"`, `"trinkit"`, 0, 2), (`"pegs"`, `"pigs"`, 1, 0))
+  tab = open_save(save_of("1001", [entry.replace(right, wrong)]))
+  expect tied(tab) == "20 42" and tab.count(css(".trinket")) == balloons and is_told(tab)
+  tab.press_in("Valleys", "enter")
+  expect tab.count(css("[aria-label='The Balloon Seller'] .earned")) == kept_pegs
+}
+
 test "an entry that's a deep nest of brackets doesn't hold the page up" {
   tab = open_save(save_of("2", [first, "[".repeat(50_000) + "]".repeat(50_000), second]))
   expect pegs(tab) == [3, 2, 0] and is_told(tab)
