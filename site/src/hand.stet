@@ -11,8 +11,8 @@ import ./trinkets
 import ./tying { Attempt }
 import ./valley { Hook, Line, Neighbor, Trinket }
 
-// How near the pointer has to be, in the picture's units, for a rope to jump to a hook, or a trinket
-// to a rope.
+// How near the pointer has to be, in the picture's units, for a rope to jump to a hook, or a
+// trinket to a rope.
 const reach = 42.0
 
 // How many pixels a finger may roll during a tap. On a phone, that can take it out of reach.
@@ -64,8 +64,8 @@ var last_watched: Neighbor? = none
 
 data Preview { aim: Hook?, aimed_shift: Shift?, last_watched: Neighbor? }
 
-// A new preview can move the buttons, and a click goes to whichever is there when the press ends. So
-// the page goes on showing the preview that it had when the press began.
+// A new preview can move the buttons, and a click goes to whichever is there when the press ends.
+// So the page goes on showing the preview that it had when the press began.
 var preview_at_press: Preview? = none
 
 live preview = @preview_at_press
@@ -309,8 +309,8 @@ fn is_dragged_to_stall(at: Place, event: PointerEvent) -> Bool {
     and 0.0 <= event.x <= event.width
 }
 
-// Whose line a trinket would go to from here. Right on a hook or a tied trinket, it's what a click on
-// that would choose. Anywhere else it's the nearest rope in reach.
+// Whose line a trinket would go to from here. Right on a hook or a tied trinket, it's what a click
+// on that would choose. Anywhere else it's the nearest rope in reach.
 fn owner_near(at: Place, event: PointerEvent) -> Neighbor? {
   for hook in game.valley.hooks() {
     if is_on_button("#hook-{hook.at.height}", event) { return game.rigging.line_on(hook)?.owner() }
