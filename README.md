@@ -230,7 +230,7 @@ one is made. The proofs about a valley's lines rely on that.
 The scenery and the animations have only been looked at.
 
     stet prove --thorough && stet test --thorough --scripts    # some tests need Chromium
-    slow/plant.py    # plants each mistake of slow/mistakes.txt in a copy, in about 40 minutes
+    slow/plant.py    # plants each mistake of slow/mistakes.txt in a copy, in about 50 minutes
 
 ## What can still be lost
 

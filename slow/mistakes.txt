@@ -360,3 +360,25 @@ timeline | last_lines | Put back names the far hook first
 timeline | last_lines | A refusal of Put back shows in every row that offers one
 - line) == :refused(line, complaint) {
 + line) != :refused(none, complaint) {
+
+# Taps, swipes and keys.
+
+hand | taps | A press that moves the focus changes the page before its click
+- { @preview_at_press = @preview }
++ { @preview_at_press = none }
+
+afternoon | taps | The afternoon goes on under a finger
+- pace = if hand.is_page_still {
++ pace = if hand.is_page_still and @is_over {
+
+hand | scrolling | A scroll lets go of the rope
+-   if @is_dragging { let_go() } else { @pressed = none }
++   let_go()
+
+stall | scrolling | A swipe that starts on Take it off tries that
+- if hand.can_aim(event) { hand.aim_at_stall() }
++ hand.aim_at_stall()
+
+hand | aiming | A hook claims a stone that's just off it
+- <= box.width / 2.0
++ <= box.width
