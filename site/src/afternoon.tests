@@ -1,5 +1,5 @@
 import test_tabs { BrowserTab, css, open_tab, wait }
-import ./player { advice, hook, stacked_valley }
+import ./player { advice, hook, join, stacked_valley }
 
 with test_tabs
 
@@ -69,7 +69,7 @@ test "a neighbor says so when their washing is dry" {
 
 test "Undo in the middle of the afternoon goes back to stringing" {
   tab = stacked_valley()
-  player.join(tab, 28, 52)
+  join(tab, 28, 52)
   tab.click("Start the afternoon")
   expect time_of_day(tab) == "noon"
   tab.click("Undo")

@@ -1,5 +1,5 @@
 import test_tabs { css, open_tab }
-import ./player { hook, open_valley, play_out }
+import ./player { great_wash_solution, hook, open_valley, play_out }
 import ./valley { Neighbor }
 
 with test_tabs
@@ -26,7 +26,7 @@ test "Dov's hooks both have his color, though one is tied to Cleo's line" {
 }
 
 test "the busiest valley fits a phone, and a laptop without scrolling" {
-  tab = open_valley(8, [(58, 15), (25, 24), (26, 47), (34, 35), (49, 45), (36, 62)])
+  tab = open_valley(8, great_wash_solution)
   tab.resize(1280, 800)
   expect tab.bounding_box(css("main")).height <= 800.0
   tab.resize(360, 740)

@@ -1,5 +1,5 @@
 import test_tabs { css, open_tab }
-import ./player { open_knots, open_save, open_valley, play_out, tied }
+import ./player { great_wash_solution, open_knots, open_save, open_valley, play_out, save_of, tied }
 import ./solver
 
 with test_tabs
@@ -23,7 +23,7 @@ test "a valley can be chosen by its number, if there is one" {
 }
 
 test "the eighth valley leads on to the fair" {
-  tab = open_valley(8, [(58, 15), (25, 24), (26, 47), (34, 35), (49, 45), (36, 62)])
+  tab = open_valley(8, great_wash_solution)
   play_out(tab)
   tab.click("Next valley")
   expect tab.texts(css("h2")) == ["Fair 1. The Balloon Seller"]
@@ -52,7 +52,7 @@ test "each fair valley leads on to the next, and the last to the ninth" {
 
 test "with a save from before the fair, its valleys are open and have no pegs, and the rest are as they were" {
   knot = `[4,{"lines":[{"from":41,"to":30},{"from":20,"to":43}],"pegs":3}]`
-  tab = open_save("\{\"last_played\":4,\"valleys\":[{knot},[999,\{\"lines\":[],\"pegs\":2}]]}")
+  tab = open_save(save_of("4", [knot, `[999,{"lines":[],"pegs":2}]`]))
   expect tied(tab) == "20 30 41 43" and tab.count(css(".alert")) == 0
   expect tab.is_visible("And all in by 4:00 pm, the best there is")
   tab.click("Valleys")
@@ -85,7 +85,7 @@ test "a valley that's been begun is listed, and the next is offered" {
 test "the last valley leads nowhere, and keeps its pegs when another is played" {
   valley = valleys.numbered(999)
   best = solver.quickest(valley, valley.best).riggings[0]
-  tab = open_valley(999, best.knots().map(it => (Int(it.from), Int(it.to))))
+  tab = open_knots(999, best.knots())
   play_out(tab)
   expect tab.is_visible("A perfect wash day") and not tab.is_visible("Next valley")
   tab.click("Valleys")

@@ -1,6 +1,6 @@
 // What a player sees and keeps when their save has been damaged.
 import test_tabs { BrowserTab, TabStorageArea, css, open_tab }
-import ./player { join, open_save, open_valley, tied }
+import ./player { join, open_save, open_valley, save_of, tied }
 import ./valleys
 
 with test_tabs
@@ -15,10 +15,6 @@ fn pegs(tab: BrowserTab) -> List<Int> {
   counts = valleys.all[..3].map(valley => tab.count(css("[aria-label='{valley.name}'] .earned")))
   tab.press_in("Close", "enter")
   counts
-}
-
-fn save_of(last_played: Str, entries: [Text]) -> Text {
-  "\{\"last_played\":{last_played},\"valleys\":[{entries.join(",")}]}"
 }
 
 const first: Text = `[1,{"lines":[],"pegs":3}]`

@@ -1,6 +1,6 @@
 import test_tabs { css, open_tab }
 import ./last_lines { offers }
-import ./player { free, hook, open_knots, tied, tied_on }
+import ./player { fair_one_solved, free, hook, open_knots, take_down, tied, tied_on }
 import ./valley { Knots }
 
 with test_tabs
@@ -48,12 +48,12 @@ test "whatever is in hand, Backspace leaves the page and the save just as Delete
     3 => [hook(30)]
     4 => [hook(20), hook(22)]
     5 => ["The balloon on Ada's line"]
-    else => [player.take_down(:ada), "Balloon"]
+    else => [take_down(:ada), "Balloon"]
   }
 
   var outcomes = List<(Text, Text?)>()
   for key in ["delete", "backspace"] {
-    tab = player.fair_one_solved()
+    tab = fair_one_solved()
     for target in picks { tab.press_in(target, "enter") }
 
     tab.press(key)

@@ -2,7 +2,7 @@
 import test_tabs { BrowserTab, css, open_tab }
 import ./hand { open_phone }
 import ./player {
-  advice, fair_one_solved, free, hook, join, open_knots, open_valley, pegs_on_course,
+  advice, fair_one_solved, free, hook, join, open_knots, open_unplayed, open_valley, pegs_on_course,
   stacked_valley, take_down, tap_calmly, tied, tied_on, times,
 }
 import ./solver { all_riggings }
@@ -84,7 +84,7 @@ test "after Start over, every line can be put back" {
 }
 
 test "putting a line back ends a hint, and the offer is lost with a reload or a change of valley" {
-  tab = player.open_save(`{"last_played":4}`)
+  tab = open_unplayed(4)
   tab.click(take_down(:cleo))
   expect times(tab) == ["4:30 pm", "In the basket", "3:30 pm", "2:00 pm"]
   tab.click("Hint")

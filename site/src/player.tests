@@ -40,17 +40,27 @@ pub fn fair_one_solved() -> BrowserTab {
   ])
 }
 
+// The Great Wash's lines for three pegs.
+pub const great_wash_solution: List<(Int, Int)> = [
+  (25, 24), (26, 47), (34, 35), (49, 45), (36, 62), (58, 15),
+]
+
+// Opens the page in a valley that hasn't been played, so that it has its opening lines.
+pub fn open_unplayed(number: Int) -> BrowserTab { open_save("\{\"last_played\":{number}}") }
+
 // Opens the page as though these lines had been left up. Each is the heights of its two hooks.
 pub fn open_valley(number: Int, lines: [(Int, Int)]) -> BrowserTab {
-  knots = lines.map(((from, to)) => json.fill(`{"from": ?, "to": ?}`, from, to)).join(",")
-  open_save("\{\"last_played\": {number}, \"valleys\": [[{number}, \{\"lines\": [{knots}]}]]}")
+  open_knots(number, lines.map(((from, to)) => Knots { from, to }))
 }
 
 // The same, for lines that may hold a balloon or a stone.
 pub fn open_knots(number: Int, lines: List<Knots>) -> BrowserTab {
-  open_save(
-    "\{\"last_played\": {number}, \"valleys\": [[{number}, \{\"lines\": {json.encode(lines)}}]]}"
-  )
+  open_save(save_of("{number}", ["[{number},\{\"lines\":{json.encode(lines)}}]"]))
+}
+
+// The text of a save. Its parts are text too, so that a test can damage them.
+pub fn save_of(last_played: Str, entries: [Text]) -> Text {
+  "\{\"last_played\":{last_played},\"valleys\":[{entries.join(",")}]}"
 }
 
 // Opens a new tab on this save. It takes another to store it, since a blank tab can't.

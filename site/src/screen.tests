@@ -3,7 +3,7 @@
 // riggings. These try many.
 import test_tabs { BrowserTab, css }
 import ./forecast { Fate, drips_on, forecast }
-import ./player { advice, open_knots, open_valley }
+import ./player { advice, open_knots }
 import ./rigging { Rigging }
 import ./score { pegs_for }
 import ./solver { all_riggings }
@@ -263,7 +263,7 @@ test "the page shows what the rules say of each kind of rigging, all afternoon" 
   set_time_limit(2m)
   (number, rigging) = first_of_kind(Kind.all[each(0..Kind.all.size)], each(1, 500))
   valley = valleys.numbered(number)
-  tab = open_valley(number, rigging.knots().map(it => (Int(it.from), Int(it.to))))
+  tab = open_knots(number, rigging.knots())
   expect_stringing(tab, valley, rigging)
   if forecast(rigging.lines).first_where(fate => not fate.circle.is_empty()) is some(fate) {
     expect advice(tab).starts_with("{words.names(fate.circle)} drip on each other in a circle")
@@ -291,7 +291,7 @@ test "each hook and each of a phone's times is as the rules say, for each kind o
   set_time_limit(3m)
   (number, rigging) = first_of_kind(Kind.all[each(0..Kind.all.size)], each(1, 500))
   valley = valleys.numbered(number)
-  tab = open_valley(number, rigging.knots().map(it => (Int(it.from), Int(it.to))))
+  tab = open_knots(number, rigging.knots())
   tab.resize(390, 844)
   expect_hooks(tab, valley, rigging)
   expect_times(tab, valley, forecast(rigging.lines))

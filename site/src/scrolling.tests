@@ -1,8 +1,8 @@
 // Scrolling or zooming alone never changes a line, what's in hand or a refusal.
 import test_tabs { BrowserTab, css, open_tab }
 import ./player {
-  advice, fair_one_solved, hook, move_to_phone, scroll_to, take_down, tap_calmly, tied, tied_on,
-  times,
+  advice, fair_one_solved, hook, move_to_phone, open_unplayed, rope, scroll_to, take_down,
+  tap_calmly, tied, tied_on, times,
 }
 
 with test_tabs
@@ -53,12 +53,12 @@ test "a refusal outlasts a swipe to read it" {
   expect in_hand(tab) == ["37"]
   swipe_to(tab, hook(49), 390)
   tap_calmly(tab, hook(49))
-  expect player.rope(tab, "ada") == "M 750 510 L 150 270" and in_hand(tab) == []
+  expect rope(tab, "ada") == "M 750 510 L 150 270" and in_hand(tab) == []
 }
 
 test "a balloon outlasts a swipe from the stall to a line" {
   set_time_limit(2m)
-  tab = move_to_phone(player.open_save(`{"last_played":1001}`), 844, 390)
+  tab = move_to_phone(open_unplayed(1001), 844, 390)
   tap_calmly(tab, take_down(:elke))
   scroll_to(tab, "Balloon", 330.0)
   tap_calmly(tab, "Balloon")

@@ -3,7 +3,7 @@ import random { Rng }
 import test_tabs { BrowserTab, TabStorageArea, css, open_tab }
 import ./forecast { forecast }
 import ./last_lines { offers }
-import ./player { hook }
+import ./player { advice, free, hook, stacked_valley }
 import ./rigging { Rigging }
 import ./score { pegs_for }
 import ./screen { expect_stringing }
@@ -80,7 +80,7 @@ fn put_back(tab: BrowserTab, edit model: Model, line: Line) {
   knots = model.rigging().knots() + [line.knots()]
   next = Rigging.of(model.valley(), knots)
   is_allowed = next.knots() == knots
-  expect player.advice(tab).contains("can't go back") == not is_allowed
+  expect advice(tab).contains("can't go back") == not is_allowed
   if is_allowed { model.restring(next) }
 }
 
@@ -304,7 +304,7 @@ fn play_session(steps: [Step]) {
       valley = valleys.numbered(seat.number)
       expect tab.texts(css("h2")) == ["{valleys.label(seat.number)}. {valley.name}"]
       expect_stringing(tab, valley, model.rigging(seat: i))
-      expect player.free(tab).sum(label => if label.starts_with("2") { 2 } else { 1 })
+      expect free(tab).sum(label => if label.starts_with("2") { 2 } else { 1 })
         == valley.offers.size - model.rigging(seat: i).lines.count(line => line.trinket is not none)
       expect offers(tab) == model.offered(seat: i).map(it => "{it.owner().name}: {label_for(it)}")
       expect tab.is_disabled("Undo") == seat.past.is_empty()
@@ -408,11 +408,11 @@ type Activity = afternoon | rope_in_hand | hint
 
 test "whatever another tab does, this one carries on unless its own lines were changed" {
   set_time_limit(3m)
-  tab = player.stacked_valley()
+  tab = stacked_valley()
   var tabs: List<BrowserTab> = [open_tab("/"), tab], model = Model {}
   lines = [Knots { from: 12, to: 60 }, Knots { from: 37, to: 49 }, Knots { from: 32, to: 28 }]
   model.riggings[1] = Rigging.of(model.valley(), lines)
-  at_rest = player.advice(tab)
+  at_rest = advice(tab)
 
   match Activity.all[each(0..Activity.all.size)] {
     :afternoon => {
@@ -423,7 +423,7 @@ test "whatever another tab does, this one carries on unless its own lines were c
     :hint => press(tab, "Hint")
   }
 
-  expect player.advice(tab) != at_rest
+  expect advice(tab) != at_rest
   screen = tab.screen()
 
   // The other tab works in a different valley, or in this one.
@@ -438,7 +438,7 @@ test "whatever another tab does, this one carries on unless its own lines were c
     if Set.of(model.rigging(seat: 1).knots()) == Set.of(lines) {
       expect tab.screen() == screen
     } else {
-      expect player.advice(tab) == at_rest
+      expect advice(tab) == at_rest
     }
   }
 }

@@ -1,10 +1,10 @@
 // The ticket's cases for balloons and stones. Their heights and times are its owner's.
 import test_tabs { BrowserTab, css, open_tab }
 import ./player {
-  advice, fair_one_solved, free, hook, join, open_knots, open_valley, pegs_on_course, play_out,
-  tied, tied_on, times,
+  advice, fair_one_solved, free, hook, join, open_knots, open_unplayed, open_valley, pegs_on_course,
+  play_out, tied, tied_on, times,
 }
-import ./valley { Knots }
+import ./valley { Knots, Trinket }
 
 with test_tabs
 
@@ -21,10 +21,8 @@ fn touching(a: Str, b: Str) -> Text {
   "{a}'s line would touch {b}'s. Lines need 2 m between them where they cross."
 }
 
-fn fair_one() -> BrowserTab { player.open_save(`{"last_played":1001}`) }
-
 test "in Fair 1, the balloon is refused on one line, leaves the circle on another and breaks it on a third" {
-  tab = fair_one()
+  tab = open_unplayed(1001)
   expect tab.count(css(".halo")) == 4 and free(tab) == ["Balloon"]
   expect take_to(tab, "Balloon", hook(41)) == touching("Ada", "Elke")
   expect tied_on(tab) == [] and tab.is_disabled("Undo")
@@ -125,7 +123,7 @@ test "two balloons are tied one at a time, and a line takes only one of them" {
 }
 
 test "the keyboard goes from the stall to the lines, and each shows what would come of it" {
-  tab = fair_one()
+  tab = open_unplayed(1001)
   tab.press_in("Balloon", "enter")
   expect tab.is_focused(hook(41)) and advice(tab) == touching("Ada", "Elke")
   expect tab.texts(css(".other.touching text")) == ["45", "Elke"]
@@ -140,7 +138,7 @@ test "the keyboard goes from the stall to the lines, and each shows what would c
 }
 
 test "Delete takes off the balloon in hand, and leaves its line up" {
-  tab = fair_one()
+  tab = open_unplayed(1001)
   _ = take_to(tab, "Balloon", hook(20))
   tab.press_in("The balloon on Cleo's line", "enter")
   tab.focus("Take it off")
@@ -169,7 +167,7 @@ test "a balloon that no line will take says so" {
 }
 
 test "tying one on ends a hint and an afternoon, here and in another tab" {
-  (tab, other) = (fair_one(), open_tab("/"))
+  (tab, other) = (open_unplayed(1001), open_tab("/"))
   for it in [tab, other] { it.press(each("h", "p")) }
   _ = take_to(tab, "Balloon", hook(20))
   for it in [tab, other] {
@@ -178,7 +176,7 @@ test "tying one on ends a hint and an afternoon, here and in another tab" {
 }
 
 test "a balloon in hand is dropped if another tab ties it, or the afternoon starts" {
-  tab = fair_one()
+  tab = open_unplayed(1001)
   tab.press_in("Balloon", "enter")
   tab.focus(hook(56))
   if each(true, false) {
@@ -194,14 +192,12 @@ test "a balloon in hand is dropped if another tab ties it, or the afternoon star
 
 test "a saved line with something that can't be spared stays down, with no message" {
   (number, trinket, up) =
-    each((1001, "balloon", "20 42"), (1001, "stone", "20 42"), (4, "balloon", ""))
-  lines = `[{"from":20,"to":42,"trinket":"balloon"},{"from":56,"to":30,"trinket":"?"}]`.replace(
-    "?",
-    trinket,
-  )
-  tab = player.open_save(
-    "\{\"last_played\":{number},\"valleys\":[[{number},\{\"lines\":{lines}}]]}"
-  )
+    each((1001, Trinket.balloon, "20 42"), (1001, Trinket.stone, "20 42"), (4, Trinket.balloon, ""))
+  tab = open_knots(number, [
+    Knots { from: 20, to: 42, trinket: :balloon },
+    Knots { from: 56, to: 30, trinket },
+  ])
+
   expect tied(tab) == up and tab.count(css(".alert")) == 0
 }
 
@@ -233,7 +229,7 @@ fn obey(tab: BrowserTab, hint: Str) {
 }
 
 test "following the hints in Fair 1 leads to its only way to three pegs" {
-  tab = fair_one()
+  tab = open_unplayed(1001)
   for _ in 0..10 {
     tab.click("Hint")
     if not advice(tab).starts_with("Try") { break }

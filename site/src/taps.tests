@@ -3,25 +3,19 @@ import random { Rng }
 import test_tabs { BrowserTab, css, open_tab, wait }
 import ./last_lines { offers }
 import ./player {
-  advice, hook, move_to_phone, open_knots, open_valley, scroll_to, take_down, tap_calmly, tied,
+  advice, great_wash_solution, hook, move_to_phone, open_knots, open_valley, scroll_to, take_down,
+  tap_calmly, tied,
 }
 import ./valley { Knots, Neighbor, Valley }
 import ./valleys
 
 with test_tabs
 
-// The Great Wash's lines, in the order that they're hung.
-const six_lines: List<(Neighbor, Int, Int)> = [
-  (:bruno, 25, 24),
-  (:greta, 26, 47),
-  (:elke, 34, 35),
-  (:ada, 49, 45),
-  (:dov, 36, 62),
-  (:hugo, 58, 15),
-]
+// Whose each line of `great_wash_solution` is.
+const owners: List<Neighbor> = [:bruno, :greta, :elke, :ada, :dov, :hugo]
 
 fn great_wash_on_phone(width: Int, height: Int) -> BrowserTab {
-  move_to_phone(open_valley(8, six_lines.map(((_, from, to)) => (from, to))), width, height)
+  move_to_phone(open_valley(8, great_wash_solution), width, height)
 }
 
 fn name_of(owner: Neighbor) -> Text { css(".load[data-owner={owner.name}] strong") }
@@ -34,9 +28,10 @@ fn scroll_into_side_view(tab: BrowserTab, shown: Neighbor) {
 test "each Take down takes its own line, whichever is in a side view that's partly off the top" {
   set_time_limit(5m)
   (width, height) = each((390, 664), (375, 667))
-  (shown, _, _) = six_lines[each(0..six_lines.size)]
+  shown = owners[each(0..owners.size)]
   tab = great_wash_on_phone(width, height)
-  for (owner, from, to) in six_lines {
+  for i, owner in owners {
+    (from, to) = great_wash_solution[i]
     tap_calmly(tab, name_of(shown))
     scroll_into_side_view(tab, shown)
     tap_calmly(tab, take_down(owner))

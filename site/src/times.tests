@@ -1,5 +1,5 @@
 import test_tabs { BrowserTab, css }
-import ./player { hook, join, open_save, open_valley, play_out }
+import ./player { great_wash_solution, hook, join, open_save, open_valley, play_out, save_of }
 import ./valleys
 
 with test_tabs
@@ -27,7 +27,7 @@ fn expect_all_on_screen(tab: BrowserTab, loads: Int) {
 test "a phone shows the whole of The Great Wash and its six times at once" {
   set_time_limit(2m)
   tab = on_phone(open_valley(8, []))
-  for (from, to) in [(58, 15), (25, 24), (26, 47), (34, 35), (49, 45), (36, 62)] {
+  for (from, to) in great_wash_solution {
     join(tab, from, to)
     expect_all_on_screen(tab, 6)
   }
@@ -42,7 +42,7 @@ test "a phone shows the whole of The Great Wash and its six times at once" {
 test "the map and the times fit a phone in any valley, even below word of a damaged save" {
   set_time_limit(3m)
   number = each(1, 2, 3, 4, 5, 6, 7, 8, 51, 1001, 1002, 1003, 1004, 1005, 1006, 1007, 1008)
-  tab = on_phone(open_save("\{\"last_played\":{number},\"valleys\":[0]}"))
+  tab = on_phone(open_save(save_of("{number}", ["0"])))
   expect tab.count(css(".alert")) == 1 and tab.has_text(css("h2"), valleys.numbered(number).name)
   expect_all_on_screen(tab, valleys.numbered(number).washers().size)
   expect tab.count(css(".free")) == Set.of(valleys.numbered(number).offers).size

@@ -1,6 +1,6 @@
 import test_tabs { css }
 import ./fair
-import ./player { open_knots }
+import ./player { open_knots, rope }
 import ./solver { all_starts }
 import ./valley { Knots }
 
@@ -9,7 +9,7 @@ test "a trinket is tied to its line's middle, and the line's path on the map sta
     Knots { from: 20, to: 31, trinket: :balloon },
     Knots { from: 57, to: 21 },
   ])
-  expect player.rope(tab, "cleo") == "M 660 520 L 160 430"
+  expect rope(tab, "cleo") == "M 660 520 L 160 430"
   expect tab.count(css(".trinket")) == 1
   expect tab.attribute(css(".trinket.balloon[data-owner=cleo] .string"), "d")
     == "M 410 475 L 410 433"

@@ -1,7 +1,7 @@
 // From 320 pixels wide up, with or without touch, the page never slides sideways.
 import test_tabs { BrowserTab, css, open_tab }
 import ./forecast
-import ./player { hook, move_to_phone, open_knots }
+import ./player { hook, move_to_phone, open_knots, take_down }
 import ./score
 import ./solver { all_riggings }
 import ./valleys
@@ -59,7 +59,7 @@ test "nothing is wider than the screen at any stage of a game, with or without t
   // Taking a line down frees one of the two, so the stall has that and Take it off.
   if valley.offers.size == 2 {
     bent = rigging.lines.filter(line => line.trinket is not none).map(line => line.owner())
-    presses += ["Undo", player.take_down(bent[0]), css(".grip")]
+    presses += ["Undo", take_down(bent[0]), css(".grip")]
   }
 
   for target in presses {
