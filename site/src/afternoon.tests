@@ -1,5 +1,5 @@
 import test_tabs { BrowserTab, css, open_tab, wait }
-import ./player { advice, hook, join, stacked_valley }
+import ./player { advice, holds_nothing, hook, join, stacked_valley }
 
 with test_tabs
 
@@ -16,7 +16,7 @@ test "P starts the afternoon, and drops the rope that's in hand" {
   tab = stacked_valley()
   tab.click(hook(37))
   tab.press("p")
-  expect time_of_day(tab) == "noon" and tab.count(css(".hook[aria-pressed=true]")) == 0
+  expect time_of_day(tab) == "noon" and holds_nothing(tab)
 }
 
 test "the clock runs, pauses, and stops at sunset" {

@@ -1,5 +1,7 @@
 import test_tabs { css, open_tab }
-import ./player { great_wash_solution, open_knots, open_save, open_valley, play_out, save_of, tied }
+import ./player {
+  great_wash_solution, open_knots, open_save, open_valley, pegs_won, play_out, save_of, tied,
+}
 import ./solver
 
 with test_tabs
@@ -44,9 +46,8 @@ test "each fair valley leads on to the next, and the last to the ninth" {
   expect tab.texts(css("h2")) == [next] and tied(tab) == ""
 
   // The fair's numbers aren't taken for those of valleys that are made up.
+  expect pegs_won(tab, [number]) == [3]
   tab.click("Valleys")
-  expect tab.count(css("[aria-label='{valley.name}'] .earned")) == 3
-    and tab.count(css(".atlas .earned")) == 3
   expect tab.value("Valley number") == "9" and tab.count(css(".explored button")) == 0
 }
 
@@ -55,6 +56,7 @@ test "with a save from before the fair, its valleys are open and have no pegs, a
   tab = open_save(save_of("4", [knot, `[999,{"lines":[],"pegs":2}]`]))
   expect tied(tab) == "20 30 41 43" and tab.count(css(".alert")) == 0
   expect tab.is_visible("And all in by 4:00 pm, the best there is")
+  expect pegs_won(tab, [4, 999]) == [3, 2]
   tab.click("Valleys")
   expect tab.texts(css(".caption"))[8..] == [
     "Fair 1. The Balloon Seller",
@@ -67,8 +69,6 @@ test "with a save from before the fair, its valleys are open and have no pegs, a
     "Fair 8. The Grand Parade",
   ]
 
-  expect tab.count(css("[aria-label='The Knot'] .earned")) == 3
-    and tab.count(css(".atlas .earned")) == 5
   expect tab.count(css(".valley-card .skin")) == 7 and tab.count(css(".valley-card .rock")) == 7
   tab.click("The Balloon Seller")
   tab.reload()
@@ -80,6 +80,8 @@ test "a valley that's been begun is listed, and the next is offered" {
   tab = open_valley(40, [])
   tab.click("Valleys")
   expect tab.is_visible("Valley 40") and tab.value("Valley number") == "41"
+  tab.click("Close")
+  expect not tab.is_visible("Valley 40")
 }
 
 test "the last valley leads nowhere, and keeps its pegs when another is played" {
@@ -90,6 +92,5 @@ test "the last valley leads nowhere, and keeps its pegs when another is played" 
   expect tab.is_visible("A perfect wash day") and not tab.is_visible("Next valley")
   tab.click("Valleys")
   tab.click("First Wash")
-  tab.click("Valleys")
-  expect tab.count(css("[aria-label='Valley 999'] .earned")) == 3
+  expect pegs_won(tab, [999]) == [3]
 }

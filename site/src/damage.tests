@@ -1,20 +1,11 @@
 // What a player sees and keeps when their save has been damaged.
 import test_tabs { BrowserTab, TabStorageArea, css, open_tab }
-import ./player { join, open_save, open_valley, save_of, tied }
-import ./valleys
+import ./player { go_to, join, open_save, open_valley, pegs_won, save_of, tied }
 
 with test_tabs
 
 fn is_told(tab: BrowserTab) -> Bool {
   tab.is_visible("Some of your saved progress couldn't be read.")
-}
-
-// The pegs that Valleys shows for the first three.
-fn pegs(tab: BrowserTab) -> List<Int> {
-  tab.press_in("Valleys", "enter")
-  counts = valleys.all[..3].map(valley => tab.count(css("[aria-label='{valley.name}'] .earned")))
-  tab.press_in("Close", "enter")
-  counts
 }
 
 const first: Text = `[1,{"lines":[],"pegs":3}]`
@@ -24,24 +15,28 @@ const with_four_pegs = save_of("2", [first, second, `[3,{"lines":[],"pegs":4}]`]
 test "a bad entry costs only its own valley, and the player is told until the next save" {
   tab = open_save(with_four_pegs)
   expect tab.texts(css("h2")) == ["2. Over and Under"] and tied(tab) == "34 63"
-  expect pegs(tab) == [3, 2, 0] and is_told(tab)
+  expect pegs_won(tab, [1, 2, 3]) == [3, 2, 0] and is_told(tab)
   join(tab, 29, 47)
   expect not is_told(tab) and tab.is_enabled("Undo")
   tab.reload()
-  expect tied(tab) == "29 34 47 63" and pegs(tab) == [3, 2, 0] and not is_told(tab)
+  expect tied(tab) == "29 34 47 63" and pegs_won(tab, [1, 2, 3]) == [3, 2, 0] and not is_told(tab)
   expect tab.stored(:unsent, "laundry.unread") == with_four_pegs
 }
 
 test "if the valley last played can't be read, the page opens in the first and keeps the rest" {
   last_played = each("0", "1000", "2.5", `"2"`, "null", "")
   tab = open_save(save_of(last_played, [first, second, `[3,{"lines":[],"pegs":1}]`]))
-  expect tab.texts(css("h2")) == ["1. First Wash"] and pegs(tab) == [3, 2, 1] and is_told(tab)
+  expect tab.texts(css("h2")) == ["1. First Wash"]
+    and pegs_won(tab, [1, 2, 3]) == [3, 2, 1]
+    and is_told(tab)
 }
 
 test "if nothing can be read, the game starts afresh and says so" {
   text = each("nonsense", "", "[]", "null")
   tab = open_save(text)
-  expect tab.texts(css("h2")) == ["1. First Wash"] and pegs(tab) == [0, 0, 0] and is_told(tab)
+  expect tab.texts(css("h2")) == ["1. First Wash"]
+    and pegs_won(tab, [1, 2, 3]) == [0, 0, 0]
+    and is_told(tab)
   join(tab, 37, 49)
   expect not is_told(tab) and tab.stored(:unsent, "laundry.unread") == text
 }
@@ -85,10 +80,9 @@ test "whichever entry is damaged, and however, its valley starts afresh and the 
   kept_pegs[at] = 0
 
   tab = open_save(save_of("2", damaged), area: each(TabStorageArea.unsent, :local))
-  expect pegs(tab) == kept_pegs and is_told(tab)
+  expect pegs_won(tab, [1, 2, 3]) == kept_pegs and is_told(tab)
   expect tied(tab) == if at == 1 { "" } else { "34 63" }
-  tab.press_in("Valleys", "enter")
-  tab.press_in("The Knot", "enter")
+  go_to(tab, 4)
   expect tab.stored(:unsent, "laundry") == save_of("4", kept) and not is_told(tab)
 }
 
@@ -99,7 +93,7 @@ test "a save that's damaged while a tab is open loses no more, even if the tab d
   expect is_told(tab) == is_heard
   tab.press_in("Take down Ada's towels", "enter")
   tab.reload()
-  expect pegs(tab) == [3, 2, 0] and not is_told(tab)
+  expect pegs_won(tab, [1, 2, 3]) == [3, 2, 0] and not is_told(tab)
   expect tab.stored(:unsent, "laundry.unread") == with_four_pegs
 }
 
@@ -116,7 +110,7 @@ test "a tab that had already read what's been damaged saves it again" {
   tab.store(:unsent, "laundry", "nonsense")
   join(tab, 29, 47)
   tab.reload()
-  expect tied(tab) == "29 34 47 63" and pegs(tab) == [3, 2, 1]
+  expect tied(tab) == "29 34 47 63" and pegs_won(tab, [1, 2, 3]) == [3, 2, 1]
 }
 
 test "two tabs that open on a damaged save keep each other's work, and both stop saying so" {
@@ -125,7 +119,7 @@ test "two tabs that open on a damaged save keep each other's work, and both stop
   join(tab, 29, 47)
   expect not is_told(other)
   join(other, 24, 51)
-  expect tied(tab) == "24 29 34 47 51 63" and pegs(tab) == [3, 2, 0]
+  expect tied(tab) == "24 29 34 47 51 63" and pegs_won(tab, [1, 2, 3]) == [3, 2, 0]
 }
 
 test "the player is still told after a reload, and while the game can't save" {
@@ -137,7 +131,9 @@ test "the player is still told after a reload, and while the game can't save" {
   tab.set_storage_full(false)
   join(tab, 24, 51)
   expect tab.stored(:unsent, "laundry.unread") == with_four_pegs
-  expect tied(tab) == "24 29 34 47 51 63" and pegs(tab) == [3, 2, 0] and not is_told(tab)
+  expect tied(tab) == "24 29 34 47 51 63"
+    and pegs_won(tab, [1, 2, 3]) == [3, 2, 0]
+    and not is_told(tab)
 }
 
 test "a misspelled name or a repeated number is noticed, and costs no other valley anything" {
@@ -149,7 +145,7 @@ test "a misspelled name or a repeated number is noticed, and costs no other vall
   )
 
   tab = open_save(save_of("2", good_entries).replace(right, wrong))
-  expect tied(tab) == "34 63" and pegs(tab) == kept_pegs and is_told(tab)
+  expect tied(tab) == "34 63" and pegs_won(tab, [1, 2, 3]) == kept_pegs and is_told(tab)
 }
 
 test "a misspelled field that an entry can do without costs just that field" {
@@ -158,11 +154,10 @@ test "a misspelled field that an entry can do without costs just that field" {
     each((`"trinket"`, `"trinkit"`, 0, 2), (`"pegs"`, `"pigs"`, 1, 0))
   tab = open_save(save_of("1001", [entry.replace(right, wrong)]))
   expect tied(tab) == "20 42" and tab.count(css(".trinket")) == balloons and is_told(tab)
-  tab.press_in("Valleys", "enter")
-  expect tab.count(css("[aria-label='The Balloon Seller'] .earned")) == kept_pegs
+  expect pegs_won(tab, [1001]) == [kept_pegs]
 }
 
 test "an entry that's a deep nest of brackets doesn't hold the page up" {
   tab = open_save(save_of("2", [first, "[".repeat(50_000) + "]".repeat(50_000), second]))
-  expect pegs(tab) == [3, 2, 0] and is_told(tab)
+  expect pegs_won(tab, [1, 2, 3]) == [3, 2, 0] and is_told(tab)
 }

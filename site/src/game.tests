@@ -1,5 +1,5 @@
 import test_tabs { css, open_tab }
-import ./player { advice, hook, join, open_valley, stacked_valley, tied }
+import ./player { advice, holds_nothing, hook, join, open_valley, stacked_valley, tied }
 
 with test_tabs
 
@@ -21,7 +21,7 @@ test "each change can be undone and redone, by the buttons or the keys" {
 test "tying a line where it already is leaves nothing to undo" {
   tab = stacked_valley()
   join(tab, 37, 49)
-  expect tab.is_disabled("Undo") and tab.count(css(".hook[aria-pressed=true]")) == 0
+  expect tab.is_disabled("Undo") and holds_nothing(tab)
 }
 
 test "Undo doesn't reach into another valley, or erase another tab's work" {

@@ -1,6 +1,8 @@
 import math
 import test_tabs { BrowserTab, css, open_blank_tab, open_tab }
-import ./player { advice, free, hook, join, open_valley, rope, tied, tied_on }
+import ./player {
+  advice, free, go_to, holds_nothing, hook, in_hand, join, open_valley, rope, tied, tied_on,
+}
 
 with test_tabs
 
@@ -48,14 +50,14 @@ test "each refusal says why, and leaves the rope in hand" {
 test "Escape, the same hook again or a click on the grass puts the rope back" {
   tab = open_tab("/")
   tab.click(hook(37))
-  expect tab.count(css(".hook[aria-pressed=true]")) == 1
+  expect in_hand(tab) == ["37"]
   match each(0..3) {
     0 => tab.press("escape")
     1 => tab.click(hook(37))
     else => tab.click(css(".air"))
   }
 
-  expect tab.count(css(".hook[aria-pressed=true]")) == 0 and tied(tab) == "12 60"
+  expect holds_nothing(tab) and tied(tab) == "12 60"
 }
 
 test "picking either end of a line moves its far end" {
@@ -87,7 +89,7 @@ test "a line can be strung with the keyboard, and is shown before it's tied" {
 test "dragging ties a line, and leaves nothing in hand" {
   tab = open_tab("/")
   tab.drag(hook(37), hook(49))
-  expect tied(tab) == "12 37 49 60" and tab.count(css(".hook[aria-pressed=true]")) == 0
+  expect tied(tab) == "12 37 49 60" and holds_nothing(tab)
   join(tab, 32, 52)
   expect tied(tab) == "12 32 37 49 52 60"
 }
@@ -97,7 +99,7 @@ test "a drag that's refused, dropped off the map or canceled changes nothing" {
   tab.drag(hook(37), hook(32))
   expect advice(tab) == "Too short: Ada's white shirts need 45 m, and this is 41 m."
   tab.drag(hook(60), css("h1"))
-  expect tied(tab) == "12 60" and tab.count(css(".hook[aria-pressed=true]")) == 0
+  expect tied(tab) == "12 60" and holds_nothing(tab)
 
   tab.point_at(hook(37), 10.0, 10.0)
   tab.pointer_down()
@@ -105,7 +107,7 @@ test "a drag that's refused, dropped off the map or canceled changes nothing" {
   expect tied(tab) == "12 37 49 60"
   tab.press("escape")
   tab.pointer_up()
-  expect tied(tab) == "12 60" and tab.count(css(".hook[aria-pressed=true]")) == 0
+  expect tied(tab) == "12 60" and holds_nothing(tab)
 }
 
 test "a finger can tap two hooks, or drag between them" {
@@ -134,7 +136,7 @@ test "a touch that's interrupted ties nothing" {
   tab.finger_move(hook(49), 10.0, 10.0)
   expect tied(tab) == "12 37 49 60"
   tab.cancel_touch()
-  expect tied(tab) == "12 60" and tab.count(css(".hook[aria-pressed=true]")) == 0
+  expect tied(tab) == "12 60" and holds_nothing(tab)
 }
 
 // Dov's hook at 49 m is at 150, 270 in the picture.
@@ -144,7 +146,7 @@ test "a click just beside a hook ties the rope to it" {
   tab.point_at(css(".air"), 150.0, 305.0)
   tab.pointer_down()
   tab.pointer_up()
-  expect tied(tab) == "12 37 49 60" and tab.count(css(".hook[aria-pressed=true]")) == 0
+  expect tied(tab) == "12 37 49 60" and holds_nothing(tab)
 }
 
 // Ada's hook is 75 m along a map that's 100 m wide, and 51 m down its 70.
@@ -207,7 +209,7 @@ test "only the finger that took the rope aims it and ties it, whatever another d
     expect tab.is_enabled("Undo") == (moment == 3)
   }
 
-  expect tab.count(css(".hook[aria-pressed=true]")) == 0
+  expect holds_nothing(tab)
 }
 
 // On a phone a hook's button is 24 pixels wide.
@@ -235,9 +237,9 @@ test "a clumsy tap does what a neat one would, on any side of a hook and any siz
   for eighth in 0..8 {
     radians = F64(eighth) * math.tau / 8.0
     tap_clumsily(tab, 37, radians)
-    expect tab.texts(css(".hook[aria-pressed=true]")) == ["37"]
+    expect in_hand(tab) == ["37"]
     tap_clumsily(tab, 49, radians)
-    expect tied(tab) == "12 37 49 60" and tab.count(css(".hook[aria-pressed=true]")) == 0
+    expect tied(tab) == "12 37 49 60" and holds_nothing(tab)
     tab.press("ctrl+z")
   }
 }
@@ -253,8 +255,7 @@ test "the shortest drag on the smallest phone is still a drag" {
 
 // Fair 1 as it opens. Ada's line won't take the balloon, and Cleo's and Elke's will.
 fn at_the_fair(tab: BrowserTab) -> BrowserTab {
-  tab.press_in("Valleys", "enter")
-  tab.press_in("The Balloon Seller", "enter")
+  go_to(tab, 1001)
   tab
 }
 
@@ -265,10 +266,6 @@ const on_elkes = (300.0, 340.0)
 const on_grass = (500.0, 620.0)
 
 fn point(tab: BrowserTab, at: (F64, F64)) { tab.point_at(css(".air"), at.0, at.1) }
-
-fn holds_nothing(tab: BrowserTab) -> Bool {
-  tab.count(css("[aria-pressed=true], .willing, .in-hand")) == 0
-}
 
 test "a balloon that's been picked is tried on the line under the mouse, and a click ties it" {
   tab = at_the_fair(open_tab("/"))
@@ -305,7 +302,7 @@ test "the balloon again, the grass or a free hook puts the balloon back" {
   }
 
   expect tied_on(tab) == [] and tab.count(css(".willing")) == 0
-  expect tab.texts(css("[aria-pressed=true]")).join("") == if way == 1 { "43" } else { "" }
+  expect in_hand(tab).join("") == if way == 1 { "43" } else { "" }
 }
 
 test "a mouse drags a balloon onto a line, to another, and back to the stall" {

@@ -1,6 +1,7 @@
 import test_tabs { css, open_tab }
-import ./last_lines { offers }
-import ./player { fair_one_solved, free, hook, open_knots, take_down, tied, tied_on }
+import ./player {
+  fair_one_solved, free, hook, in_hand, offers, open_knots, take_down, tied, tied_on,
+}
 import ./valley { Knots }
 
 with test_tabs
@@ -29,7 +30,7 @@ test "in Valley number, Backspace erases a digit and takes nothing down" {
   tab.press("backspace")
   expect tab.value("Valley number") == "12"
   tab.press_in("Close", "enter")
-  expect tied(tab) == "12 60" and tab.texts(css("[aria-pressed=true]")) == ["12"]
+  expect tied(tab) == "12 60" and in_hand(tab) == ["12"]
 }
 
 test "How to play names both keys" {

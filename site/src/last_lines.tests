@@ -2,21 +2,15 @@
 import test_tabs { BrowserTab, css, open_tab }
 import ./hand { open_phone }
 import ./player {
-  advice, fair_one_solved, free, hook, join, open_knots, open_unplayed, open_valley, pegs_on_course,
-  stacked_valley, take_down, tap_calmly, tied, tied_on, times,
+  advice, fair_one_solved, free, holds_nothing, hook, join, offers, open_knots, open_unplayed,
+  open_valley, pegs_on_course, put_back_button, stacked_valley, take_down, tap_calmly, tied,
+  tied_on, times,
 }
 import ./solver { all_riggings }
 import ./valley { Knots }
 import ./valleys
 
 with test_tabs
-
-// What the rows offer, from the top, as in "bruno: Put back 32–28".
-pub fn offers(tab: BrowserTab) -> List<Text> {
-  Neighbor.all.flat_map(owner => tab.texts(button_of(owner)).map(label => "{owner.name}: {label}"))
-}
-
-fn button_of(owner: Neighbor) -> Text { css(".load[data-owner={owner.name}] .put-back") }
 
 test "Bruno's line is taken down and put back, and stays on offer while Ada's is moved" {
   tab = open_tab("/")
@@ -77,7 +71,7 @@ test "after Start over, every line can be put back" {
     "elke: Put back 44–32 with a stone",
   ]
 
-  for owner in [Neighbor.cleo, :ada, :elke, :dov, :bruno] { tab.click(button_of(owner)) }
+  for owner in [Neighbor.cleo, :ada, :elke, :dov, :bruno] { tab.click(put_back_button(owner)) }
 
   expect times(tab) == ["2:45 pm", "1:15 pm", "1:00 pm", "1:15 pm", "2:45 pm"]
   expect pegs_on_course(tab) == 3
@@ -135,7 +129,7 @@ test "the focus stays in a row as its line comes down and goes back" {
 // Tries a Put back that has to be refused, and returns what's said.
 fn refusal_of(tab: BrowserTab, owner: Neighbor) -> Text {
   before = (tab.stored(:unsent, "laundry"), tied(tab), tied_on(tab), times(tab), offers(tab))
-  tab.click(button_of(owner))
+  tab.click(put_back_button(owner))
   expect (tab.stored(:unsent, "laundry"), tied(tab), tied_on(tab), times(tab), offers(tab))
     == before
   expect tab.count(css(".advice.warning")) == 1
@@ -186,7 +180,7 @@ test "where there are two balloons, either will do, and a refusal names both the
   expect refusal_of(tab, :ada)
     == "Ada's line can't go back yet. The balloons are on Bruno's and Dov's lines."
   tab.click(take_down(:dov))
-  tab.click(button_of(:ada))
+  tab.click(put_back_button(:ada))
   expect tied_on(tab) == ["ada balloon", "bruno balloon"]
 }
 
@@ -218,7 +212,7 @@ test "a refusal is told even if a rope is being tried, and a line that goes back
   tab.press("enter")
   expect advice(tab).starts_with("Cleo's line can't go back yet.")
   tab.click("Put back 32–28")
-  expect tied(tab) == "28 32 37 60" and tab.count(css(".hook[aria-pressed=true]")) == 0
+  expect tied(tab) == "28 32 37 60" and holds_nothing(tab)
 }
 
 test "a double click on Take down or on Put back only does that" {
@@ -247,10 +241,11 @@ test "every row's Put back fits it on a phone, and they all fit a laptop without
     expect not tab.overflows_horizontally(css("html"))
     for owner in valley.washers() {
       row = ".load[data-owner={owner.name}]"
-      (outer, box) = (tab.bounding_box(css("{row} .details")), tab.bounding_box(button_of(owner)))
+      (outer, box) =
+        (tab.bounding_box(css("{row} .details")), tab.bounding_box(put_back_button(owner)))
       expect box.x >= outer.x and box.x + box.width <= outer.x + outer.width + 0.01
       expect box.y + box.height <= outer.y + outer.height + 0.01 and box.height >= 32.0
-      expect not tab.overflows_horizontally(button_of(owner))
+      expect not tab.overflows_horizontally(put_back_button(owner))
       expect tab.bounding_boxes(css("{row} :is(.track, .outlook, .tag)"))
         .all(it => not it.overlaps(box))
     }

@@ -2,6 +2,7 @@
 import json
 import test_tabs { BrowserTab, TabStorageArea, css, open_blank_tab, open_tab, wait }
 import ./valley { Knots, Neighbor, Trinket }
+import ./valleys
 
 // No two hooks in a valley have the same height.
 pub fn hook(height: Int) -> Text { css(".hook", text: "{height}") }
@@ -15,6 +16,14 @@ pub fn advice(tab: BrowserTab) -> Text { tab.texts(css(".advice")).join(" ") }
 
 // The heights of the hooks that hold a line.
 pub fn tied(tab: BrowserTab) -> Text { tab.texts(css(".hook.tied")).sorted().join(" ") }
+
+// The words on the button of whatever is in hand. A tied balloon or stone has none, and gives "".
+pub fn in_hand(tab: BrowserTab) -> List<Text> { tab.texts(css("[aria-pressed=true]")) }
+
+// Nothing is picked, and the map shows no sign of anything that was.
+pub fn holds_nothing(tab: BrowserTab) -> Bool {
+  in_hand(tab) == [] and tab.count(css(".willing, .in-hand")) == 0
+}
 
 // In the order of the list.
 pub fn times(tab: BrowserTab) -> List<Text> {
@@ -117,3 +126,38 @@ pub fn tap_calmly(tab: BrowserTab, target: Str) {
 }
 
 pub fn take_down(owner: Neighbor) -> Text { css(".load[data-owner={owner.name}] > button") }
+
+fn has_card(number: Int) -> Bool { number <= valleys.all.size or number >= valleys.first_fair }
+
+// Chooses a valley by keyboard.
+pub fn go_to(tab: BrowserTab, number: Int) {
+  tab.press_in("Valleys", "enter")
+  if has_card(number) {
+    tab.press_in(valleys.numbered(number).name, "enter")
+  } else {
+    tab.type("Valley number", "{number}")
+    tab.press_in("Explore", "enter")
+  }
+}
+
+// The pegs that Valleys shows for each of these. It expects every other valley to have none.
+pub fn pegs_won(tab: BrowserTab, numbers: [Int]) -> List<Int> {
+  tab.press_in("Valleys", "enter")
+  counts = numbers.map(number => {
+    label = if has_card(number) { valleys.numbered(number).name } else { "Valley {number}" }
+    tab.count(css("[aria-label='{label}'] .earned"))
+  })
+
+  expect tab.count(css(".atlas .earned")) == counts.sum()
+  tab.press_in("Close", "enter")
+  counts
+}
+
+// What the rows offer, from the top, as in "bruno: Put back 32–28".
+pub fn offers(tab: BrowserTab) -> List<Text> {
+  Neighbor.all.flat_map(
+    owner => tab.texts(put_back_button(owner)).map(label => "{owner.name}: {label}")
+  )
+}
+
+pub fn put_back_button(owner: Neighbor) -> Text { css(".load[data-owner={owner.name}] .put-back") }

@@ -1,14 +1,7 @@
 import test_tabs { BrowserTab, css, open_blank_tab, open_tab }
-import ./player { hook, join, open_valley, play_out, stacked_valley, tied }
+import ./player { holds_nothing, hook, join, open_valley, pegs_won, play_out, stacked_valley, tied }
 
 with test_tabs
-
-fn pegs_in_atlas(tab: BrowserTab) -> Int {
-  tab.click("Valleys")
-  count = tab.count(css(".valley-card .earned"))
-  tab.click("Close")
-  count
-}
 
 test "each valley keeps its own lines, and a reload comes back to the same one" {
   tab = stacked_valley()
@@ -47,14 +40,14 @@ test "choosing the valley that's showing counts as the last choice, and disturbs
 
 test "pegs are earned at sunset, and a worse afternoon doesn't lose them" {
   tab = stacked_valley()
-  expect pegs_in_atlas(tab) == 0
+  expect pegs_won(tab, [1]) == [0]
   join(tab, 28, 52)
   play_out(tab)
-  expect pegs_in_atlas(tab) == 3
+  expect pegs_won(tab, [1]) == [3]
   join(tab, 52, 28)
   play_out(tab)
   tab.reload()
-  expect pegs_in_atlas(tab) == 3
+  expect pegs_won(tab, [1]) == [3]
 }
 
 test "a good afternoon leads on to the next valley, at noon and with nothing earned" {
@@ -62,7 +55,7 @@ test "a good afternoon leads on to the next valley, at noon and with nothing ear
   play_out(tab)
   tab.click("Next valley")
   expect tab.texts(css("h2")) == ["2. Over and Under"] and tab.count(css("time")) == 0
-  expect pegs_in_atlas(tab) == 2
+  expect pegs_won(tab, [1]) == [2]
 }
 
 test "going to another valley drops the rope that's in hand" {
@@ -102,7 +95,7 @@ test "an afternoon that's left a minute before sunset earns nothing" {
   tab.click("Start the afternoon")
   tab.type("Time of day", "299")
   tab.click("Restring")
-  expect pegs_in_atlas(tab) == 0
+  expect pegs_won(tab, [1]) == [0]
 }
 
 // The first valley has three pegs, and the second has Cleo's line up.
@@ -116,7 +109,7 @@ test "what an earlier version saved is carried on, and is left for it as it was"
   expect tab.texts(css("h2")) == ["2. Over and Under"] and tied(tab) == "34 63"
   join(tab, 29, 47)
   tab.reload()
-  expect tied(tab) == "29 34 47 63" and pegs_in_atlas(tab) == 3
+  expect tied(tab) == "29 34 47 63" and pegs_won(tab, [1]) == [3]
   expect tab.stored(:local, "laundry") == old_save
 }
 
@@ -124,10 +117,10 @@ test "until this version has saved, it follows an earlier one that's still open 
   tab = open_tab("/")
   tab.click(hook(37))
   tab.store(:local, "laundry", old_save)
-  expect tied(tab) == "" and tab.count(css(".hook[aria-pressed=true]")) == 0
+  expect tied(tab) == "" and holds_nothing(tab)
   join(tab, 37, 49)
   tab.reload()
-  expect pegs_in_atlas(tab) == 3
+  expect pegs_won(tab, [1]) == [3]
 }
 
 test "a damaged save from an earlier version doesn't stop the page" {

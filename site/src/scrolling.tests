@@ -1,7 +1,7 @@
 // Scrolling or zooming alone never changes a line, what's in hand or a refusal.
 import test_tabs { BrowserTab, css, open_tab }
 import ./player {
-  advice, fair_one_solved, hook, move_to_phone, open_unplayed, rope, scroll_to, take_down,
+  advice, fair_one_solved, hook, in_hand, move_to_phone, open_unplayed, rope, scroll_to, take_down,
   tap_calmly, tied, tied_on, times,
 }
 
@@ -24,8 +24,6 @@ fn swipe_to(tab: BrowserTab, target: Str, screen_height: Int) {
 
   panic("swiping didn't bring it into view")
 }
-
-fn in_hand(tab: BrowserTab) -> List<Text> { tab.texts(css("[aria-pressed=true]")) }
 
 test "a rope outlasts a swipe to its other hook, and a tap on the grass still lets go" {
   set_time_limit(2m)

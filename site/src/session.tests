@@ -2,8 +2,7 @@
 import random { Rng }
 import test_tabs { BrowserTab, TabStorageArea, css, open_tab }
 import ./forecast { forecast }
-import ./last_lines { offers }
-import ./player { advice, free, hook, stacked_valley }
+import ./player { advice, free, go_to, hook, offers, pegs_won, stacked_valley }
 import ./rigging { Rigging }
 import ./score { pegs_for }
 import ./screen { expect_stringing }
@@ -264,29 +263,6 @@ fn take_step(edit tabs: List<BrowserTab>, edit model: Model, step: Step) {
   }
 }
 
-fn has_card(number: Int) -> Bool { number <= valleys.all.size or number >= valleys.first_fair }
-
-fn go_to(tab: BrowserTab, number: Int) {
-  press(tab, "Valleys")
-  if has_card(number) {
-    press(tab, valleys.numbered(number).name)
-  } else {
-    tab.type("Valley number", "{number}")
-    press(tab, "Explore")
-  }
-}
-
-fn expect_pegs(tab: BrowserTab, model: Model) {
-  press(tab, "Valleys")
-  for number in numbers {
-    label = if has_card(number) { valleys.numbered(number).name } else { "Valley {number}" }
-
-    expect tab.count(css("[aria-label='{label}'] .earned")) == (model.pegs.get(number) else 0)
-  }
-
-  press(tab, "Close")
-}
-
 fn play_session(steps: [Step]) {
   var tabs: List<BrowserTab> = [open_tab("/"), open_tab("/")], model = Model {}
   for step in steps {
@@ -319,7 +295,7 @@ fn play_session(steps: [Step]) {
     }
   }
 
-  expect_pegs(tabs[1], model)
+  expect pegs_won(tabs[1], numbers) == numbers.map(number => model.pegs.get(number) else 0)
 }
 
 fn draw_step(edit rng: Rng) -> Step {

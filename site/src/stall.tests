@@ -1,8 +1,8 @@
 // The ticket's cases for balloons and stones. Their heights and times are its owner's.
 import test_tabs { BrowserTab, css, open_tab }
 import ./player {
-  advice, fair_one_solved, free, hook, join, open_knots, open_unplayed, open_valley, pegs_on_course,
-  play_out, tied, tied_on, times,
+  advice, fair_one_solved, free, holds_nothing, hook, join, open_knots, open_unplayed, open_valley,
+  pegs_on_course, pegs_won, play_out, tied, tied_on, times,
 }
 import ./valley { Knots, Trinket }
 
@@ -51,8 +51,8 @@ test "a line keeps its balloon when it's moved, and is judged with it on" {
   play_out(tab)
   expect tab.is_visible("A perfect wash day")
 
+  expect pegs_won(tab, [1001, 4]) == [3, 0]
   tab.click("Valleys")
-  expect tab.count(css("[aria-label='The Knot'] .earned")) == 0
   tab.click("The Knot")
   expect tied(tab) == "20 22 30 32 41 42 53 56" and tab.count(css(".stall, .trinket")) == 0
 }
@@ -187,7 +187,7 @@ test "a balloon in hand is dropped if another tab ties it, or the afternoon star
     expect tied_on(tab) == []
   }
 
-  expect tab.count(css("[aria-pressed=true], .willing")) == 0
+  expect holds_nothing(tab)
 }
 
 test "a saved line with something that can't be spared stays down, with no message" {

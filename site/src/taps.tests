@@ -1,10 +1,9 @@
 // A tap on a button does what that button said, at any size and scroll.
 import random { Rng }
 import test_tabs { BrowserTab, css, open_tab, wait }
-import ./last_lines { offers }
 import ./player {
-  advice, great_wash_solution, hook, move_to_phone, open_knots, open_valley, scroll_to, take_down,
-  tap_calmly, tied,
+  advice, go_to, great_wash_solution, hook, in_hand, move_to_phone, offers, open_knots, open_valley,
+  scroll_to, take_down, tap_calmly, tied,
 }
 import ./valley { Knots, Neighbor, Valley }
 import ./valleys
@@ -50,8 +49,8 @@ test "so does Put back" {
 }
 
 // What the buttons have done so far.
-fn outcome(tab: BrowserTab) -> (Text?, List<Text>) {
-  (tab.stored(:unsent, "laundry"), tab.texts(css("[aria-pressed=true], .put-back, .take-off")))
+fn outcome(tab: BrowserTab) -> (Text?, List<Text>, List<Text>) {
+  (tab.stored(:unsent, "laundry"), in_hand(tab), tab.texts(css(".put-back, .take-off")))
 }
 
 fn pick(choices: [Text], edit rng: Rng) -> Text { choices[rng.below(choices.size)] }
@@ -90,10 +89,7 @@ test "a tap at a button's very edge does what Enter does, at any size and scroll
   phone = move_to_phone(open_tab("/"), width, height)
   laptop = open_tab("/", browser: "laptop")
   laptop.set_frame_rate(4)
-  for tab in [phone, laptop] {
-    tab.press_in("Valleys", "enter")
-    tab.press_in(valley.name, "enter")
-  }
+  for tab in [phone, laptop] { go_to(tab, number) }
 
   for turn in 0..24 {
     // Two hooks in a row mostly leave a refusal showing, for the next tap to start from.
@@ -153,7 +149,7 @@ test "a tap on a hook lands at the very foot of the page" {
   tap_edge(tab, hook(49), true)
   expect tied(tab) == "37 49"
   tap_edge(tab, hook(32), true)
-  expect tab.texts(css("[aria-pressed=true]")) == ["32"]
+  expect in_hand(tab) == ["32"]
 }
 
 test "the afternoon neither moves nor replaces a button that's under a finger" {
