@@ -3,7 +3,7 @@ import math
 import random
 import test_tabs { BoundingBox, BrowserTab, css, wait }
 import ./place { Place }
-import ./player { advice, free, hook, move_to_phone, open_knots, open_valley, tied_on }
+import ./player { advice, free, hook, move_to_screen, open_knots, open_valley, tied_on }
 import ./rigging { Rigging, Shift }
 import ./solver { all_riggings }
 import ./tying
@@ -96,7 +96,7 @@ fn expect_taken_to(tab: BrowserTab, rigging: Rigging, trinket: Trinket, to: Neig
 type Way = click | mouse_drag | tap | finger_drag
 
 // `shows` looks at the preview, if there is one, and then at the outcome.
-fn take_to(tab: BrowserTab, button: Str, at: Place, way: Way, shows: fn()) {
+fn aim_by(tab: BrowserTab, button: Str, at: Place, way: Way, shows: fn()) {
   map = css(".board")
   match way {
     :click => tab.click(button)
@@ -137,13 +137,8 @@ test "on and around every hook and tied trinket, each way of aiming follows the 
     else panic("one of the two can be tied on alone")
 
   trinket = Trinket.all.first_where(kind => rigging.free(kind) > 0) else panic("one is left")
-  var tab = open_knots(number, rigging.knots())
-  if way is :tap | :finger_drag {
-    tab = move_to_phone(tab, width, 1000)
-  } else {
-    tab.resize(width, 1000)
-  }
-
+  has_touch = way is :tap | :finger_drag
+  tab = move_to_screen(open_knots(number, rigging.knots()), width, 1000, has_touch: has_touch)
   map = tab.bounding_box(css(".board"))
   bent = rigging.lines.first_where(line => line.trinket is not none)?.owner()
   discs = [disc_of(tab.bounding_box(css(".grip")), map, bent)] + valley.hooks()
@@ -154,7 +149,7 @@ test "on and around every hook and tied trinket, each way of aiming follows the 
     for radii in [0.8, 1.4 + rng.float()] {
       at = disc.middle + place.heading(rng.float() * math.tau) * disc.radius * radii
       meant = line_meant(at, discs, rigging.lines, map.width / 100.0)
-      take_to(
+      aim_by(
         tab,
         css("#free-{trinket.name}"),
         at,

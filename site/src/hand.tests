@@ -1,18 +1,11 @@
 import math
-import test_tabs { BrowserTab, css, open_blank_tab, open_tab }
+import test_tabs { BrowserTab, css, open_tab }
 import ./player {
-  advice, free, go_to, holds_nothing, hook, in_hand, join, open_valley, rope, tied, tied_on,
+  advice, free, go_to, holds_nothing, hook, in_hand, join, move_to_phone, open_valley, rope, tied,
+  tied_on, times_below_map,
 }
 
 with test_tabs
-
-pub fn open_phone(width: Int) -> BrowserTab {
-  tab = open_blank_tab()
-  tab.add_touch_screen()
-  tab.resize(width, 800)
-  tab.visit("/")
-  tab
-}
 
 // In the first valley Ada has hooks at 37 and 52, Bruno at 32, Cleo at 12 and 28, and Dov, who has
 // no washing, at 60 and 49. Cleo's line is up from 12 to 60.
@@ -111,7 +104,7 @@ test "a drag that's refused, dropped off the map or canceled changes nothing" {
 }
 
 test "a finger can tap two hooks, or drag between them" {
-  tab = open_phone(390)
+  tab = move_to_phone(open_tab("/"), 390, 800)
   tab.tap(hook(37))
   tab.tap(hook(49))
   tab.finger_down(hook(32), 10.0, 10.0)
@@ -129,9 +122,7 @@ test "a line that was only being tried goes when the focus moves on" {
 }
 
 test "a touch that's interrupted ties nothing" {
-  tab = open_blank_tab()
-  tab.add_touch_screen()
-  tab.visit("/")
+  tab = move_to_phone(open_tab("/"), 1280, 800)
   tab.finger_down(hook(37), 10.0, 10.0)
   tab.finger_move(hook(49), 10.0, 10.0)
   expect tied(tab) == "12 37 49 60"
@@ -165,7 +156,7 @@ test "a rope that no hook will take says so" {
 }
 
 test "another finger on the grass doesn't tie a line that's still being dragged" {
-  tab = open_phone(390)
+  tab = move_to_phone(open_tab("/"), 390, 800)
   tab.finger_down(hook(12), 10.0, 10.0)
   tab.finger_move(hook(49), 10.0, 10.0)
   tab.finger_down(css(".air"), 500.0, 650.0, finger: 2)
@@ -191,7 +182,7 @@ fn put_down(tab: BrowserTab, stray: Stray) {
 
 test "only the finger that took the rope aims it and ties it, whatever another does and when" {
   set_time_limit(5m)
-  tab = open_phone(390)
+  tab = move_to_phone(open_tab("/"), 390, 800)
   stray = Stray.all[each(0..Stray.all.size)]
   (lands_at, lifts_at) = each((0, 0), (0, 1), (1, 1), (1, 2), (2, 2), (2, 3))
   tab.finger_down(hook(12), 10.0, 10.0)
@@ -214,7 +205,7 @@ test "only the finger that took the rope aims it and ties it, whatever another d
 
 // On a phone a hook's button is 24 pixels wide.
 test "a tap at the edge of a hook ties the rope, though the finger rolls a little" {
-  tab = open_phone(360)
+  tab = move_to_phone(open_tab("/"), 360, 800)
   tab.tap(hook(37))
   tab.finger_down(hook(49), 22.0, 12.0)
   tab.finger_move(hook(49), 28.0, 12.0)
@@ -233,7 +224,7 @@ fn tap_clumsily(tab: BrowserTab, height: Int, radians: F64) {
 
 test "a clumsy tap does what a neat one would, on any side of a hook and any size of screen" {
   set_time_limit(3m)
-  tab = open_phone(each(320, 390, 768))
+  tab = move_to_phone(open_tab("/"), each(320, 390, 768), 800)
   for eighth in 0..8 {
     radians = F64(eighth) * math.tau / 8.0
     tap_clumsily(tab, 37, radians)
@@ -246,7 +237,7 @@ test "a clumsy tap does what a neat one would, on any side of a hook and any siz
 
 // Cleo's two hooks are only 24 pixels apart here.
 test "the shortest drag on the smallest phone is still a drag" {
-  tab = open_phone(320)
+  tab = move_to_phone(open_tab("/"), 320, 800)
   tab.finger_down(hook(12), 12.0, 12.0)
   tab.finger_move(hook(28), 12.0, 12.0)
   tab.finger_up()
@@ -323,7 +314,7 @@ test "a mouse drags a balloon onto a line, to another, and back to the stall" {
 }
 
 test "a finger can tap a balloon and then a line, or drag it and see the times first" {
-  tab = at_the_fair(open_phone(390))
+  tab = at_the_fair(move_to_phone(open_tab("/"), 390, 800))
   tab.tap("Balloon")
   tab.finger_down(css(".air"), on_elkes.0, on_elkes.1 + 25.0)
   tab.finger_up()
@@ -333,7 +324,7 @@ test "a finger can tap a balloon and then a line, or drag it and see the times f
   tab.finger_move(css(".air"), on_adas.0, on_adas.1)
   expect advice(tab).starts_with("Ada's line would touch Elke's.")
   tab.finger_move(css(".air"), on_cleos.0, on_cleos.1)
-  expect tab.texts(css(".times dd")) == ["too late", "1:30 pm", "5:00 pm", "3:30 pm"]
+  expect times_below_map(tab) == ["too late", "1:30 pm", "5:00 pm", "3:30 pm"]
   is_interrupted = each(true, false)
   if is_interrupted { tab.cancel_touch() } else { tab.finger_up() }
   expect tied_on(tab) == [if is_interrupted { "elke balloon" } else { "cleo balloon" }]
@@ -345,7 +336,7 @@ test "a finger can tap a balloon and then a line, or drag it and see the times f
 }
 
 test "a second finger doesn't aim or tie a balloon that's being dragged" {
-  tab = at_the_fair(open_phone(390))
+  tab = at_the_fair(move_to_phone(open_tab("/"), 390, 800))
   tab.finger_down("Balloon", 10.0, 10.0)
   tab.finger_move(css(".air"), on_cleos.0, on_cleos.1)
   tab.finger_down(css(".air"), on_elkes.0, on_elkes.1, finger: 2)

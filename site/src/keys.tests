@@ -1,6 +1,6 @@
 import test_tabs { css, open_tab }
 import ./player {
-  fair_one_solved, free, hook, in_hand, offers, open_knots, take_down, tied, tied_on,
+  fair_one_solved, free, hook, in_hand, offers, open_knots, take_down_button, tied, tied_on,
 }
 import ./valley { Knots }
 
@@ -49,7 +49,7 @@ test "whatever is in hand, Backspace leaves the page and the save just as Delete
     3 => [hook(30)]
     4 => [hook(20), hook(22)]
     5 => ["The balloon on Ada's line"]
-    else => [take_down(:ada), "Balloon"]
+    else => [take_down_button(:ada), "Balloon"]
   }
 
   var outcomes = List<(Text, Text?)>()

@@ -1,10 +1,9 @@
 // Putting a line back. The first five tests are the ticket's cases, with its owner's times.
 import test_tabs { BrowserTab, css, open_tab }
-import ./hand { open_phone }
 import ./player {
-  advice, fair_one_solved, free, holds_nothing, hook, join, offers, open_knots, open_unplayed,
-  open_valley, pegs_on_course, put_back_button, stacked_valley, take_down, tap_calmly, tied,
-  tied_on, times,
+  advice, fair_one_solved, free, holds_nothing, hook, join, move_to_phone, offers, open_knots,
+  open_unplayed, open_valley, pegs_on_course, put_back_button, stacked_valley, take_down_button,
+  tap_calmly, tied, tied_on, times,
 }
 import ./solver { all_riggings }
 import ./valley { Knots }
@@ -44,7 +43,7 @@ test "a line that was moved and then deleted is offered where it last was, by ke
 
 test "a line goes back with its balloon, and is saved" {
   tab = fair_one_solved()
-  tab.click(take_down(:ada))
+  tab.click(take_down_button(:ada))
   expect free(tab) == ["Balloon"] and times(tab)[3] == "2:00 pm"
   expect offers(tab) == ["ada: Put back 41–42 with a balloon"]
   tab.click("Put back 41–42 with a balloon")
@@ -79,7 +78,7 @@ test "after Start over, every line can be put back" {
 
 test "putting a line back ends a hint, and the offer is lost with a reload or a change of valley" {
   tab = open_unplayed(4)
-  tab.click(take_down(:cleo))
+  tab.click(take_down_button(:cleo))
   expect times(tab) == ["4:30 pm", "In the basket", "3:30 pm", "2:00 pm"]
   tab.click("Hint")
   expect tab.count(css(".hinted")) == 1
@@ -87,7 +86,7 @@ test "putting a line back ends a hint, and the offer is lost with a reload or a 
   expect tab.count(css(".hinted")) == 0 and not advice(tab).starts_with("Try")
   expect times(tab) == List.filled(4, "Never dries, in a circle")
 
-  tab.click(take_down(:cleo))
+  tab.click(take_down_button(:cleo))
   expect offers(tab) == ["cleo: Put back 20–42"]
   if each(true, false) {
     tab.reload()
@@ -152,7 +151,7 @@ test "a line whose hook has been taken is refused until that's free again" {
 
 test "a line that would now touch another is refused" {
   tab = fair_one_solved()
-  tab.click(take_down(:fritz))
+  tab.click(take_down_button(:fritz))
   tab.click("The balloon on Ada's line")
   tab.click("Take it off")
   expect refusal_of(tab, :fritz)
@@ -161,7 +160,7 @@ test "a line that would now touch another is refused" {
 
 test "a line whose balloon has gone to another is refused, and doesn't go up bare" {
   tab = fair_one_solved()
-  tab.click(take_down(:ada))
+  tab.click(take_down_button(:ada))
   tab.click("Balloon")
   tab.click(hook(22))
   expect refusal_of(tab, :ada) == "Ada's line can't go back yet. The balloon is on Fritz's line."
@@ -174,21 +173,21 @@ test "where there are two balloons, either will do, and a refusal names both the
     Knots { from: 46, to: 52 },
   ])
 
-  tab.click(take_down(:ada))
+  tab.click(take_down_button(:ada))
   tab.click(css("#free-balloon"))
   tab.click(hook(46))
   expect refusal_of(tab, :ada)
     == "Ada's line can't go back yet. The balloons are on Bruno's and Dov's lines."
-  tab.click(take_down(:dov))
+  tab.click(take_down_button(:dov))
   tab.click(put_back_button(:ada))
   expect tied_on(tab) == ["ada balloon", "bruno balloon"]
 }
 
 test "a finger can put a line back, and a phone shows a refusal in that row alone" {
-  tab = open_phone(390)
+  tab = move_to_phone(open_tab("/"), 390, 800)
   join(tab, 32, 28)
-  tap_calmly(tab, take_down(:bruno))
-  tap_calmly(tab, take_down(:cleo))
+  tap_calmly(tab, take_down_button(:bruno))
+  tap_calmly(tab, take_down_button(:cleo))
   join(tab, 37, 60)
   expect tab.texts(css(".refusal")) == []
   tap_calmly(tab, "Put back 12–60")
@@ -203,8 +202,8 @@ test "a finger can put a line back, and a phone shows a refusal in that row alon
 
 test "a refusal is told even if a rope is being tried, and a line that goes back ends the trial" {
   tab = stacked_valley()
-  tab.click(take_down(:bruno))
-  tab.click(take_down(:cleo))
+  tab.click(take_down_button(:bruno))
+  tab.click(take_down_button(:cleo))
   join(tab, 49, 60)
   tab.click(hook(52))
   tab.focus("Put back 12–60")
@@ -218,7 +217,7 @@ test "a refusal is told even if a rope is being tried, and a line that goes back
 test "a double click on Take down or on Put back only does that" {
   tab = stacked_valley()
   tab.resize(each(1280, 390), 800)
-  tab.double_click(take_down(:bruno))
+  tab.double_click(take_down_button(:bruno))
   expect tied(tab) == "12 37 49 60"
   tab.double_click("Put back 32–28")
   expect tied(tab) == "12 28 32 37 49 60"
@@ -232,7 +231,7 @@ test "every row's Put back fits it on a phone, and they all fit a laptop without
     else panic("each valley can use all that it offers")
 
   tab = open_knots(number, rigging.knots())
-  for owner in valley.washers() { tab.click(take_down(owner)) }
+  for owner in valley.washers() { tab.click(take_down_button(owner)) }
 
   tab.resize(1280, 800)
   expect tab.bounding_box(css("main")).height <= 800.0

@@ -3,7 +3,7 @@
 // riggings. These try many.
 import test_tabs { BrowserTab, css }
 import ./forecast { Fate, drips_on, forecast }
-import ./player { advice, open_knots }
+import ./player { advice, open_knots, times_below_map }
 import ./rigging { Rigging }
 import ./score { pegs_for }
 import ./solver { all_riggings }
@@ -129,7 +129,7 @@ fn expect_hooks(tab: BrowserTab, valley: Valley, rigging: Rigging) {
 fn expect_times(tab: BrowserTab, valley: Valley, fates: [Fate]) {
   in_order = fates.sorted_by(fate => Int(fate.owner()))
   expect tab.texts(css(".times dt")) == in_order.map(fate => "{fate.owner().label}")
-  expect tab.texts(css(".times dd")) == in_order.map(fate => match fate.spell {
+  expect times_below_map(tab) == in_order.map(fate => match fate.spell {
     some(spell) if spell.finish <= valley.sunset => clock(spell.finish)
     some(_) => "too late"
     none => "never"

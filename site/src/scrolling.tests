@@ -1,8 +1,8 @@
 // Scrolling or zooming alone never changes a line, what's in hand or a refusal.
 import test_tabs { BrowserTab, css, open_tab }
 import ./player {
-  advice, fair_one_solved, hook, in_hand, move_to_phone, open_unplayed, rope, scroll_to, take_down,
-  tap_calmly, tied, tied_on, times,
+  advice, fair_one_solved, hook, in_hand, move_to_phone, open_unplayed, rope, scroll_to,
+  take_down_button, tap_calmly, tied, tied_on, times,
 }
 
 with test_tabs
@@ -57,7 +57,7 @@ test "a refusal outlasts a swipe to read it" {
 test "a balloon outlasts a swipe from the stall to a line" {
   set_time_limit(2m)
   tab = move_to_phone(open_unplayed(1001), 844, 390)
-  tap_calmly(tab, take_down(:elke))
+  tap_calmly(tab, take_down_button(:elke))
   scroll_to(tab, "Balloon", 330.0)
   tap_calmly(tab, "Balloon")
   expect tab.bounding_box(hook(20)).y < 0.0
@@ -77,7 +77,7 @@ fn set_scene(tab: BrowserTab, scene: Scene) {
     :refused_drag => []
     :balloon => [css(".grip")]
     :refused_balloon => [css(".grip"), hook(56)]
-    :refused_put_back => [take_down(:ada), "Balloon", hook(22), css(".put-back")]
+    :refused_put_back => [take_down_button(:ada), "Balloon", hook(22), css(".put-back")]
   }
 
   for target in taps { tap_calmly(tab, target) }
@@ -101,7 +101,7 @@ fn landing_spots(tab: BrowserTab) -> List<(Text, F64, F64)> {
     (css(".take-off"), 20.0, 20.0),
     (css(".advice"), 20.0, 10.0),
     (css(".load[data-owner=cleo]"), 100.0, 10.0),
-    (take_down(:elke), 14.0, 14.0),
+    (take_down_button(:elke), 14.0, 14.0),
   ]
 
   spots.filter(spot => tab.count(spot.0) == 1)

@@ -9,7 +9,7 @@ import ./valley { Knots, Trinket }
 with test_tabs
 
 // Picks one thing and then another, and puts down whatever is refused. It returns what was said.
-fn take_to(tab: BrowserTab, first: Str, second: Str) -> Text {
+fn try_step(tab: BrowserTab, first: Str, second: Str) -> Text {
   tab.press_in(first, "enter")
   tab.press_in(second, "enter")
   said = advice(tab)
@@ -24,13 +24,13 @@ fn touching(a: Str, b: Str) -> Text {
 test "in Fair 1, the balloon is refused on one line, leaves the circle on another and breaks it on a third" {
   tab = open_unplayed(1001)
   expect tab.count(css(".halo")) == 4 and free(tab) == ["Balloon"]
-  expect take_to(tab, "Balloon", hook(41)) == touching("Ada", "Elke")
+  expect try_step(tab, "Balloon", hook(41)) == touching("Ada", "Elke")
   expect tied_on(tab) == [] and tab.is_disabled("Undo")
 
-  _ = take_to(tab, "Balloon", hook(56))
+  _ = try_step(tab, "Balloon", hook(56))
   expect tied_on(tab) == ["elke balloon"] and free(tab) == [] and tab.count(css(".halo")) == 4
 
-  _ = take_to(tab, "The balloon on Elke's line", hook(42))
+  _ = try_step(tab, "The balloon on Elke's line", hook(42))
   expect tied_on(tab) == ["cleo balloon"] and tab.count(css(".halo")) == 0
   expect tab.count(css(".drip[data-upper=cleo][data-lower=ada]")) == 1
   expect tab.texts(css(".other.over text"))[..2] == ["35", "Ada"]
@@ -42,9 +42,9 @@ test "in Fair 1, the balloon is refused on one line, leaves the circle on anothe
 test "a line keeps its balloon when it's moved, and is judged with it on" {
   tab = open_valley(1001, [(41, 30), (20, 43), (56, 32), (22, 53)])
   expect times(tab).max() == "4:00 pm" and pegs_on_course(tab) == 2
-  expect take_to(tab, hook(30), hook(42)).starts_with("That would touch Fritz's line.")
-  _ = take_to(tab, "Balloon", hook(30))
-  expect take_to(tab, hook(30), hook(53)).starts_with("Too short")
+  expect try_step(tab, hook(30), hook(42)).starts_with("That would touch Fritz's line.")
+  _ = try_step(tab, "Balloon", hook(30))
+  expect try_step(tab, hook(30), hook(53)).starts_with("Too short")
   join(tab, 30, 42)
   expect tied_on(tab) == ["ada balloon"] and tied(tab) == "20 22 32 41 42 43 53 56"
   expect times(tab) == ["1:00 pm", "3:00 pm", "1:30 pm", "3:00 pm"]
@@ -68,11 +68,11 @@ test "a stone goes along however its line is restrung" {
 test "a move is one step, and a balloon comes back with Undo and after a reload" {
   tab = fair_one_solved()
   adas = "The balloon on Ada's line"
-  expect take_to(tab, adas, "Take it off") == touching("Ada", "Fritz")
-  expect take_to(tab, adas, hook(56)) == touching("Ada", "Fritz")
+  expect try_step(tab, adas, "Take it off") == touching("Ada", "Fritz")
+  expect try_step(tab, adas, hook(56)) == touching("Ada", "Fritz")
   expect tied_on(tab) == ["ada balloon"] and tab.is_disabled("Undo")
 
-  _ = take_to(tab, adas, hook(22))
+  _ = try_step(tab, adas, hook(22))
   expect times(tab) == ["3:00 pm", "4:30 pm", "1:30 pm", "2:00 pm"]
   tab.click("Undo")
   expect tied_on(tab) == ["ada balloon"] and tab.is_disabled("Undo")
@@ -88,8 +88,8 @@ test "a move is one step, and a balloon comes back with Undo and after a reload"
 test "in Fair 2, the stone takes the red socks below the nighties" {
   tab = open_valley(1002, [(14, 39), (48, 50), (35, 27), (61, 26)])
   expect tab.texts(css(".stain")) == ["Pink from Ada"] and pegs_on_course(tab) == 1
-  expect take_to(tab, "Stone", hook(61)).starts_with("Fritz's line would touch")
-  _ = take_to(tab, "Stone", hook(14))
+  expect try_step(tab, "Stone", hook(61)).starts_with("Fritz's line would touch")
+  _ = try_step(tab, "Stone", hook(14))
   expect tab.count(css(".stain")) == 0 and pegs_on_course(tab) == 3
   expect times(tab) == ["3:15 pm", "3:15 pm", "2:15 pm", "12:45 pm"]
 }
@@ -97,28 +97,28 @@ test "in Fair 2, the stone takes the red socks below the nighties" {
 test "in Fair 3, the stone makes room for the balloon" {
   tab = open_valley(1003, [(57, 21), (27, 42), (20, 31), (56, 40), (44, 32)])
   expect tab.count(css("[data-owner=bruno] .cross")) == 1 and free(tab) == ["Balloon", "Stone"]
-  expect take_to(tab, "Balloon", hook(20)) == touching("Cleo", "Elke")
-  _ = take_to(tab, "Stone", hook(44))
+  expect try_step(tab, "Balloon", hook(20)) == touching("Cleo", "Elke")
+  _ = try_step(tab, "Stone", hook(44))
   expect times(tab)[2] == "3:45 pm" and pegs_on_course(tab) == 2 and free(tab) == ["Balloon"]
 
   stone = "The stone on Elke's line"
-  expect take_to(tab, "Balloon", each(hook(44), stone))
+  expect try_step(tab, "Balloon", each(hook(44), stone))
     == "Elke's line already has a stone, and can only hold one."
-  _ = take_to(tab, "Balloon", hook(20))
+  _ = try_step(tab, "Balloon", hook(20))
   expect times(tab) == ["2:45 pm", "1:15 pm", "1:00 pm", "1:15 pm", "2:45 pm"]
   expect pegs_on_course(tab) == 3 and tab.is_visible("Nothing left to tie on")
-  expect take_to(tab, stone, "Take it off") == touching("Elke", "Cleo")
+  expect try_step(tab, stone, "Take it off") == touching("Elke", "Cleo")
   tab.click("Start over")
   expect tied_on(tab) == [] and free(tab) == ["Balloon", "Stone"]
 }
 
 test "two balloons are tied one at a time, and a line takes only one of them" {
   tab = open_valley(1004, [(23, 54), (52, 46)])
-  _ = take_to(tab, "2 balloons", hook(23))
+  _ = try_step(tab, "2 balloons", hook(23))
   expect free(tab) == ["Balloon"]
-  expect take_to(tab, "Balloon", hook(54))
+  expect try_step(tab, "Balloon", hook(54))
     == "Bruno's line already has a balloon, and can only hold one."
-  _ = take_to(tab, "Balloon", hook(52))
+  _ = try_step(tab, "Balloon", hook(52))
   expect tied_on(tab) == ["ada balloon", "bruno balloon"] and free(tab) == []
 }
 
@@ -139,7 +139,7 @@ test "the keyboard goes from the stall to the lines, and each shows what would c
 
 test "Delete takes off the balloon in hand, and leaves its line up" {
   tab = open_unplayed(1001)
-  _ = take_to(tab, "Balloon", hook(20))
+  _ = try_step(tab, "Balloon", hook(20))
   tab.press_in("The balloon on Cleo's line", "enter")
   tab.focus("Take it off")
   expect advice(tab) == "That leaves Cleo's line straight again." and tab.count(css(".halo")) == 4
@@ -169,7 +169,7 @@ test "a balloon that no line will take says so" {
 test "tying one on ends a hint and an afternoon, here and in another tab" {
   (tab, other) = (open_unplayed(1001), open_tab("/"))
   for it in [tab, other] { it.press(each("h", "p")) }
-  _ = take_to(tab, "Balloon", hook(20))
+  _ = try_step(tab, "Balloon", hook(20))
   for it in [tab, other] {
     expect tied_on(it) == ["cleo balloon"] and it.count(css(".hinted, time")) == 0
   }
@@ -180,7 +180,7 @@ test "a balloon in hand is dropped if another tab ties it, or the afternoon star
   tab.press_in("Balloon", "enter")
   tab.focus(hook(56))
   if each(true, false) {
-    _ = take_to(open_tab("/"), "Balloon", hook(20))
+    _ = try_step(open_tab("/"), "Balloon", hook(20))
     expect tied_on(tab) == ["cleo balloon"]
   } else {
     tab.press("p")

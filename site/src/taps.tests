@@ -3,7 +3,7 @@ import random { Rng }
 import test_tabs { BrowserTab, css, open_tab, wait }
 import ./player {
   advice, go_to, great_wash_solution, hook, in_hand, move_to_phone, offers, open_knots, open_valley,
-  scroll_to, take_down, tap_calmly, tied,
+  scroll_to, take_down_button, tap_calmly, tied,
 }
 import ./valley { Knots, Neighbor, Valley }
 import ./valleys
@@ -33,7 +33,7 @@ test "each Take down takes its own line, whichever is in a side view that's part
     (from, to) = great_wash_solution[i]
     tap_calmly(tab, name_of(shown))
     scroll_into_side_view(tab, shown)
-    tap_calmly(tab, take_down(owner))
+    tap_calmly(tab, take_down_button(owner))
     expect offers(tab) == ["{owner.name}: Put back {from}–{to}"] and tab.count(css(".rope")) == 5
     tab.press("ctrl+z")
   }
@@ -41,7 +41,9 @@ test "each Take down takes its own line, whichever is in a side view that's part
 
 test "so does Put back" {
   tab = great_wash_on_phone(390, 664)
-  for target in [take_down(:bruno), take_down(:dov), name_of(:greta)] { tap_calmly(tab, target) }
+  for target in [take_down_button(:bruno), take_down_button(:dov), name_of(:greta)] {
+    tap_calmly(tab, target)
+  }
 
   scroll_into_side_view(tab, :greta)
   tap_calmly(tab, "Put back 36–62")
@@ -131,8 +133,8 @@ test "a click lands though it takes the focus from a step that's being tried, wh
   tab.resize(320, 844)
   tab.press_in("The stone on Elke's line", "enter")
   tab.focus("Take it off")
-  scroll_to(tab, take_down(:ada), 780.0)
-  tab.point_at(take_down(:ada), 14.0, 25.0)
+  scroll_to(tab, take_down_button(:ada), 780.0)
+  tab.point_at(take_down_button(:ada), 14.0, 25.0)
   tab.pointer_down()
   tab.pointer_up()
   expect offers(tab) == ["ada: Put back 57–21"]

@@ -1,19 +1,15 @@
 import test_tabs { BrowserTab, css }
-import ./player { great_wash_solution, hook, join, open_save, open_valley, play_out, save_of }
+import ./player {
+  great_wash_solution, hook, join, move_to_phone, move_to_screen, open_save, open_valley, play_out,
+  save_of, times_below_map,
+}
 import ./valleys
 
 with test_tabs
 
-fn on_phone(tab: BrowserTab) -> BrowserTab {
-  tab.resize(390, 844)
-  tab
-}
-
-fn times(tab: BrowserTab) -> List<Text> { tab.texts(css(".times dd")) }
-
 // Without any scrolling, and with the map as wide as the page's margins allow.
 fn expect_all_on_screen(tab: BrowserTab, loads: Int) {
-  expect times(tab).size == loads
+  expect times_below_map(tab).size == loads
   top = tab.bounding_box(css("main")).y
   for box in tab.bounding_boxes(css(".board, .times dt, .times dd, .advice, .stall, .free")) {
     expect box.x >= 0.0 and box.x + box.width <= 390.0 and box.y + box.height - top <= 844.0
@@ -26,14 +22,14 @@ fn expect_all_on_screen(tab: BrowserTab, loads: Int) {
 
 test "a phone shows the whole of The Great Wash and its six times at once" {
   set_time_limit(2m)
-  tab = on_phone(open_valley(8, []))
+  tab = move_to_screen(open_valley(8, []), 390, 844, has_touch: each(true, false))
   for (from, to) in great_wash_solution {
     join(tab, from, to)
     expect_all_on_screen(tab, 6)
   }
 
   expect tab.texts(css(".times dt")) == ["Ada", "Bruno", "Dov", "Elke", "Greta", "Hugo"]
-  expect times(tab) == ["1:15 pm", "4:15 pm", "3:15 pm", "1:45 pm", "12:45 pm", "2:15 pm"]
+  expect times_below_map(tab) == ["1:15 pm", "4:15 pm", "3:15 pm", "1:45 pm", "12:45 pm", "2:15 pm"]
   play_out(tab)
   expect_all_on_screen(tab, 6)
 }
@@ -42,24 +38,26 @@ test "a phone shows the whole of The Great Wash and its six times at once" {
 test "the map and the times fit a phone in any valley, even below word of a damaged save" {
   set_time_limit(3m)
   number = each(1, 2, 3, 4, 5, 6, 7, 8, 51, 1001, 1002, 1003, 1004, 1005, 1006, 1007, 1008)
-  tab = on_phone(open_save(save_of("{number}", ["0"])))
+  damaged = save_of("{number}", ["0"])
+  tab = move_to_screen(open_save(damaged), 390, 844, has_touch: each(true, false))
   expect tab.count(css(".alert")) == 1 and tab.has_text(css("h2"), valleys.numbered(number).name)
   expect_all_on_screen(tab, valleys.numbered(number).washers().size)
   expect tab.count(css(".free")) == Set.of(valleys.numbered(number).offers).size
 }
 
 test "the times follow a line that's only being tried" {
-  tab = on_phone(open_valley(1, [(12, 60)]))
-  expect times(tab) == ["not out", "not out", "2:00 pm"]
+  tab = move_to_phone(open_valley(1, [(12, 60)]), 390, 844)
+  expect times_below_map(tab) == ["not out", "not out", "2:00 pm"]
   tab.press_in(hook(32), "enter")
   tab.focus(hook(28))
-  expect times(tab) == ["not out", "1:00 pm", "3:00 pm"] and tab.count(css(".times .bad")) == 0
+  expect times_below_map(tab) == ["not out", "1:00 pm", "3:00 pm"]
+    and tab.count(css(".times .bad")) == 0
 }
 
 test "the row is only shown where the list isn't beside the map" {
   tab = open_valley(1, [])
   tab.resize(959, 800)
-  expect times(tab).size == 3
+  expect times_below_map(tab).size == 3
   tab.resize(960, 800)
-  expect times(tab) == []
+  expect times_below_map(tab) == []
 }

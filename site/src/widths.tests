@@ -1,7 +1,7 @@
 // From 320 pixels wide up, with or without touch, the page never slides sideways.
 import test_tabs { BrowserTab, css, open_tab }
 import ./forecast
-import ./player { hook, move_to_phone, open_knots, take_down }
+import ./player { hook, move_to_phone, move_to_screen, open_knots, take_down_button }
 import ./score
 import ./solver { all_riggings }
 import ./valleys
@@ -48,9 +48,7 @@ test "nothing is wider than the screen at any stage of a game, with or without t
   rigging = all_riggings(valley).max_by(it => score.pegs_for(valley, forecast.forecast(it.lines)))
     else panic("each valley can be strung")
 
-  var tab = open_knots(number, rigging.knots())
-  if has_touch { tab = move_to_phone(tab, width, 640) } else { tab.resize(width, 640) }
-
+  tab = move_to_screen(open_knots(number, rigging.knots()), width, 640, has_touch: has_touch)
   var presses: List<Text> = [
     "Valleys", "Close", "How to play", "Back to the washing", "Start the afternoon", "Pause",
     "Skip to sunset", "Restring", hook(rigging.lines[0].from.at.height), "Hint", "Start over",
@@ -59,7 +57,7 @@ test "nothing is wider than the screen at any stage of a game, with or without t
   // Taking a line down frees one of the two, so the stall has that and Take it off.
   if valley.offers.size == 2 {
     bent = rigging.lines.filter(line => line.trinket is not none).map(line => line.owner())
-    presses += ["Undo", take_down(bent[0]), css(".grip")]
+    presses += ["Undo", take_down_button(bent[0]), css(".grip")]
   }
 
   for target in presses {
