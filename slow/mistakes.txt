@@ -205,7 +205,7 @@ advice | hand | A hook with nowhere to go says nothing of it
 - game.valley.hooks().all(hook =>
 + game.valley.hooks().is_empty() and game.valley.hooks().all(hook =>
 
-advice | game | A hint takes down the wrong line
+advice | hinting | A hint takes down the wrong line
 - "Try taking down {line.owner().label}'s line."
 + "Try taking down {line.to.owner.label}'s line."
 
@@ -319,7 +319,7 @@ hints | hints | A hint hangs a line that then has to come down
 - missing.filter(line => not has_to_wait(line, missing))
 + missing.filter(line => not has_to_wait(line, []))
 
-hand | stall | The side view ignores the line that a balloon would leave
+hand | bending | The side view ignores the line that a balloon would leave
 -   shift.outcome(game.rigging.lines)
 +   Shift { ..shift, from: none }.outcome(game.rigging.lines)
 

@@ -1,5 +1,5 @@
 // What a player sees and keeps when their save has been damaged.
-import test_tabs { BrowserTab, TabStorageArea, css, open_tab }
+import test_tabs { BrowserTab, TabStorageArea, css, open_blank_tab, open_tab }
 import ./player { go_to, join, open_save, open_valley, pegs_won, save_of, tied }
 
 with test_tabs
@@ -160,4 +160,21 @@ test "a misspelled field that an entry can do without costs just that field" {
 test "an entry that's a deep nest of brackets doesn't hold the page up" {
   tab = open_save(save_of("2", [first, "[".repeat(50_000) + "]".repeat(50_000), second]))
   expect pegs_won(tab, [1, 2, 3]) == [3, 2, 0] and is_told(tab)
+}
+
+test "damaged saves don't stop the page, and saved lines that break the rules stay down" {
+  tab = open_valley(1, [(37, 32), (12, 60), (32, 60), (7, 8)])
+  expect tied(tab) == "12 60"
+  tab.store(:unsent, "laundry", each("nonsense", `{"last_played":0}`))
+  tab.reload()
+  expect tab.texts(css("h2")) == ["1. First Wash"]
+}
+
+test "a damaged save from an earlier version doesn't stop the page" {
+  tab = open_blank_tab()
+  tab.store(:local, "laundry", each("nonsense", `{"last_played":0}`))
+  tab.visit("/")
+  join(tab, 37, 49)
+  tab.reload()
+  expect tied(tab) == "12 37 49 60"
 }

@@ -1,5 +1,5 @@
-import test_tabs { css, open_tab }
-import ./player { advice, holds_nothing, hook, join, open_valley, stacked_valley, tied }
+import test_tabs { open_tab }
+import ./player { holds_nothing, hook, join, stacked_valley, tied }
 
 with test_tabs
 
@@ -44,26 +44,6 @@ test "Delete takes down the line that's in hand" {
   tab.click(hook(49))
   tab.press("delete")
   expect tied(tab) == "12 28 32 60"
-}
-
-test "a hint shows one line, and stays until the lines change" {
-  tab = open_valley(2, [(63, 34), (29, 47)])
-  tab.click("Hint")
-  expect advice(tab) == "Try a line from Elke's hook at 24 m to Cleo's hook at 51 m."
-  expect tab.attribute(css(".hinted"), "d") == "M 840 410 L 230 190"
-  tab.click(hook(24))
-  expect tab.count(css(".hinted")) == 1
-  tab.click(hook(51))
-  expect tab.count(css(".hinted")) == 0
-  tab.click("Hint")
-  expect advice(tab) == "These lines can't be bettered. Start the afternoon!"
-}
-
-test "a hint can be to take down a line that's in the way" {
-  tab = open_valley(1, [(37, 60), (32, 52), (12, 49)])
-  tab.click("Hint")
-  expect advice(tab) == "Try taking down Ada's line."
-  expect tab.attribute(css(".hinted"), "d") == "M 750 510 L 210 210"
 }
 
 test "Start over can still be undone after another tab has gone to a different valley" {

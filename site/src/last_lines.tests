@@ -1,4 +1,4 @@
-// Putting a line back. The first five tests are the ticket's cases, with its owner's times.
+// Putting a line back. The times in the first five tests were worked out apart from the code.
 import test_tabs { BrowserTab, css, open_tab }
 import ./player {
   advice, fair_one_solved, free, holds_nothing, hook, join, move_to_phone, offers, open_knots,

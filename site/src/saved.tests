@@ -1,5 +1,6 @@
-import test_tabs { BrowserTab, css, open_blank_tab, open_tab }
-import ./player { holds_nothing, hook, join, open_valley, pegs_won, play_out, stacked_valley, tied }
+import test_tabs { css, open_blank_tab, open_tab }
+import ./player { holds_nothing, hook, join, open_knots, pegs_won, play_out, stacked_valley, tied }
+import ./valley { Knots, Trinket }
 
 with test_tabs
 
@@ -74,12 +75,15 @@ test "a change in another tab shows here, and ends this tab's afternoon" {
   expect tied(tab) == "12 37 49 60" and tab.count(css("time")) == 0
 }
 
-test "damaged saves don't stop the page, and saved lines that break the rules stay down" {
-  tab = open_valley(1, [(37, 32), (12, 60), (32, 60), (7, 8)])
-  expect tied(tab) == "12 60"
-  tab.store(:unsent, "laundry", each("nonsense", `{"last_played":0}`))
-  tab.reload()
-  expect tab.texts(css("h2")) == ["1. First Wash"]
+test "a saved line with something that can't be spared stays down, with no message" {
+  (number, trinket, up) =
+    each((1001, Trinket.balloon, "20 42"), (1001, Trinket.stone, "20 42"), (4, Trinket.balloon, ""))
+  tab = open_knots(number, [
+    Knots { from: 20, to: 42, trinket: :balloon },
+    Knots { from: 56, to: 30, trinket },
+  ])
+
+  expect tied(tab) == up and tab.count(css(".alert")) == 0
 }
 
 test "the game goes on when nothing can be saved" {
@@ -121,13 +125,4 @@ test "until this version has saved, it follows an earlier one that's still open 
   join(tab, 37, 49)
   tab.reload()
   expect pegs_won(tab, [1]) == [3]
-}
-
-test "a damaged save from an earlier version doesn't stop the page" {
-  tab = open_blank_tab()
-  tab.store(:local, "laundry", each("nonsense", `{"last_played":0}`))
-  tab.visit("/")
-  join(tab, 37, 49)
-  tab.reload()
-  expect tied(tab) == "12 37 49 60"
 }
