@@ -3,7 +3,9 @@ import math
 import random
 import test_tabs { BoundingBox, BrowserTab, css, wait }
 import ./place { Place }
-import ./player { advice, free, hook, move_to_screen, open_knots, open_valley, tied_on }
+import ./player {
+  advice, free, holds_nothing, hook, move_to_screen, open_knots, open_valley, tied_on,
+}
 import ./rigging { Rigging, Shift }
 import ./solver { all_riggings }
 import ./tying
@@ -41,6 +43,20 @@ test "a click on that hook itself ties the stone to the hook's line" {
   tab.click("2 stones")
   tab.click(hook(18))
   expect tied_on(tab) == ["ada stone"] and free(tab) == ["Stone"]
+}
+
+// In Fair 1, this rope's middle is at 490, 365 in the picture, and it runs 34 m east for 35 south.
+test "a balloon goes to a rope from 4 m to either side, but not from 4.5 m" {
+  tab = open_valley(1001, [(20, 43)])
+  (meters, outcome) = each((4.0, "cleo balloon"), (4.5, ""))
+  across = Place { x: 35.0, y: -34.0 } * (each(10.0, -10.0) / 35.0.hypot(34.0))
+  at = Place { x: 490.0, y: 365.0 } + across * meters
+  tab.click("Balloon")
+  tab.point_at(css(".air"), at.x, at.y)
+  tab.pointer_down()
+  tab.pointer_up()
+  expect tied_on(tab).join("") == outcome and holds_nothing(tab)
+  expect (free(tab) == ["Balloon"]) == outcome.is_empty()
 }
 
 // A hook or a tied trinket as it's drawn, in pixels from the map's corner, and the line that it's

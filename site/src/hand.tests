@@ -1,9 +1,10 @@
 import math
 import test_tabs { BrowserTab, css, open_tab }
 import ./player {
-  advice, free, go_to, holds_nothing, hook, in_hand, join, move_to_phone, open_valley, rope, tied,
-  tied_on, times_below_map,
+  advice, free, go_to, holds_nothing, hook, in_hand, join, move_to_phone, open_knots, open_valley,
+  rope, tied, tied_on, times_below_map,
 }
+import ./valley { Knots }
 
 with test_tabs
 
@@ -25,6 +26,19 @@ test "a line that's begun at a home with no washing takes the other end's" {
   tab = open_tab("/")
   join(tab, 49, 37)
   expect rope(tab, "ada") == "M 750 510 L 150 270"
+}
+
+test "a rope from a home with no washing is refused at another, and goes to one that has some" {
+  tab = open_valley(4, [(41, 32)])
+  tab.click(hook(43))
+  expect advice(tab) == "Bruno has no washing today. Take the line to someone who has."
+  tab.click(hook(30))
+  expect advice(tab) == "Neither end has any washing. Start from a home that has."
+  expect in_hand(tab) == ["43"]
+  tab.click(hook(20))
+  expect tied(tab) == "20 32 41 43"
+    and tab.attribute(hook(43), "aria-description") == "Holds Cleo's line"
+  expect tab.texts(css(".load[data-owner=cleo] .outlook")) == ["After Ada, dry at 2:30 pm"]
 }
 
 test "each refusal says why, and leaves the rope in hand" {
@@ -344,4 +358,35 @@ test "a second finger doesn't aim or tie a balloon that's being dragged" {
   expect tied_on(tab) == ["cleo balloon"] and tab.is_disabled("Undo")
   tab.finger_up()
   expect tied_on(tab) == ["cleo balloon"] and tab.is_enabled("Undo")
+}
+
+test "only the last thing picked is in hand, and Delete does nothing to what isn't tied" {
+  tab = open_valley(1003, [(57, 21), (20, 31)])
+  for (target, label) in [(hook(57), "57"), ("Balloon", "Balloon"), ("Stone", "Stone")] {
+    tab.click(target)
+    expect in_hand(tab) == [label]
+  }
+
+  tab.press("delete")
+  expect holds_nothing(tab) and free(tab) == ["Balloon", "Stone"] and tied(tab) == "20 21 31 57"
+  tab.click(hook(44))
+  tab.press("delete")
+  expect in_hand(tab) == ["44"] and tab.is_disabled("Undo")
+}
+
+test "a drag from a hook moves its line, and puts back the balloon that was in hand" {
+  tab = open_valley(1003, [(57, 21), (20, 31)])
+  tab.click("Balloon")
+  tab.drag(hook(21), hook(32))
+  expect tied(tab) == "20 31 32 57" and tied_on(tab) == []
+  expect free(tab) == ["Balloon", "Stone"] and holds_nothing(tab)
+  expect tab.texts(css(".load[data-owner=cleo] .outlook")) == ["After Ada, dry at 2:30 pm"]
+}
+
+test "a balloon that's taken to its own line stays there, and leaves nothing to undo" {
+  tab = open_knots(1001, [Knots { from: 41, to: 42, trinket: :balloon }])
+  tab.click("The balloon on Ada's line")
+  expect advice(tab) == "No other line will take the balloon."
+  tab.click(hook(42))
+  expect holds_nothing(tab) and tied_on(tab) == ["ada balloon"] and tab.is_disabled("Undo")
 }

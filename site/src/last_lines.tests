@@ -1,9 +1,9 @@
 // Putting a line back. The times in the first five tests were worked out apart from the code.
 import test_tabs { BrowserTab, css, open_tab }
 import ./player {
-  advice, fair_one_solved, free, holds_nothing, hook, join, move_to_phone, offers, open_knots,
-  open_unplayed, open_valley, pegs_on_course, put_back_button, stacked_valley, take_down_button,
-  tap_calmly, tied, tied_on, times,
+  advice, fair_one_solved, free, holds_nothing, hook, in_hand, join, move_to_phone, offers,
+  open_knots, open_unplayed, open_valley, pegs_on_course, put_back_button, stacked_valley,
+  take_down_button, tap_calmly, tied, tied_on, times,
 }
 import ./solver { all_riggings }
 import ./valley { Knots }
@@ -181,6 +181,25 @@ test "where there are two balloons, either will do, and a refusal names both the
   tab.click(take_down_button(:dov))
   tab.click(put_back_button(:ada))
   expect tied_on(tab) == ["ada balloon", "bruno balloon"]
+}
+
+test "a refusal of Put back leaves the rope in hand, and goes when that's tied" {
+  tab = open_unplayed(1005)
+  for (from, to) in [(18, 47), (58, 42), (31, 38)] { join(tab, from, to) }
+
+  stone = css("#free-stone")
+  for target in [stone, hook(18), stone, hook(58), take_down_button(:ada), stone, hook(31)] {
+    tab.click(target)
+  }
+
+  tab.click(hook(45))
+  tab.click("Put back 18–47 with a stone")
+  expect advice(tab) == "Ada's line can't go back yet. The stones are on Dov's and Cleo's lines."
+  expect in_hand(tab) == ["45"]
+  tab.click(hook(49))
+  expect tied(tab) == "31 38 42 45 49 58" and tab.count(css(".rope[data-owner=elke]")) == 1
+  expect tab.count(css(".advice.warning, .refusal")) == 0
+  expect offers(tab) == ["ada: Put back 18–47 with a stone"]
 }
 
 test "a finger can put a line back, and a phone shows a refusal in that row alone" {

@@ -1,5 +1,5 @@
 import test_tabs { css, open_tab }
-import ./player { hook, join, open_knots }
+import ./player { hook, join, move_to_phone, open_knots, tied }
 import ./valley { Knots }
 
 with test_tabs
@@ -49,4 +49,29 @@ test "the side view shows a line's bend, and the true heights of bent lines" {
   expect tab.attribute(css(".cord"), "d") == "M 44 31.1 L 240 101.1 L 436 108.9"
   tab.focus(hook(35))
   expect tab.texts(css(".other.over text")) == ["23", "Ada"]
+}
+
+// These are three fifths of the way along Cleo's rope, and a fifth of the way along Ada's.
+test "the side view shows the rope that's pointed at or tapped, and no line changes" {
+  set_time_limit(2m)
+  has_touch = each(false, true)
+  tab = if has_touch { move_to_phone(open_tab("/"), 390, 844) } else { open_tab("/") }
+  join(tab, 37, 49)
+  join(tab, 32, 28)
+  expect tab.has_text(css(".profile"), "Bruno's line from the side")
+  save = tab.stored(:unsent, "laundry")
+  for (x, y, caption) in [
+    (434.0, 210.0, "Cleo's line from the side, 73 m long"),
+    (630.0, 462.0, "Ada's line from the side, 65 m long"),
+  ] {
+    if has_touch {
+      tab.finger_down(css(".air"), x, y)
+      tab.finger_up()
+    } else {
+      tab.point_at(css(".air"), x, y)
+    }
+
+    expect tab.texts(css(".profile figcaption")) == [caption]
+    expect tied(tab) == "12 28 32 37 49 60" and tab.stored(:unsent, "laundry") == save
+  }
 }

@@ -140,3 +140,16 @@ test "a touch on a hook that's interrupted before it's a drag leaves the rope in
   tap_calmly(tab, hook(49))
   expect tied(tab) == "12 37 49 60"
 }
+
+test "a finger that lands on a hook drags it, even as part of a pinch" {
+  tab = move_to_phone(open_tab("/"), 390, 844)
+  tab.finger_down(hook(60), 12.0, 12.0)
+  tab.finger_down(css(".air"), 400.0, 120.0, finger: 2)
+  tab.finger_move(css(".air"), 480.0, 60.0, finger: 2)
+  tab.finger_move(hook(49), 12.0, 12.0)
+  for finger in [[1, 2], [2, 1]][each(0, 1)] { tab.finger_up(finger: finger) }
+
+  expect tied(tab) == "12 49"
+  tap_calmly(tab, "Undo")
+  expect tied(tab) == "12 60"
+}
