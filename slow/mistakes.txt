@@ -358,8 +358,8 @@ timeline | last_lines | Put back names the far hook first
 + {line.to.at.height}–{line.from.at.height}
 
 timeline | last_lines | A refusal of Put back shows in every row that offers one
-- line) == :refused(line, complaint) {
-+ line) != :refused(none, complaint) {
+- and refused == line {
++ and refused.load.length + line.load.length > 0 {
 
 # Taps, swipes and keys.
 

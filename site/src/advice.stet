@@ -5,7 +5,9 @@ import ./game
 import ./hand { Hold }
 import ./hints { Hint }
 import ./passes { height_at }
+import ./refusals
 import ./rigging { Shift }
+import ./tying { Reason }
 import ./valley { Hook, Line }
 import ./words
 
@@ -21,7 +23,7 @@ fn what_to_say() -> Advice {
   if afternoon.minute is not none { return Advice { text: afternoon.latest_news } }
 
   match hand.trial {
-    some(:refused(_, why)) => return Advice { text: why, is_warning: true }
+    some(:refused(_, why)) => return refusal(why)
     some(:allowed(line, _)) if hand.carried is not none => return Advice {
       text: when_shifted(line),
     }
@@ -31,7 +33,7 @@ fn what_to_say() -> Advice {
     none => {}
   }
 
-  if hand.complaint is some(why) { return Advice { text: why, is_warning: true } }
+  if hand.complaint is some(why) { return refusal(why) }
   if game.hint is some(hint) { return Advice { text: hint_text(hint) } }
   if hand.anchor is some(anchor) { return Advice { text: while_holding(anchor) } }
   if hand.carried is some(hold) { return Advice { text: while_carrying(hold) } }
@@ -50,6 +52,10 @@ fn what_to_say() -> Advice {
   Advice {
     text: "Join a hook at a home with a basket to a hook across the valley. Drag, or pick one and then the other.",
   }
+}
+
+fn refusal(why: Reason) -> Advice {
+  Advice { text: refusals.explain(why, game.rigging), is_warning: true }
 }
 
 fn hint_text(hint: Hint) -> Text {

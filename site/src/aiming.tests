@@ -6,6 +6,7 @@ import ./place { Place }
 import ./player {
   advice, free, holds_nothing, hook, move_to_screen, open_knots, open_valley, tied_on,
 }
+import ./refusals
 import ./rigging { Rigging, Shift }
 import ./solver { all_riggings }
 import ./tying
@@ -101,7 +102,7 @@ fn expect_taken_to(tab: BrowserTab, rigging: Rigging, trinket: Trinket, to: Neig
   var lines = rigging.lines
   match to.map(_ => tying.attempt_shift(rigging, Shift { trinket, from: none, to })) {
     some(:allowed(_, next)) => lines = next.lines
-    some(:refused(_, why)) => expect advice(tab) == why
+    some(:refused(_, why)) => expect advice(tab) == refusals.explain(why, rigging)
     none => expect not advice(tab).contains("'s line")
   }
 

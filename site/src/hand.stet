@@ -8,7 +8,7 @@ import ./passes { end_of, start_of }
 import ./place { Place }
 import ./rigging { Shift }
 import ./trinkets
-import ./tying { Attempt }
+import ./tying { Attempt, Reason }
 import ./valley { Hook, Line, Neighbor, Trinket }
 
 // How near the pointer has to be, in the picture's units, for a rope to jump to a hook, or a
@@ -57,7 +57,7 @@ tested claim if @aimed_shift is some(shift) {
 }
 
 // Why the last step was refused.
-pub var complaint: Text? = none
+pub var complaint: Reason? = none
 
 // The household whose line was last tied or pointed at.
 var last_watched: Neighbor? = none

@@ -5,7 +5,7 @@ import ./clothes
 import ./forecast { Fate }
 import ./game
 import ./hand
-import ./tying
+import ./refusals
 import ./valley { Home, Line, Load }
 import ./words
 
@@ -106,8 +106,8 @@ view PutBackButton(line: Line) {
 view PutBackRefusal(line: Line) {
   complaint = hand.complaint else return
 
-  if tying.attempt_put_back(game.rigging, line) == :refused(line, complaint) {
-    <p class="refusal" aria-hidden="true">{complaint}</p>
+  if complaint is :putting_back(refused, _) and refused == line {
+    <p class="refusal" aria-hidden="true">{refusals.explain(complaint, game.rigging)}</p>
   }
 }
 

@@ -1,13 +1,13 @@
-// What the player means by joining two hooks, and what to tell them if that or another step is
-// refused.
+// The steps that a player can try: joining two hooks, putting a line back, and shifting a trinket.
 import ./forecast { forecast, have_same_times }
-import ./geometry { clearance }
-import ./rigging { Refusal, Rigging, Shift }
+import ./rigging { Refusal, Rigging, Shift, Snag }
 import ./valley { Hook, Line, Valley }
-import ./words
 
 // `allowed` has the rigging with the line up. A refusal has no line if there's no washing for one.
-pub type Attempt = allowed(line: Line, rigging: Rigging) | refused(line: Line?, why: Text)
+pub type Attempt = allowed(line: Line, rigging: Rigging) | refused(line: Line?, why: Reason)
+
+// Which step was refused, and by what rule. refusals.stet puts it into words.
+pub type Reason = no_washing | hanging(Line, Refusal) | putting_back(Line, Refusal) | shifting(Snag)
 
 // A rope is held fast at the hook that was picked. But picking either end of a line that's up holds
 // it at its own home, so that the far end moves.
@@ -53,12 +53,11 @@ pub fn attempt(valley: Valley, rigging: Rigging, anchor: Hook, target: Hook) -> 
       not valley.has_washing(anchor.owner) and not valley.has_washing(target.owner)
   }
 
-  joined = line_between(valley, rigging, anchor, target)
-    else return :refused(none, "Neither end has any washing. Start from a home that has.")
+  joined = line_between(valley, rigging, anchor, target) else return :refused(none, :no_washing)
 
   line = joined.holding(rigging.line_of(joined.owner())?.trinket)
   var next = rigging
-  next.hang(line) catch refusal { return :refused(line, explain(refusal, line)) }
+  next.hang(line) catch refusal { return :refused(line, :hanging(line, refusal)) }
   :allowed(line, next)
 }
 
@@ -71,17 +70,6 @@ fn line_between(valley: Valley, rigging: Rigging, anchor: Hook, target: Hook) ->
   if valley.line(anchor, target) is some(line) { line } else { valley.line(target, anchor) }
 }
 
-fn explain(refusal: Refusal, line: Line) -> Text {
-  match refusal {
-    :same_home => "A line has to cross to another home."
-    :too_short => "Too short: {words.laundry_on(line)} need {line.load.length} m, and this is {words.length(line)}."
-    :none_to_spare => panic("a line only holds what its household had already")
-    :touches(other) if other.uses(line.from) or other.uses(line.to) =>
-      "That hook is taken by {other.owner().label}'s line."
-    :touches(other) => "That would touch {other.owner().label}'s line. Lines need {clearance} m between them where they cross."
-  }
-}
-
 // The other lines may have changed since this one came down, and none of them gives way to it.
 pub fn attempt_put_back(rigging: Rigging, line: Line) -> Attempt {
   claim match result {
@@ -89,7 +77,7 @@ pub fn attempt_put_back(rigging: Rigging, line: Line) -> Attempt {
       and hung == line
       and next.lines == rigging.lines.filter(other => other.from.owner != line.from.owner) + [line]
       and next.offers == rigging.offers
-    :refused(_, _) => not rigging.allows(line)
+    :refused(_, why) => not rigging.allows(line) and why is :putting_back(it, _) and it == line
   }
 
   // No other household's line is taken down, moved, bent or straightened.
@@ -100,11 +88,7 @@ pub fn attempt_put_back(rigging: Rigging, line: Line) -> Attempt {
   }
 
   var next = rigging
-  next.hang(line) catch refusal {
-    why = what_blocks(refusal, line, rigging)
-    return :refused(line, "{line.owner().label}'s line can't go back yet. {why}")
-  }
-
+  next.hang(line) catch refusal { return :refused(line, :putting_back(line, refusal)) }
   :allowed(line, next)
 }
 
@@ -113,7 +97,6 @@ pub fn attempt_put_back(rigging: Rigging, line: Line) -> Attempt {
 pub proof fn goes_straight_back(before: Rigging, line: Line, down: Rigging) {
   require before.lines.has(line) and down.offers == before.offers
   require down.lines == before.lines.filter(other => other.from.owner != line.from.owner)
-  require attempt_put_back(down, line) returns _
 
   claim attempt_put_back(down, line) is :allowed(_, after)
     and after.offers == before.offers
@@ -133,25 +116,6 @@ pub proof fn goes_straight_back(before: Rigging, line: Line, down: Rigging) {
   }
 }
 
-fn what_blocks(refusal: Refusal, line: Line, rigging: Rigging) -> Text {
-  match refusal {
-    :none_to_spare => {
-      kind = line.trinket else panic("a bare line needs nothing spared")
-      holders = rigging.lines.filter(it => it.trinket == kind).map(it => "{it.owner().label}'s")
-      if holders.size == 1 {
-        "The {kind.name} is on {holders[0]} line."
-      } else {
-        "The {kind.name}s are on {words.listed(holders)} lines."
-      }
-    }
-    :touches(other) => match [line.from, line.to].first_where(hook => other.uses(hook)) {
-      some(hook) => "The hook at {hook.at.height} m is taken by {other.owner().label}'s line."
-      none => explain(refusal, line)
-    }
-    :same_home | :too_short => explain(refusal, line)
-  }
-}
-
 // The attempt's line is the one to look at: where the trinket goes, or else where it was, or the
 // one that's the reason for a refusal.
 pub fn attempt_shift(rigging: Rigging, shift: Shift) -> Attempt {
@@ -166,15 +130,8 @@ pub fn attempt_shift(rigging: Rigging, shift: Shift) -> Attempt {
   var next = rigging
   next.shift(shift) catch snag {
     return match snag {
-      :holds_one(line, held) => :refused(
-        line,
-        "{line.owner().label}'s line already has a {held.name}, and can only hold one.",
-      )
-      :would_touch(a, b) => :refused(
-        a,
-        "{a.owner().label}'s line would touch {b.owner().label}'s. Lines need {clearance} m between them where they cross.",
-      )
-      :not_there | :no_line => :refused(none, "The lines have changed since that was picked up.")
+      :holds_one(line, _) | :would_touch(line, _) => :refused(line, :shifting(snag))
+      :not_there | :no_line => :refused(none, :shifting(snag))
     }
   }
 
