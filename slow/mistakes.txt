@@ -198,8 +198,8 @@ board | hand | A canceled touch keeps the rope
 + on.pointercancel={hand.release(event)}
 
 hand | hand | A click beside a hook doesn't tie the rope
-- is some(hook) { tie_to(hook) } else { let_go() }
-+ is some(_) { let_go() } else { let_go() }
+- is some(target) { tie_to(target) } else { let_go() }
++ is some(target) and target is :line(_) { tie_to(target) } else { let_go() }
 
 advice | hand | A hook with nowhere to go says nothing of it
 - game.valley.hooks().all(hook =>
@@ -376,8 +376,8 @@ hand | scrolling | A scroll lets go of the rope
 +   let_go()
 
 stall | scrolling | A swipe that starts on Take it off tries that
-- if hand.can_aim(event) { hand.aim_at_stall() }
-+ hand.aim_at_stall()
+- if hand.can_aim(event) { hand.aim_at(:stall) }
++ hand.aim_at(:stall)
 
 hand | aiming | A hook claims a stone that's just off it
 - <= box.width / 2.0

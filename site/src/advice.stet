@@ -77,7 +77,7 @@ fn while_holding(anchor: Hook) -> Text {
   load = game.valley.load_of(anchor.owner)
     else return "{anchor.owner.label} has no washing today. Take the line to someone who has."
 
-  if game.valley.hooks().all(hook => hand.attempt_at(hook) is not some(:allowed(_, _))) {
+  if game.valley.hooks().all(hook => hand.attempt_at(:hook(hook)) is not some(:allowed(_, _))) {
     return "No other hook will take {words.laundry(anchor.owner, load)} from here. Move another line, or try a different hook."
   }
 
@@ -91,7 +91,9 @@ fn when_shifted(line: Line) -> Text {
 
 fn while_carrying(hold: Hold) -> Text {
   name = hold.trinket.name
-  if game.rigging.lines.all(line => hand.attempt_at(line.from) is not some(:allowed(_, _))) {
+  if game.rigging.lines.all(
+    line => hand.attempt_at(:line(line.owner())) is not some(:allowed(_, _))
+  ) {
     return if hold.from is none {
       "No line will take the {name} yet. Hang a line, or move one."
     } else {

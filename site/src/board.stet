@@ -2,7 +2,7 @@
 import ./afternoon
 import ./baskets
 import ./game
-import ./hand { Hold }
+import ./hand { Hold, Item }
 import ./lines
 import ./pegging
 import ./pegs
@@ -78,7 +78,7 @@ view LooseRope() {
 // The lines that would take the trinket in hand.
 view WillingLines() {
   for line in game.rigging.lines key line.owner() {
-    if hand.attempt_at(line.from) is some(:allowed(_, _)) {
+    if hand.attempt_at(:line(line.owner())) is some(:allowed(_, _)) {
       <path class="willing" data-owner={line.owner().name} d={pegging.rope(line, [])}/>
     }
   }
@@ -99,7 +99,7 @@ view LooseTrinket() {
 
 // This lies over the trinket's picture. It stays put while a move is being tried.
 view TrinketButton(tied: Tied) {
-  live hold = Hold { trinket: tied.trinket, from: tied.line.owner() }
+  live item = Item.trinket(Hold { trinket: tied.trinket, from: tied.line.owner() })
 
   <button
     id="grip-{tied.line.owner().name}"
@@ -107,11 +107,11 @@ view TrinketButton(tied: Tied) {
     style.left="{tied.at.x * 100.0 / picture_width}%"
     style.top="{tied.at.y * 100.0 / picture_height}%"
     aria-label="The {tied.trinket.name} on {tied.line.owner().label}'s line"
-    aria-pressed={hand.carried == @hold}
-    on.click={hand.choose_trinket(@hold, event.click_count > 0)}
-    on.focus={hand.aim_at_line(tied.line.owner())}
+    aria-pressed={hand.held == @item}
+    on.click={hand.choose(@item, event.click_count > 0)}
+    on.focus={hand.look_at(@item)}
     on.blur={hand.look_away()}
-    on.pointerdown={hand.press(:trinket(@hold), event)}
+    on.pointerdown={hand.press(@item, event)}
     on.pointermove={}
   ></button>
 }
@@ -119,7 +119,7 @@ view TrinketButton(tied: Tied) {
 view HookButton(hook: Hook) {
   live at = place.of_point(hook.at)
   live holder = hand.fates.first_where(fate => fate.line.uses(hook))?.owner()
-  live attempt = hand.attempt_at(hook)
+  live attempt = hand.attempt_at(hand.target_of(:rope(hook)))
 
   <button
     id="hook-{hook.at.height}"
@@ -133,10 +133,10 @@ view HookButton(hook: Hook) {
     aria-label={words.hook(hook)}
     aria-description={@holder.map(owner => "Holds {owner.label}'s line")}
     aria-pressed={hand.anchor == hook}
-    on.click={hand.choose(hook, event.click_count > 0)}
-    on.focus={hand.aim_at(hook)}
+    on.click={hand.choose(:rope(hook), event.click_count > 0)}
+    on.focus={hand.look_at(:rope(hook))}
     on.blur={hand.look_away()}
-    on.pointerdown={hand.press(:hook(hook), event)}
+    on.pointerdown={hand.press(:rope(hook), event)}
     // This makes the button follow the pointer, even off the map. The moves bubble up to the board.
     on.pointermove={}
   >

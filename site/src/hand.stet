@@ -21,40 +21,51 @@ const tap_wobble = 12.0
 // How long after a finger lifts its click may still come. A phone may wait for a second tap first.
 const click_delay = 500ms
 
-var picked: Hook? = none
-var aim: Hook? = none
-pub var pointer: Place? = none
-
 // A trinket, and the household whose line it's on. That's none if it's free.
 pub data Hold { trinket: Trinket, from: Neighbor? = none }
 
-pub var carried: Hold? = none
-pub var aimed_shift: Shift? = none
+// What can be picked up. Each has a button, and a rope's is the hook that it's picked at.
+pub type Item = rope(Hook) | trinket(Hold)
 
-pub type Handle = hook(Hook) | trinket(Hold)
+// Where an item can be taken. A rope goes to a hook, and a trinket to a line or back to the stall.
+pub type Target = hook(Hook) | line(Neighbor) | stall
 
-// A finger or a mouse that went down on a handle. It's the only one that counts until it comes up.
-data Press { handle: Handle, pointer_id: Int, on_screen: Place }
+// A hand holds one item, and has no aim without it.
+data Grasp { item: Item, aim: Target? = none }
+
+var grasp: Grasp? = none
+
+pub live held = @grasp?.item
+pub live aim = @grasp?.aim
+
+pub live anchor = if @held is some(:rope(picked)) {
+  some(tying.anchor_for(game.rigging, picked))
+} else {
+  none
+}
+
+pub live carried = if @held is some(:trinket(hold)) { some(hold) } else { none }
+
+// Where the item in hand is drawn while it's loose.
+pub var pointer: Place? = none
+
+// A finger or a mouse that went down on an item. It's the only one that counts until it comes up.
+data Press { item: Item, pointer_id: Int, on_screen: Place }
 
 var pressed: Press? = none
 var has_dragged = false
 
 // What's proved of `tying.attempt` is for hooks of the valley that's being played.
-tested claim every held in [@picked, @aim, @preview.aim] {
-  if held is some(hook) { game.valley.hooks().has(hook) }
+tested claim every item in [@held, @pressed?.item] {
+  if item is some(:rope(hook)) { game.valley.hooks().has(hook) }
 }
 
-tested claim if @pressed?.handle is some(:hook(hook)) { game.valley.hooks().has(hook) }
+tested claim every target in [@aim, @preview.aim] {
+  if target is some(:hook(hook)) { game.valley.hooks().has(hook) }
+}
 
 // No line can be changed or tried out while an afternoon is being shown.
-tested claim if @picked is not none or @carried is not none { afternoon.minute is none }
-
-// A hand holds one thing, and a trinket is only aimed while it's in hand.
-tested claim @picked is none or @carried is none
-
-tested claim if @aimed_shift is some(shift) {
-  @carried == Hold { trinket: shift.trinket, from: shift.from }
-}
+tested claim if @held is not none { afternoon.minute is none }
 
 // Why the last step was refused.
 pub var complaint: Reason? = none
@@ -62,14 +73,13 @@ pub var complaint: Reason? = none
 // The household whose line was last tied or pointed at.
 var last_watched: Neighbor? = none
 
-data Preview { aim: Hook?, aimed_shift: Shift?, last_watched: Neighbor? }
+data Preview { aim: Target?, last_watched: Neighbor? }
 
 // A new preview can move the buttons, and a click goes to whichever is there when the press ends.
 // So the page goes on showing the preview that it had when the press began.
 var preview_at_press: Preview? = none
 
-live preview = @preview_at_press
-  else Preview { aim: @aim, aimed_shift: @aimed_shift, last_watched: @last_watched }
+live preview = @preview_at_press else Preview { aim: @aim, last_watched: @last_watched }
 
 pub live is_page_still = @preview_at_press is not none
 
@@ -94,16 +104,8 @@ task end_stillness {
 
 fn let_page_move() { @preview_at_press = none }
 
-pub live anchor = @picked.map(hook => tying.anchor_for(game.rigging, hook))
-
 // What would happen if what's in hand were tied where it's aimed.
-pub live trial = if @preview.aimed_shift is some(shift) {
-  some(tying.attempt_shift(game.rigging, shift))
-} else if @preview.aim is some(hook) {
-  attempt_at(hook)
-} else {
-  none
-}
+pub live trial = attempt_at(@preview.aim)
 
 // The page shows the trial as though it were tied already, so that it can be judged first.
 pub live fates = if @trial is some(:allowed(_, rigging)) {
@@ -115,7 +117,7 @@ pub live fates = if @trial is some(:allowed(_, rigging)) {
 // The line that's shown from the side, and those that may cross it. A shift can bend two at once.
 pub live watched = line_to_watch()
 
-pub live lines_in_view = if @preview.aimed_shift is some(shift) {
+pub live lines_in_view = if shift_to(@preview.aim) is some(shift) {
   shift.outcome(game.rigging.lines)
 } else {
   game.rigging.lines
@@ -139,77 +141,112 @@ fn watch_line_near(at: Place) {
   }
 }
 
-// It's none if there's nothing in hand, or if picking this hook would only put that back. For a
-// trinket, a hook stands for the line that it holds.
-pub fn attempt_at(hook: Hook) -> Attempt? {
-  if @carried is not none {
-    return tying.attempt_shift(game.rigging, try shift_to(try game.rigging.line_on(hook)?.owner()))
+// The household whose line this is tied to, or is an end of.
+fn owner_of(item: Item) -> Neighbor? {
+  match item {
+    :rope(hook) => game.rigging.line_on(hook)?.owner()
+    :trinket(hold) => hold.from
   }
+}
 
-  from = @anchor else return none
-  if hook == from or hook == @picked { return none }
+// Where another item's button takes the one in hand. For a trinket, it stands for its line.
+pub fn target_of(button: Item) -> Target? {
+  match (try @held, button) {
+    (:rope(_), :rope(hook)) => :hook(hook)
+    (:rope(_), :trinket(_)) => none
+    (:trinket(_), _) => :line(try owner_of(button))
+  }
+}
+
+// It's none if there's nothing in hand, or if taking that to the target would only put it back.
+pub fn attempt_at(target: Target?) -> Attempt? {
+  if shift_to(target) is some(shift) { return tying.attempt_shift(game.rigging, shift) }
+  some(:hook(hook)) = target else return none
+  from = try @anchor
+  if hook == from or @held == :rope(hook) { return none }
   tying.attempt(game.valley, game.rigging, from, hook)
 }
 
-// The step that takes the trinket in hand to this household's line, or to the stall for none.
-// There's no step if it's there already.
-fn shift_to(to: Neighbor?) -> Shift? {
+// The step that takes the trinket in hand to the target. There's none if it's there already.
+fn shift_to(target: Target?) -> Shift? {
   Hold { trinket, from } = try @carried
+  to: Neighbor? = match try target {
+    :line(owner) => owner
+    :stall => none
+    :hook(_) => return none
+  }
+
   if to == from { none } else { Shift { trinket, from, to } }
 }
 
+// Every change of what's in hand comes through here, and the page shows it at once.
+fn change_to(next: Item?) {
+  @grasp = next.map(item => Grasp { item })
+  let_page_move()
+
+  // A new rope runs to wherever the pointer last was, but a trinket waits for it to move.
+  if next is not some(:rope(_)) { @pointer = none }
+}
+
+// This is a fresh start, so it ends the afternoon and any refusal.
+fn pick_up(item: Item) {
+  afternoon.leave()
+  change_to(item)
+  @complaint = none
+  if item is :trinket(hold) and hold.from is some(owner) { watch(owner) }
+}
+
+// A drag ends with an empty hand, even after a refusal. That stays, to say why nothing was tied.
+fn drop() {
+  if @aim is some(target) { tie_to(target) }
+  change_to(none)
+}
+
+// This leaves nothing at all going on: no item, no refusal, and no press to turn into a drag.
 pub fn let_go() {
-  empty_hand()
+  change_to(none)
   (@pressed, @complaint) = (none, none)
 }
 
-fn empty_hand() {
-  (@picked, @carried) = (none, none)
-  look_away()
-  let_page_move()
+// The pointer left the map, or the focus left a button. The item stays in hand, but a trial mustn't
+// go on showing.
+pub fn look_away() {
+  aim_at(none)
+  @pointer = none
 }
 
-// A click on a hook, or Enter or Space.
-pub fn choose(hook: Hook, is_by_pointer: Bool) {
-  // The browser ends a drag with a click on the hook where it began.
-  if is_by_pointer and @has_dragged { return }
-  if @carried is not none and game.rigging.line_on(hook) is some(line) {
-    return put_on(line.owner())
-  }
-
-  if @picked is none { pick_up(hook) } else { tie_to(hook) }
-}
-
-// The same, on a trinket. One that's tied stands for its line, if there's a trinket in hand.
-pub fn choose_trinket(hold: Hold, is_by_pointer: Bool) {
-  if is_by_pointer and @has_dragged { return }
-  if @carried == hold { return let_go() }
-  if @carried is not none and hold.from is some(owner) {
-    put_on(owner)
-  } else {
-    pick_up_trinket(hold)
+pub fn aim_at(target: Target?) {
+  // A trinket is never aimed at the place that it's in.
+  is_no_step = @carried is not none and shift_to(target) is none
+  if edit @grasp is some(it) {
+    it.aim = if is_no_step { none } else { target }
   }
 }
 
-fn pick_up(hook: Hook) {
-  afternoon.leave()
-  let_page_move()
-  (@picked, @aim, @carried, @aimed_shift, @complaint) = (hook, none, none, none, none)
+// The pointer moved to this place, where it aims at the target.
+fn follow(at: Place, target: Target?) {
+  aim_at(target)
+  if @held is not none { @pointer = at }
 }
 
-fn pick_up_trinket(hold: Hold) {
-  afternoon.leave()
-  empty_hand()
-  (@carried, @complaint) = (hold, none)
-  if hold.from is some(owner) { watch(owner) }
+// The focus came to an item's button.
+pub fn look_at(button: Item) {
+  if owner_of(button) is some(owner) { watch(owner) }
+  if target_of(button) is some(target) {
+    aim_at(target)
+    @pointer = none
+  }
 }
 
-fn tie_to(hook: Hook) { carry_out(attempt_at(hook)) }
-
-// This takes the trinket off if the household is none.
-pub fn put_on(owner: Neighbor?) {
-  carry_out(shift_to(owner).map(shift => tying.attempt_shift(game.rigging, shift)))
+// A click on an item's button, or Enter or Space.
+pub fn choose(button: Item, is_by_pointer: Bool) {
+  // The browser ends a drag with a click on the button where it began.
+  if is_by_pointer and @has_dragged { return }
+  if @held == button { return let_go() }
+  if target_of(button) is some(target) { tie_to(target) } else { pick_up(button) }
 }
+
+pub fn tie_to(target: Target) { carry_out(attempt_at(target)) }
 
 // Hangs a line again from its basket. A trial would hide any refusal, so that ends first.
 pub fn put_back(line: Line) {
@@ -217,7 +254,7 @@ pub fn put_back(line: Line) {
   carry_out(tying.attempt_put_back(game.rigging, line))
 }
 
-// After a refusal the rope or the trinket stays in hand, for another try.
+// After a refusal the item stays in hand, for another try.
 fn carry_out(attempt: Attempt?) {
   match attempt {
     some(:refused(_, why)) => @complaint = why
@@ -229,28 +266,17 @@ fn carry_out(attempt: Attempt?) {
   }
 }
 
-pub fn aim_at(hook: Hook) {
-  if game.rigging.line_on(hook) is some(line) { aim_at_line(line.owner()) }
-  if @picked is not none { (@aim, @pointer) = (hook, none) }
-}
-
-pub fn aim_at_line(owner: Neighbor) {
-  watch(owner)
-  if @carried is not none { (@aimed_shift, @pointer) = (shift_to(owner), none) }
-}
-
-pub fn aim_at_stall() { @aimed_shift = shift_to(none) }
-
 pub fn take_down_what_is_held() {
-  if @carried is not none { return put_on(none) }
-  if @anchor is some(hook) and game.rigging.line_on(hook) is some(line) {
-    game.take_down(line.owner())
-  }
+  item = @held else return
+  if item is :trinket(_) { return tie_to(:stall) }
+  if owner_of(item) is some(owner) { game.take_down(owner) }
 }
 
 fn on_screen(event: PointerEvent) -> Place { Place { x: event.client_x, y: event.client_y } }
 
-fn is_stray(event: PointerEvent) -> Bool { @pressed is some(held) and held.pointer_id != event.id }
+fn is_stray(event: PointerEvent) -> Bool {
+  @pressed is some(first) and first.pointer_id != event.id
+}
 
 live is_dragging = @pressed is not none and @has_dragged
 
@@ -259,18 +285,18 @@ pub fn can_aim(event: PointerEvent) -> Bool {
   not is_stray(event) and (@is_dragging or not event.touch)
 }
 
-pub fn press(handle: Handle, event: PointerEvent) {
+pub fn press(item: Item, event: PointerEvent) {
   if event.button != 0 or is_stray(event) { return }
   (@pressed, @has_dragged) =
-    (Press { handle, pointer_id: event.id, on_screen: on_screen(event) }, false)
+    (Press { item, pointer_id: event.id, on_screen: on_screen(event) }, false)
 }
 
 pub fn move_to(at: Place, event: PointerEvent) {
   if is_stray(event) { return }
-  if @pressed is some(held)
+  if @pressed is some(start)
       and not @has_dragged
-      and held.on_screen.distance_to(on_screen(event)) > tap_wobble {
-    start_drag(held.handle, at)
+      and start.on_screen.distance_to(on_screen(event)) > tap_wobble {
+    start_drag(start.item, at)
   }
 
   if not can_aim(event) { return }
@@ -278,27 +304,22 @@ pub fn move_to(at: Place, event: PointerEvent) {
   // A mouse that was pressed on the grass goes on aiming.
   if @pressed is none { let_page_move() }
   watch_line_near(at)
-  if @picked is not none { (@pointer, @aim) = (at, hook_near(at)) }
-  if @carried is not none {
-    @pointer = at
-    @aimed_shift = if is_dragged_to_stall(at, event) {
-      shift_to(none)
-    } else if owner_near(at, event) is some(owner) {
-      shift_to(owner)
-    } else {
-      none
-    }
-  }
+  is_taking_off = @carried is not none and is_dragged_to_stall(at, event)
+  follow(at, if is_taking_off { :stall } else { target_near(at, event) })
 }
 
-fn start_drag(handle: Handle, at: Place) {
-  match handle {
-    :hook(hook) if place.of_point(hook.at).distance_to(at) <= reach => return
-    :hook(hook) => pick_up(hook)
-    :trinket(hold) => pick_up_trinket(hold)
-  }
-
+fn start_drag(item: Item, at: Place) {
+  if item is :rope(hook) and place.of_point(hook.at).distance_to(at) <= reach { return }
+  pick_up(item)
   @has_dragged = true
+}
+
+// Where on the map the item in hand would go from here.
+fn target_near(at: Place, event: PointerEvent) -> Target? {
+  match try @held {
+    :rope(_) => :hook(try hook_near(at))
+    :trinket(_) => :line(try owner_near(at, event))
+  }
 }
 
 // The event is for the box that holds the map, with the stall below it.
@@ -350,10 +371,7 @@ fn hook_near(at: Place) -> Hook? {
 pub fn release(event: PointerEvent) {
   if is_stray(event) { return }
   was_pressed = @pressed.take() is not none
-  if not (was_pressed and @has_dragged) { return }
-  if @aim is some(hook) { tie_to(hook) }
-  if @aimed_shift is some(shift) { put_on(shift.to) }
-  empty_hand()
+  if was_pressed and @has_dragged { drop() }
 }
 
 // The browser took the pointer away, as it does to scroll or zoom. Only a drag is lost by that.
@@ -366,13 +384,9 @@ pub fn interrupt(event: PointerEvent) {
 // something.
 pub fn click_at(at: Place, event: PointerEvent) {
   watch_line_near(at)
-  if @carried is not none and owner_near(at, event) is some(owner) { return put_on(owner) }
-  if @picked is not none and hook_near(at) is some(hook) { tie_to(hook) } else { let_go() }
+  if target_near(at, event) is some(target) { tie_to(target) } else { let_go() }
 }
 
 pub fn leave_map(event: PointerEvent) {
   if can_aim(event) { look_away() }
 }
-
-// The pointer left the map, or the focus left a hook, so a trial mustn't go on showing.
-pub fn look_away() { (@aim, @aimed_shift, @pointer) = (none, none, none) }

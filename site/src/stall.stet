@@ -1,6 +1,6 @@
 // The row below the map that has whatever is free to tie on, and takes back what's tied.
 import ./game
-import ./hand { Hold }
+import ./hand { Hold, Item }
 import ./trinkets
 import ./valley { Trinket }
 
@@ -24,10 +24,10 @@ table title(kind: Trinket) -> Str {
 }
 
 view FreeButton(kind: Trinket, count: Int) {
-  live hold = Hold { trinket: kind }
+  live item = Item.trinket(Hold { trinket: kind })
 
   fn choose(is_by_pointer: Bool) {
-    hand.choose_trinket(@hold, is_by_pointer)
+    hand.choose(@item, is_by_pointer)
 
     // The hooks come before the stall, so Tab would lead away from them.
     first =
@@ -38,9 +38,9 @@ view FreeButton(kind: Trinket, count: Int) {
   <button
     id="free-{kind.name}"
     class="free"
-    aria-pressed={hand.carried == @hold}
+    aria-pressed={hand.held == @item}
     on.click={choose(event.click_count > 0)}
-    on.pointerdown={hand.press(:trinket(@hold), event)}
+    on.pointerdown={hand.press(@item, event)}
     // This makes the button follow the pointer. The moves bubble up to the board.
     on.pointermove={}
   >
@@ -52,15 +52,15 @@ view FreeButton(kind: Trinket, count: Int) {
 view TakeOffButton(kind: Trinket) {
   <button
     class="take-off"
-    class.aimed={hand.aimed_shift is some(shift) and shift.to is none}
+    class.aimed={hand.aim == :stall}
     on.click={
-      hand.put_on(none)
+      hand.tie_to(:stall)
       if hand.carried is none { Window.focus("free-{kind.name}") }
     }
-    on.focus={hand.aim_at_stall()}
+    on.focus={hand.aim_at(:stall)}
     on.blur={hand.look_away()}
     on.pointermove={
-      if hand.can_aim(event) { hand.aim_at_stall() }
+      if hand.can_aim(event) { hand.aim_at(:stall) }
       event.stop_propagation()
     }
   >
