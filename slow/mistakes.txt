@@ -319,7 +319,7 @@ hints | hints | A hint hangs a line that then has to come down
 - missing.filter(line => not has_to_wait(line, missing))
 + missing.filter(line => not has_to_wait(line, []))
 
-hand | bending | The side view ignores the line that a balloon would leave
+side_view | bending | The side view ignores the line that a balloon would leave
 -   shift.outcome(game.rigging.lines)
 +   Shift { ..shift, from: none }.outcome(game.rigging.lines)
 
@@ -363,13 +363,13 @@ timeline | last_lines | A refusal of Put back shows in every row that offers one
 
 # Taps, swipes and keys.
 
-hand | taps | A press that moves the focus changes the page before its click
+stillness | taps | A press that moves the focus changes the page before its click
 - { @preview_at_press = @preview }
 + { @preview_at_press = none }
 
 afternoon | taps | The afternoon goes on under a finger
-- pace = if hand.is_page_still {
-+ pace = if hand.is_page_still and @is_over {
+- pace = if stillness.is_page_still {
++ pace = if stillness.is_page_still and @is_over {
 
 hand | scrolling | A scroll lets go of the rope
 -   if @is_dragging { let_go() } else { @pressed = none }

@@ -1,7 +1,7 @@
 // The clock that plays the afternoon out, from noon to sunset.
 import ./diary
 import ./game
-import ./hand
+import ./stillness
 
 // Minutes of the afternoon that pass in a second. The clock hurries once nothing more will happen.
 const usual_pace = 20.0
@@ -60,7 +60,7 @@ task run_clock {
     now = await Window.next_frame()
 
     // The clock waits for a tap to end, since its news moves the buttons and sunset replaces them.
-    pace = if hand.is_page_still {
+    pace = if stillness.is_page_still {
       0.0
     } else if @entries.all(entry => F64(entry.minute) + 20.0 < exact) {
       hurried_pace

@@ -5,11 +5,12 @@ import ./board
 import ./chain
 import ./controls
 import ./game
-import ./hand
 import ./keys
 import ./legend
 import ./pegs
 import ./profile
+import ./side_view
+import ./stillness
 import ./timeline
 import ./times
 import ./toolbar
@@ -20,7 +21,7 @@ view Page() {
     class="page light"
     class.fair={not game.valley.offers.is_empty()}
     on.keydown={keys.press(event)}
-    on.pointerdown={hand.keep_page_still(event)}
+    on.pointerdown={stillness.keep_page_still(event)}
   >
     <toolbar.Toolbar/>
     <div class="column">
@@ -55,8 +56,8 @@ view Strip() {
     <advice.Sentence/>
     if afternoon.minute is some(minute) {
       <chain.Chains fates={game.fates} minute={minute}/>
-    } else if hand.watched is some(line) {
-      <profile.Profile line={line} lines={hand.lines_in_view}/>
+    } else if side_view.watched is some(line) {
+      <profile.Profile line={line} lines={side_view.lines_in_view}/>
     }
   </section>
 }

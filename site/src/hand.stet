@@ -7,6 +7,8 @@ import ./game
 import ./passes { end_of, start_of }
 import ./place { Place }
 import ./rigging { Shift }
+import ./side_view
+import ./stillness
 import ./trinkets
 import ./tying { Attempt, Reason }
 import ./valley { Hook, Line, Neighbor, Trinket }
@@ -17,9 +19,6 @@ const reach = 42.0
 
 // How many pixels a finger may roll during a tap. On a phone, that can take it out of reach.
 const tap_wobble = 12.0
-
-// How long after a finger lifts its click may still come. A phone may wait for a second tap first.
-const click_delay = 500ms
 
 // A trinket, and the household whose line it's on. That's none if it's free.
 pub data Hold { trinket: Trinket, from: Neighbor? = none }
@@ -60,9 +59,7 @@ tested claim every item in [@held, @pressed?.item] {
   if item is some(:rope(hook)) { game.valley.hooks().has(hook) }
 }
 
-tested claim every target in [@aim, @preview.aim] {
-  if target is some(:hook(hook)) { game.valley.hooks().has(hook) }
-}
+tested claim if @aim is some(:hook(hook)) { game.valley.hooks().has(hook) }
 
 // No line can be changed or tried out while an afternoon is being shown.
 tested claim if @held is not none { afternoon.minute is none }
@@ -70,42 +67,9 @@ tested claim if @held is not none { afternoon.minute is none }
 // Why the last step was refused.
 pub var complaint: Reason? = none
 
-// The household whose line was last tied or pointed at.
-var last_watched: Neighbor? = none
-
-data Preview { aim: Target?, last_watched: Neighbor? }
-
-// A new preview can move the buttons, and a click goes to whichever is there when the press ends.
-// So the page goes on showing the preview that it had when the press began.
-var preview_at_press: Preview? = none
-
-live preview = @preview_at_press else Preview { aim: @aim, last_watched: @last_watched }
-
-pub live is_page_still = @preview_at_press is not none
-
-// A finger or a mouse went down anywhere on the page.
-pub action keep_page_still(event: PointerEvent) {
-  restart if running
-
-  if event.button == 0 and not is_stray(event) { @preview_at_press = @preview }
-
-  // This is for a press that leads to no click.
-  await Window.wait_for(["pointerup", "contextmenu", "blur"])
-  await sleep(click_delay)
-  let_page_move()
-}
-
-task end_stillness {
-  loop {
-    await Window.wait_for(["click", "pointercancel"])
-    let_page_move()
-  }
-}
-
-fn let_page_move() { @preview_at_press = none }
-
 // What would happen if what's in hand were tied where it's aimed.
-pub live trial = attempt_at(@preview.aim)
+pub live trial = attempt_at(stillness.preview.aim)
+pub live trial_shift = shift_to(stillness.preview.aim)
 
 // The page shows the trial as though it were tied already, so that it can be judged first.
 pub live fates = if @trial is some(:allowed(_, rigging)) {
@@ -114,30 +78,9 @@ pub live fates = if @trial is some(:allowed(_, rigging)) {
   game.fates
 }
 
-// The line that's shown from the side, and those that may cross it. A shift can bend two at once.
-pub live watched = line_to_watch()
-
-pub live lines_in_view = if shift_to(@preview.aim) is some(shift) {
-  shift.outcome(game.rigging.lines)
-} else {
-  game.rigging.lines
-}
-
-fn line_to_watch() -> Line? {
-  match @trial {
-    some(:allowed(line, _)) | some(:refused(some(line), _)) => return line
-    else => {}
-  }
-
-  lines = game.rigging.lines
-  lines.first_where(line => line.owner() == @preview.last_watched) else try lines.last()
-}
-
-pub fn watch(owner: Neighbor) { @last_watched = owner }
-
 fn watch_line_near(at: Place) {
   for line in game.rigging.lines {
-    if distance_to(line, at) < 16.0 { watch(line.owner()) }
+    if distance_to(line, at) < 16.0 { side_view.watch(line.owner()) }
   }
 }
 
@@ -182,7 +125,7 @@ fn shift_to(target: Target?) -> Shift? {
 // Every change of what's in hand comes through here, and the page shows it at once.
 fn change_to(next: Item?) {
   @grasp = next.map(item => Grasp { item })
-  let_page_move()
+  stillness.let_page_move()
 
   // A new rope runs to wherever the pointer last was, but a trinket waits for it to move.
   if next is not some(:rope(_)) { @pointer = none }
@@ -193,7 +136,7 @@ fn pick_up(item: Item) {
   afternoon.leave()
   change_to(item)
   @complaint = none
-  if item is :trinket(hold) and hold.from is some(owner) { watch(owner) }
+  if item is :trinket(hold) and hold.from is some(owner) { side_view.watch(owner) }
 }
 
 // A drag ends with an empty hand, even after a refusal. That stays, to say why nothing was tied.
@@ -231,7 +174,7 @@ fn follow(at: Place, target: Target?) {
 
 // The focus came to an item's button.
 pub fn look_at(button: Item) {
-  if owner_of(button) is some(owner) { watch(owner) }
+  if owner_of(button) is some(owner) { side_view.watch(owner) }
   if target_of(button) is some(target) {
     aim_at(target)
     @pointer = none
@@ -259,7 +202,7 @@ fn carry_out(attempt: Attempt?) {
   match attempt {
     some(:refused(_, why)) => @complaint = why
     some(:allowed(line, rigging)) => {
-      watch(line.owner())
+      side_view.watch(line.owner())
       game.restring(rigging)
     }
     none => let_go()
@@ -278,6 +221,8 @@ fn is_stray(event: PointerEvent) -> Bool {
   @pressed is some(first) and first.pointer_id != event.id
 }
 
+pub fn is_main_press(event: PointerEvent) -> Bool { event.button == 0 and not is_stray(event) }
+
 live is_dragging = @pressed is not none and @has_dragged
 
 // A finger only aims while it drags. Otherwise it's tapping, scrolling or zooming.
@@ -286,7 +231,7 @@ pub fn can_aim(event: PointerEvent) -> Bool {
 }
 
 pub fn press(item: Item, event: PointerEvent) {
-  if event.button != 0 or is_stray(event) { return }
+  if not is_main_press(event) { return }
   (@pressed, @has_dragged) =
     (Press { item, pointer_id: event.id, on_screen: on_screen(event) }, false)
 }
@@ -302,7 +247,7 @@ pub fn move_to(at: Place, event: PointerEvent) {
   if not can_aim(event) { return }
 
   // A mouse that was pressed on the grass goes on aiming.
-  if @pressed is none { let_page_move() }
+  if @pressed is none { stillness.let_page_move() }
   watch_line_near(at)
   is_taking_off = @carried is not none and is_dragged_to_stall(at, event)
   follow(at, if is_taking_off { :stall } else { target_near(at, event) })

@@ -6,6 +6,7 @@ import ./forecast { Fate }
 import ./game
 import ./hand
 import ./refusals
+import ./side_view
 import ./valley { Home, Line, Load }
 import ./words
 
@@ -48,12 +49,12 @@ view Row(home: Home, load: Load, fates: List<Fate>) {
   <li
     class="load"
     tabindex="-1"
-    class.watched={hand.watched?.owner() == home.owner}
+    class.watched={side_view.watched?.owner() == home.owner}
     data-owner={home.owner.name}
     style.--color={home.owner.color}
     // A finger only enters as it lands, when the page has to keep still for its tap.
-    on.pointerenter={if not event.touch { hand.watch(home.owner) }}
-    on.pointerup={if event.touch { hand.watch(home.owner) }}
+    on.pointerenter={if not event.touch { side_view.watch(home.owner) }}
+    on.pointerup={if event.touch { side_view.watch(home.owner) }}
   >
     <clothes.Badge washing={load.washing} is_pink={@fate?.stained_by is not none}/>
     <div class="details">
