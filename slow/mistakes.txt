@@ -194,12 +194,12 @@ board | hand | A hook is drawn in the wrong place
 + {@at.y * 100.0 / picture_height + 2.0}
 
 board | hand | A canceled touch keeps the rope
-- on.pointercancel={hand.interrupt(event)}
-+ on.pointercancel={hand.release(event)}
+- on.pointercancel={gestures.interrupt(event)}
++ on.pointercancel={gestures.release(event)}
 
-hand | hand | A click beside a hook doesn't tie the rope
-- is some(target) { tie_to(target) } else { let_go() }
-+ is some(target) and target is :line(_) { tie_to(target) } else { let_go() }
+gestures | hand | A click beside a hook doesn't tie the rope
+- if hand.held is some(item) and
++ if hand.held is some(item) and item is :trinket(_) and
 
 advice | hand | A hook with nowhere to go says nothing of it
 - game.valley.hooks().all(hook =>
@@ -249,11 +249,11 @@ game | session | A tab takes its own lines for another tab's
 -   @known_lines = Set.of(knots)
 +   _ = knots
 
-hand | hand | A stray finger that lifts takes the aim away
--   if can_aim(event) { look_away() }
-+   if event.id >= 0 { look_away() }
+gestures | hand | A stray finger that lifts takes the aim away
+-   if can_aim(event) { hand.look_away() }
++   if event.id >= 0 { hand.look_away() }
 
-hand | hand | A short drag is taken for a tap
+gestures | hand | A short drag is taken for a tap
 - const tap_wobble = 12.0
 + const tap_wobble = 30.0
 
@@ -323,7 +323,7 @@ side_view | bending | The side view ignores the line that a balloon would leave
 -   shift.outcome(game.rigging.lines)
 +   Shift { ..shift, from: none }.outcome(game.rigging.lines)
 
-hand | hand | A balloon that's dropped anywhere below the map comes off
+aiming | hand | A balloon that's dropped anywhere below the map comes off
 - and event.y <= event.height
 + and event.height > 0.0
 
@@ -371,14 +371,14 @@ afternoon | taps | The afternoon goes on under a finger
 - pace = if stillness.is_page_still {
 + pace = if stillness.is_page_still and @is_over {
 
-hand | scrolling | A scroll lets go of the rope
--   if @is_dragging { let_go() } else { @pressed = none }
-+   let_go()
+gestures | scrolling | A scroll lets go of the rope
+-   if @is_dragging { hand.let_go() } else { forget_press() }
++   hand.let_go()
 
 stall | scrolling | A swipe that starts on Take it off tries that
-- if hand.can_aim(event) { hand.aim_at(:stall) }
+- if gestures.can_aim(event) { hand.aim_at(:stall) }
 + hand.aim_at(:stall)
 
-hand | aiming | A hook claims a stone that's just off it
+aiming | aiming | A hook claims a stone that's just off it
 - <= box.width / 2.0
 + <= box.width

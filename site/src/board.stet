@@ -2,6 +2,7 @@
 import ./afternoon
 import ./baskets
 import ./game
+import ./gestures
 import ./hand { Hold, Item }
 import ./lines
 import ./pegging
@@ -17,10 +18,10 @@ import ./words
 pub view Board() {
   <div
     class="playground"
-    on.pointermove={hand.move_to(place_of(event), event)}
-    on.pointerup={hand.release(event)}
-    on.pointercancel={hand.interrupt(event)}
-    on.pointerleave={hand.leave_map(event)}
+    on.pointermove={gestures.move_to(place_of(event), event)}
+    on.pointerup={gestures.release(event)}
+    on.pointercancel={gestures.interrupt(event)}
+    on.pointerleave={gestures.leave_map(event)}
   >
     <ValleyMap/>
     if not game.valley.offers.is_empty() { <stall.Stall/> }
@@ -36,7 +37,7 @@ view ValleyMap() {
       viewBox="0 0 {picture_width} {picture_height}"
       role="presentation"
       aria-hidden="true"
-      on.click={hand.click_at(place_of(event), event)}
+      on.click={gestures.click_at(place_of(event), event)}
     >
       <sunlight.Shadows fates={hand.fates} progress={afternoon.progress}/>
       if afternoon.progress > 0.85 { <sunlight.Lamps homes={game.valley.homes}/> }
@@ -108,10 +109,10 @@ view TrinketButton(tied: Tied) {
     style.top="{tied.at.y * 100.0 / picture_height}%"
     aria-label="The {tied.trinket.name} on {tied.line.owner().label}'s line"
     aria-pressed={hand.held == @item}
-    on.click={hand.choose(@item, event.click_count > 0)}
+    on.click={gestures.click_on(@item, event.click_count > 0)}
     on.focus={hand.look_at(@item)}
     on.blur={hand.look_away()}
-    on.pointerdown={hand.press(@item, event)}
+    on.pointerdown={gestures.press(@item, event)}
     on.pointermove={}
   ></button>
 }
@@ -133,10 +134,10 @@ view HookButton(hook: Hook) {
     aria-label={words.hook(hook)}
     aria-description={@holder.map(owner => "Holds {owner.label}'s line")}
     aria-pressed={hand.anchor == hook}
-    on.click={hand.choose(:rope(hook), event.click_count > 0)}
+    on.click={gestures.click_on(:rope(hook), event.click_count > 0)}
     on.focus={hand.look_at(:rope(hook))}
     on.blur={hand.look_away()}
-    on.pointerdown={hand.press(:rope(hook), event)}
+    on.pointerdown={gestures.press(:rope(hook), event)}
     // This makes the button follow the pointer, even off the map. The moves bubble up to the board.
     on.pointermove={}
   >

@@ -1,5 +1,6 @@
 // The row below the map that has whatever is free to tie on, and takes back what's tied.
 import ./game
+import ./gestures
 import ./hand { Hold, Item }
 import ./trinkets
 import ./valley { Trinket }
@@ -27,7 +28,7 @@ view FreeButton(kind: Trinket, count: Int) {
   live item = Item.trinket(Hold { trinket: kind })
 
   fn choose(is_by_pointer: Bool) {
-    hand.choose(@item, is_by_pointer)
+    gestures.click_on(@item, is_by_pointer)
 
     // The hooks come before the stall, so Tab would lead away from them.
     first =
@@ -40,7 +41,7 @@ view FreeButton(kind: Trinket, count: Int) {
     class="free"
     aria-pressed={hand.held == @item}
     on.click={choose(event.click_count > 0)}
-    on.pointerdown={hand.press(@item, event)}
+    on.pointerdown={gestures.press(@item, event)}
     // This makes the button follow the pointer. The moves bubble up to the board.
     on.pointermove={}
   >
@@ -60,7 +61,7 @@ view TakeOffButton(kind: Trinket) {
     on.focus={hand.aim_at(:stall)}
     on.blur={hand.look_away()}
     on.pointermove={
-      if hand.can_aim(event) { hand.aim_at(:stall) }
+      if gestures.can_aim(event) { hand.aim_at(:stall) }
       event.stop_propagation()
     }
   >

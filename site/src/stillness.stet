@@ -1,6 +1,7 @@
 // Keeps the page still from a press until its click. A new preview can move the buttons, and a
 // click goes to whichever is there when the press ends.
 import ./game
+import ./gestures
 import ./hand { Target }
 import ./side_view
 import ./valley { Neighbor }
@@ -26,7 +27,7 @@ tested claim if @preview.aim is some(:hook(hook)) { game.valley.hooks().has(hook
 pub action keep_page_still(event: PointerEvent) {
   restart if running
 
-  if hand.is_main_press(event) { @preview_at_press = @preview }
+  if gestures.is_main_press(event) { @preview_at_press = @preview }
 
   // This is for a press that leads to no click.
   await Window.wait_for(["pointerup", "contextmenu", "blur"])
