@@ -135,11 +135,13 @@ pub fn look_away() {
 }
 
 pub fn aim_at(target: Target?) {
+  item = @held else return
+
   // A trinket is never aimed at the place that it's in.
-  is_no_step = @carried is not none and shift_to(target) is none
-  if edit @grasp is some(it) {
-    it.aim = if is_no_step { none } else { target }
-  }
+  next = if item is :trinket(_) and shift_to(target) is none { none } else { target }
+
+  // Most moves of the pointer keep the aim, and then nothing that reads the hand need be looked at.
+  if next != @aim { @grasp = Grasp { item, aim: next } }
 }
 
 // The item in hand follows the pointer to this place, where it aims at the target.
