@@ -28,8 +28,8 @@ rigging | prove | A save is cut short
 +     rigging.hang(line) catch _ { continue }; if at == 4 { break }
 
 drying | prove | A load below a circle is in it
-- if holds_up(washes, other, load) and holds_up(washes, load, other) {
-+ if holds_up(washes, other, load) {
+- if finds_chain(washes, other, load) and finds_chain(washes, load, other) {
++ if finds_chain(washes, other, load) {
 
 drying | prove | Only short circles are found
 -     if load == upper { return true }

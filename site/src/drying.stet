@@ -125,7 +125,8 @@ pub spec fn reaches(washes: [Wash], upper: Size, lower: Size) -> Bool {
   any steps: Steps { reaches_in(washes, upper, lower, steps.count) }
 }
 
-fn holds_up(washes: [Wash], upper: Size, lower: Size) -> Bool {
+// Searches upward from `lower`, for a chain of drips that starts at `upper`.
+fn finds_chain(washes: [Wash], upper: Size, lower: Size) -> Bool {
   proved require names_only_loads(washes) and lower < washes.size
   claim result == reaches(washes, upper, lower)
 
@@ -173,7 +174,7 @@ pub fn circle_of(washes: [Wash], load: Size) -> List<Size> {
 
   var circle = List<Size>()
   for other, _ in washes {
-    if holds_up(washes, other, load) and holds_up(washes, load, other) { circle.push(other) }
+    if finds_chain(washes, other, load) and finds_chain(washes, load, other) { circle.push(other) }
   }
 
   circle
@@ -196,32 +197,5 @@ pub proof fn only_circles_keep_loads_wet(washes: [Wash], spells: [Spell?], load:
     } by {
       upper_loads_dry_first(washes, spells, upper, load, steps)
     }
-  }
-}
-
-// If each load in a group hangs below another of the group, as in any circle, none of them dries.
-pub proof fn circles_never_dry(washes: [Wash], spells: [Spell?], group: [Size]) {
-  require is_schedule(washes, spells)
-  require is_closed(washes, group)
-  claim every load in group { spells[load] is none }
-
-  prove every load in group { spells[load] is none } by { stays_wet(washes, spells, group, load) }
-}
-
-pub spec fn is_closed(washes: [Wash], group: [Size]) -> Bool {
-  every load in group {
-    load < washes.size and any upper in washes[load].above { group.has(upper) }
-  }
-}
-
-// If this load dried, the one above it would have dried earlier, and so on back past noon.
-proof fn stays_wet(washes: [Wash], spells: [Spell?], group: [Size], load: Size) {
-  require is_schedule(washes, spells) and is_closed(washes, group) and group.has(load)
-  claim spells[load] is none
-  decreases spells[load]?.finish else 0
-
-  if spells[load] is not none
-      and washes[load].above.first_where(it => group.has(it)) is some(upper) {
-    stays_wet(washes, spells, group, upper)
   }
 }

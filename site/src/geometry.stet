@@ -151,12 +151,8 @@ pub fn meeting(a: Span, b: Span) -> Meeting {
   :touching
 }
 
-// A span is only called the upper one if the two really cross, and it's the higher at that place.
-pub proof fn over_is_decided_at_the_crossing(a: Span, b: Span) {
-  claim (meeting(a, b) == :over) == (crossing(a, b) is some(spot) and clears(a, b, spot))
-}
-
-// Each of the four answers is given exactly when it's true of the spans.
+// This is the promise about `meeting`. Each of its four answers is given exactly when it's true of
+// the spans.
 pub proof fn meeting_is_exact(a: Span, b: Span) {
   claim (meeting(a, b) == :apart) == not meet(a, b)
   claim (meeting(a, b) == :over) == passes_over(a, b)
@@ -181,24 +177,8 @@ pub proof fn meeting_is_exact(a: Span, b: Span) {
   }
 }
 
-// The order in which two lines were strung makes no difference.
-pub proof fn meeting_is_mutual(a: Span, b: Span) {
-  claim (meeting(a, b) == :over) == (meeting(b, a) == :under)
-  claim (meeting(a, b) == :touching) == (meeting(b, a) == :touching)
-}
-
-// No crossing is ever missed, and the upper span is clear of the lower at every place they share.
-pub proof fn no_crossing_is_missed(a: Span, b: Span, spot: Spot) {
-  require is_shared(a, b, spot)
-  claim meeting(a, b) != :apart
-  claim if meeting(a, b) == :over { clears(a, b, spot) }
-
-  if b.side_of(a.from) == b.side_of(a.to) {
-    parallel_spans_run_along(a, b, spot)
-  } else {
-    slanting_spans_cross(a, b, spot)
-    if crossing(a, b) is some(found) {
-      if clears(a, b, found) { clears_in_other_parts(a, b, found, spot) }
-    }
-  }
+// The promise above doesn't mention `crossing`, which is where the page draws a drip. This says
+// that an upper span always has one, and is the higher at that very place.
+pub proof fn over_is_decided_at_the_crossing(a: Span, b: Span) {
+  claim (meeting(a, b) == :over) == (crossing(a, b) is some(spot) and clears(a, b, spot))
 }

@@ -1,4 +1,4 @@
-// The algebra behind `no_crossing_is_missed` and `meeting_is_exact`.
+// The algebra behind `meeting_is_exact`.
 part of geometry
 
 // Two spots that are the same fractions of the way along, though they may count in different parts.
@@ -55,6 +55,12 @@ proof fn height_in_other_parts(
   require parts > 0 and other_parts > 0 and steps * other_parts == other_steps * parts
   claim height_along(span, steps, parts) * other_parts
     == height_along(span, other_steps, other_parts) * parts
+}
+
+// The order in which two lines were strung makes no difference.
+proof fn meeting_is_mutual(a: Span, b: Span) {
+  claim (meeting(a, b) == :over) == (meeting(b, a) == :under)
+  claim (meeting(a, b) == :touching) == (meeting(b, a) == :touching)
 }
 
 // Whether `meeting` gives the answer that this shared spot calls for.
