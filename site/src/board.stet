@@ -35,6 +35,7 @@ view ValleyMap() {
     <svg
       class="air"
       viewBox="0 0 {picture_width} {picture_height}"
+      style.--phone-scale={place.phone_scale}
       role="presentation"
       aria-hidden="true"
       on.click={gestures.click_at(place_of(event), event)}

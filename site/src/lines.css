@@ -23,5 +23,5 @@
 }
 
 @media (width < 40rem) {
-  .bead, .drop, .circle-sign > * { scale: 1.45 }
+  .bead, .drop, .circle-sign > * { scale: var(--phone-scale) }
 }

@@ -7,6 +7,10 @@ pub const picture_width = F64(map_width) * scale
 pub const picture_height = F64(map_height) * scale
 pub const center = Place { x: picture_width / 2.0, y: picture_height / 2.0 }
 
+// How much larger a phone draws the signs, drips and trinkets, so that they can still be made out.
+// The style sheets get it from the map, as --phone-scale.
+pub const phone_scale = 1.45
+
 pub data Place { x: F64 = 0.0, y: F64 = 0.0 }
 pub Place is vector
 

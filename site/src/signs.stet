@@ -1,19 +1,25 @@
 // Where the "Never dries" signs go, so that they can be read and hide no hook.
 import ./forecast { Fate }
 import ./passes { crossings_among, end_of, start_of }
-import ./place { Place, picture_height, picture_width }
+import ./place { Place, phone_scale, picture_height, picture_width }
 import ./trinkets
 import ./valley { Line, Neighbor, Valley }
 
 // Half the width of a sign, and how far its box reaches from the place that it points at. These
 // cover its size on a phone too, where it's drawn larger.
-const phone_scale = 1.45
 const half_width = 75.0 * phone_scale
 const nearest = 22.0
 const furthest = 95.0
 
 // The size of a hook that's been picked, on the smallest phone.
 const hook_radius = 48.0
+
+// How far a sign's box keeps from the middle of each of these, if it can. That's just past a
+// trinket on a phone, half the width of a neighbor's remark there, and the ring around a circle's
+// drip.
+const room_for_trinket = 30.0
+const room_for_remark = 40.0
+const room_for_drip = 19.0
 
 // The verdict stays above this.
 const highest = 80.0
@@ -36,9 +42,9 @@ pub fn placed(valley: Valley, fates: [Fate]) -> List<Sign> {
       sign => (
         not sign.is_on_map() or hooks.any(hook => sign.distance_to(hook) < hook_radius),
         signs.any(other => sign.overlaps(other)),
-        tied.any(it => sign.distance_to(it.at) < 30.0),
-        valley.homes.any(home => sign.distance_to(place.beside(home)) < 40.0),
-        drips.count(drip => sign.distance_to(drip) < 19.0),
+        tied.any(it => sign.distance_to(it.at) < room_for_trinket),
+        valley.homes.any(home => sign.distance_to(place.beside(home)) < room_for_remark),
+        drips.count(drip => sign.distance_to(drip) < room_for_drip),
       )
     ) else panic("a circle has crossings")
 

@@ -1,6 +1,6 @@
 import test_tabs { css }
 import ./forecast { forecast }
-import ./player { open_valley, play_out }
+import ./player { hook, open_unplayed, open_valley, play_out }
 import ./solver { all_starts }
 import ./valleys { all_numbers }
 
@@ -14,6 +14,26 @@ test "in Early Shadows, the sign and the hook at 28 can both be read, on any scr
     sign = tab.bounding_box(css(".circle-sign"))
     expect tab.bounding_boxes(css(".hook, .bubble")).all(box => not box.overlaps(sign))
   }
+}
+
+test "a phone draws a sign and a balloon 1.45 times as large on the map" with test_tabs {
+  tab = open_unplayed(1001)
+  tab.click("Balloon")
+  tab.click(hook(56))
+  var shares = List<(F64, F64)>()
+  for width in [640, 639] {
+    tab.resize(width, 900)
+    (map, sign, balloon) = (
+      tab.bounding_box(css(".air")),
+      tab.bounding_box(css(".circle-sign path")),
+      tab.bounding_box(css(".on-map")),
+    )
+
+    shares.push((sign.width / map.width, balloon.width / map.width))
+  }
+
+  expect (shares[1].0 / shares[0].0).round_to(2) == 1.45
+  expect (shares[1].1 / shares[0].1).round_to(2) == 1.45
 }
 
 // The sign's outline is 150 by 44, and starts 21 from where it points. A phone draws it 1.45 times

@@ -15,5 +15,5 @@
 .badge-picture { width: 1.7em; height: 1.7em; flex: none }
 
 @media (width < 40rem) {
-  .on-map { scale: 1.45 }
+  .on-map { scale: var(--phone-scale) }
 }

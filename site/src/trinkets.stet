@@ -11,6 +11,11 @@ pub const radius = 20.0
 // largest in the picture on the smallest phone, where this just keeps them apart.
 const elbow_room = 79.0
 
+// How far its middle keeps from a drip and from a rope, if it can. A drip with its ring is about as
+// large as a trinket, and a rope is 4 wide.
+const room_for_drip = 2.0 * radius
+const room_for_rope = radius + 2.0
+
 // `knot` is the middle of the line, and `at` is the middle of the trinket.
 pub data Tied { trinket: Trinket, line: Line, knot: Place, at: Place }
 
@@ -26,8 +31,8 @@ pub fn placed(lines: [Line], hooks: [Hook]) -> List<Tied> {
     spot = spots_around(knot, trinket).min_by(
       at => (
         buttons.any(button => at.distance_to(button) < elbow_room),
-        drips.any(drip => at.distance_to(drip) < 40.0),
-        lines.any(it => at.distance_to_segment(start_of(it), end_of(it)) < 22.0),
+        drips.any(drip => at.distance_to(drip) < room_for_drip),
+        lines.any(it => at.distance_to_segment(start_of(it), end_of(it)) < room_for_rope),
       )
     ) else panic("there are always spots to choose from")
 
@@ -37,6 +42,7 @@ pub fn placed(lines: [Line], hooks: [Hook]) -> List<Tied> {
   found
 }
 
+// The best come first: a short string before a long one, and then the least swing, in radians.
 fn spots_around(knot: Place, trinket: Trinket) -> List<Place> {
   plumb = if trinket.lift > 0 { -pi / 2.0 } else { pi / 2.0 }
   [42.0, 60.0, 80.0].flat_map(
