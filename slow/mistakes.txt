@@ -333,7 +333,7 @@ signs | signs | A sign only keeps a hook's middle clear
 
 atlas | atlas | The fair's valleys are listed with those that are made up
 - number => WildNumber.of(number) is not none
-+ number => number > valleys.all.size
++ number => number >= valleys.first_wild
 
 # Putting a line back.
 

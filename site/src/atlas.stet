@@ -22,7 +22,9 @@ pub view Atlas(on.close) {
       </button>
     </header>
     <div class="cards">
-      for number in 1..=valleys.all.size { <Card number={number} on.choose={choose(number)}/> }
+      for number in 1..=valleys.first_chapter.size {
+        <Card number={number} on.choose={choose(number)}/>
+      }
     </div>
     <h3 class="chapter">"The fair"</h3>
     <div class="cards">
@@ -34,17 +36,18 @@ pub view Atlas(on.close) {
   </dialog.Dialog>
 }
 
-type WildNumber = Int where valleys.all.size < it <= valleys.last_number
+type WildNumber = Int where valleys.first_wild <= it <= valleys.last_number
 
 view Wilds(on.choose: ValleyNumber) {
   live explored = saved.played.filter(number => WildNumber.of(number) is not none)
-  var wanted: WildNumber? = WildNumber.of((@explored.max() else valleys.all.size) + 1)
+  var wanted: WildNumber? =
+    WildNumber.of(@explored.max().map(last => last + 1) else valleys.first_wild)
 
   <form class="wilds" on.submit={if @wanted is some(number) { on.choose(number) }}>
     <div>
       <h3>"Beyond the map"</h3>
       <p>
-        "Valleys {valleys.all.size + 1} to {valleys.last_number} are made up as you go. A number is the same valley for everyone."
+        "Valleys {valleys.first_wild} to {valleys.last_number} are made up as you go. A number is the same valley for everyone."
       </p>
     </div>
     <input aria-label="Valley number" inputmode="numeric" value={edit @wanted}/>

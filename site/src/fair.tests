@@ -7,7 +7,7 @@ import ./wilds
 
 test "the first three go back to old places, with something to tie on" {
   (at, place) = each((0, 3), (1, 4), (2, 5))
-  (now, before) = (all[at], valleys.all[place])
+  (now, before) = (all[at], valleys.first_chapter[place])
   expect now.homes == before.homes and now.sunset == before.sunset and now.opening == before.opening
   expect now.offers[..] == match at {
     0 => [Trinket.balloon][..]
@@ -17,7 +17,7 @@ test "the first three go back to old places, with something to tie on" {
 }
 
 test "each has its own name and story, and offers two things at most" {
-  both = valleys.all + all
+  both = valleys.first_chapter + all
   expect Set.of(both.map(it => it.name)).size == 16 and Set.of(both.map(it => it.story)).size == 16
   expect all.all(valley => 1 <= valley.offers.size <= 2)
   expect all[3..].count(valley => valley.offers == [:balloon, :balloon]) == 1

@@ -102,7 +102,7 @@ pub fn go_to(tab: BrowserTab, number: Int) {
   }
 }
 
-fn has_card(number: Int) -> Bool { number <= valleys.all.size or number >= valleys.first_fair }
+fn has_card(number: Int) -> Bool { number < valleys.first_wild or number >= valleys.first_fair }
 
 // Scrolls until the target's top is this far down the screen, or the page will go no further.
 pub fn scroll_to(tab: BrowserTab, target: Str, top: F64) {

@@ -58,9 +58,10 @@ test "at the fair, nothing beats the best time, and the search finds all that eq
 }
 
 // These were counted by a separate program, which used exact fractions.
-expect valleys.all.map(valley => all_riggings(valley).size) == [12, 16, 36, 17, 57, 77, 577, 731]
+expect valleys.first_chapter.map(valley => all_riggings(valley).size)
+  == [12, 16, 36, 17, 57, 77, 577, 731]
 
 test "there's no solution if the deadline is too early" {
-  valley = valleys.all[0]
+  valley = valleys.first_chapter[0]
   expect quickest(valley, valley.best - 1).riggings.is_empty()
 }

@@ -1,4 +1,4 @@
-// The valleys on the map, in the order that they're meant to be played.
+// How the valleys are numbered, and the first chapter's eight in the order that they're played.
 import ./drying { Minutes }
 import ./fair
 import ./geometry { Meters, Point }
@@ -20,6 +20,8 @@ pub fn load(washing: Washing, length: Meters, minutes: Minutes, patience: Int? =
   Load { washing, length, minutes, patience }
 }
 
+// The valleys from `first_wild` to `last_number` are made up from their number.
+pub const first_wild = first_chapter.size + 1
 pub const last_number = 999
 
 // The fair's valleys go by these numbers in a save, though the player knows them as Fair 1 to
@@ -34,18 +36,18 @@ pub fn label(number: ValleyNumber) -> Text {
   if number >= first_fair { "Fair {number - first_fair + 1}" } else { "{number}" }
 }
 
-// The fair comes between the first valleys and those that are made up.
+// The fair comes between the first chapter and the valleys that are made up.
 pub fn after(number: ValleyNumber) -> ValleyNumber? {
-  if number == all.size { return first_fair }
-  ValleyNumber.of(if number == last_fair { all.size + 1 } else { number + 1 })
+  if number == first_chapter.size { return first_fair }
+  ValleyNumber.of(if number == last_fair { first_wild } else { number + 1 })
 }
 
 pub fn numbered(number: ValleyNumber) -> Valley {
   if number >= first_fair { return fair.all[number - first_fair] }
-  if number <= all.size { all[number - 1] } else { wilds.invent(number) }
+  if number < first_wild { first_chapter[number - 1] } else { wilds.invent(number) }
 }
 
-pub const all: List<Valley> = [
+pub const first_chapter: List<Valley> = [
   first_wash,
   over_and_under,
   the_red_socks,

@@ -4,7 +4,7 @@ import ./valleys
 
 test "every valley that's made up can earn three pegs" {
   set_time_limit(5m)
-  for number in valleys.all.size + 1..=valleys.last_number {
+  for number in valleys.first_wild..=valleys.last_number {
     valley = invent(number)
     best = solver.quickest(valley, valley.sunset)
     expect best.finish == valley.best and valley.best < valley.sunset
