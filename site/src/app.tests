@@ -1,5 +1,7 @@
 import test_tabs { css, open_tab }
-import ./player { great_wash_solution, hook, open_valley, play_out }
+import ./player {
+  advice, great_wash_solution, hook, join, open_valley, pegs_on_course, pegs_won, play_out,
+}
 import ./valley { Neighbor }
 
 with test_tabs
@@ -16,6 +18,28 @@ test "the first valley opens with Cleo's sheets out, between the right hooks" {
   expect tab.texts(css(".hook.tied")) == ["12", "60"]
   expect tab.attribute(css(".rope"), "d") == "M 770 210 L 210 210"
   expect tab.count(css(".washing .sheets")) > 0
+}
+
+test "README.md's example takes First Wash from its opening to three pegs" {
+  tab = open_tab("/")
+  rows = css(".outlook")
+  expect tab.texts(rows) == ["In the basket", "In the basket", "No drips, dry at 2:00 pm"]
+
+  join(tab, 37, 32)
+  expect advice(tab) == "Too short: Ada's white shirts need 45 m, and this is 41 m."
+  tab.click(hook(49))
+  expect tab.texts(rows)[0] == "No drips, dry at 12:45 pm"
+
+  join(tab, 32, 28)
+  expect tab.texts(rows)[1..] == ["After Ada, dry at 1:45 pm", "After Bruno, dry at 3:45 pm"]
+  expect pegs_on_course(tab) == 2 and tab.is_visible("And all in by 2:00 pm, the best there is")
+
+  join(tab, 28, 52)
+  expect tab.texts(rows)
+    == ["After Bruno, dry at 1:45 pm", "No drips, dry at 1:00 pm", "No drips, dry at 2:00 pm"]
+
+  play_out(tab)
+  expect tab.is_visible("A perfect wash day") and pegs_won(tab, [1]) == [3]
 }
 
 test "Dov's hooks both have his color, though one is tied to Cleo's line" {
