@@ -382,3 +382,23 @@ stall | scrolling | A swipe that starts on Take it off tries that
 aiming | aiming | A hook claims a stone that's just off it
 - <= box.width / 2.0
 + <= box.width
+
+aiming | aiming | A balloon jumps to a rope from 4.6 m
+- const reach = 42.0
++ const reach = 46.0
+
+aiming | profile | The side view ignores the rope that's pointed at
+- const pointing_reach = 16.0
++ const pointing_reach = 0.0
+
+hand | hand | A drag that's refused doesn't say why
+-   if @aim is some(target) { tie_to(target) }
++   if @aim is some(target) { tie_to(target) }; @complaint = none
+
+hand | last_lines | A refusal of Put back drops the rope
+- pub fn put_back(line: Line) {
++ pub fn put_back(line: Line) { let_go()
+
+board | signs | A phone draws its signs and balloons no larger
+- {place.phone_scale}
++ {place.phone_scale / 1.45}
