@@ -321,7 +321,7 @@ hints | hints | A hint hangs a line that then has to come down
 
 side_view | bending | The side view ignores the line that a balloon would leave
 -   shift.outcome(game.rigging.lines)
-+   Shift { ..shift, from: none }.outcome(game.rigging.lines)
++   var half = copy shift; half.from = none; half.outcome(game.rigging.lines)
 
 aiming | hand | A balloon that's dropped anywhere below the map comes off
 - and event.y <= event.height
